@@ -1,0 +1,20 @@
+# Notes
+
+## Open questions
+- **Is "any loop" every loop?** Loops overlap, and there can be exponentially many. The report gives
+  one loop for each connection that disagrees with the rest, so that taking out the last connection
+  of every reported loop frees the gearbox. A loop that's only a mix of reported ones isn't listed.
+- **Do the shafts lie in one plane?** A side view doesn't show depth, so they aren't assumed to.
+  Spacings are compared only between the same two lines of the drawing. Whether three spacings can
+  make a triangle, or a large gear clears a third shaft, isn't checked.
+- **How large are the teeth?** The spec doesn't say, so all gears have one size, which an option sets.
+  A chain's spacing depends on its length, which a drawing doesn't give, so none is worked out.
+
+## Rules that must always hold
+1. Every ratio is the exact fraction that the tooth counts give, however long the train.
+2. Meshing gears turn opposite ways, and an uncrossed chain keeps the direction.
+3. A gearbox that would lock is never shown as turning, and the report names the gears of the loop.
+4. A gearbox that can turn is never called locked.
+5. A free gear never drives its shaft, and its shaft never drives it.
+6. The connections are the ones that I drew. A mark that makes no sense is pointed out, not skipped.
+7. Shafts that are set at the printed spacing let their gears mesh.
