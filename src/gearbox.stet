@@ -1,0 +1,30 @@
+// What a drawing describes: the parts that turn, and the links between their gears.
+import ./fraction { Fraction, Positive }
+
+// A place in the drawing, counted from 1 as an editor does.
+pub data Position { line: Int, column: Int }
+
+// Something that turns as one piece.
+pub data Part { shaft: Text }
+
+// A gear or a sprocket. `part` is an index into the gearbox's parts.
+pub data Gear { part: Size, teeth: Positive, position: Position }
+
+pub table Coupling | reverses: Bool {
+  mesh             | true
+  chain            | false
+}
+
+// Two gears that have to turn together. Either one can drive the other.
+pub data Link { coupling: Coupling, from: Gear, to: Gear }
+
+pub data Gearbox { parts: List<Part>, links: List<Link>, motor: Size }
+  where motor < parts.size,
+    links.all(link => link.from.part < parts.size and link.to.part < parts.size)
+
+// The turns that `to` makes for each turn of `from`. It's negative if they turn opposite ways.
+pub fn Link.speed_factor(self) -> Fraction {
+  Fraction(if @coupling.reverses { -@from.teeth } else { @from.teeth }, @to.teeth)
+}
+
+pub fn Link.flipped(self) -> Link { Link { coupling: @coupling, from: @to, to: @from } }
