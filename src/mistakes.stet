@@ -1,0 +1,17 @@
+// The ways that a drawing can fail to make sense.
+import ./gearbox { Position }
+
+pub table Problem | message: Str {
+  tab             | "a tab hides which column things are in, so use spaces"
+  unknown_mark    | "this mark means nothing here"
+  bad_name        | "a name is one word of letters, digits and _, with a space after it"
+  repeated_name   | "another shaft already has this name"
+  name_alone      | "this name has no shaft (a name is one word, and a comment starts with #)"
+  unnamed_shaft   | "this shaft has no name (is there a gap in a shaft?)"
+  count_alone     | "a tooth count goes on a shaft, as in --12--"
+  no_teeth        | "a gear needs at least one tooth"
+  too_many_teeth  | "this tooth count is too large"
+  bar_in_shaft    | "where a gear crosses its shaft, write its tooth count in place of the bar"
+}
+
+pub data Mistake { problem: Problem, position: Position }

@@ -1,0 +1,141 @@
+// Reads a drawing line by line, and finds its shafts and gears. What joins one line to another is
+// left for the module drawing.
+import unicode
+import ./fraction { Positive }
+import ./gearbox { Gear, Part, Position }
+import ./mistakes { Mistake, Problem }
+
+// What one character of the drawing is. Each digit of a tooth count is its gear.
+pub type Cell = blank | shaft | gear(Size) | bar
+
+pub type Sketch {
+  pub readonly parts: List<Part> = [],
+  pub readonly gears: List<Gear> = [],
+  pub readonly rows: List<List<Cell>> = [],
+  shafts_by_name: Map<Text, Size> = Map(),
+}
+
+// Characters between spaces.
+data Word { chars: List<Char>, position: Position }
+
+pub fn read(text: Str) -> Sketch {
+  var sketch = Sketch {}
+  for line in text.lines() { sketch.add_line(line) }
+  sketch
+}
+
+// Everything outside the drawing is blank.
+pub fn Sketch.cell(self, position: Position) -> Cell {
+  row = @rows.get(position.line - 1) else return :blank
+  row.get(position.column - 1) else :blank
+}
+
+// Returns the part that a name stands for, whatever its case.
+pub fn Sketch.find_shaft(self, name: Str) -> Size? { @shafts_by_name.get(unicode.name_key(name)) }
+
+fn Sketch.add_line(edit self, line: Str) {
+  (drawn, _comment) = line.cut('#')
+  chars = drawn.trim_end().char_list()
+  @rows.push(List.filled(chars.size, Cell.blank))
+
+  var names = List<Word>(), shafts = List<Word>()
+  for word in split_words(chars, @rows.size) {
+    if word.chars == ['|'] {
+      @mark(word.position, :bar)
+    } else if unicode.is_letter(word.chars[0]) {
+      check_name(word)
+      names.push(word)
+    } else {
+      check_shaft(word)
+      shafts.push(word)
+    }
+  }
+
+  // Names and shafts pair up from left to right, so a name can be at either end of its shaft.
+  if names.get(shafts.size) is some(name) { fail name.mistake(:name_alone) }
+  if shafts.get(names.size) is some(shaft) { fail shaft.mistake(:unnamed_shaft) }
+  for index, shaft in shafts { @add_shaft(names[index], shaft) }
+}
+
+fn Sketch.add_shaft(edit self, name: Word, shaft: Word) {
+  if @find_shaft(name.text()) is not none { fail name.mistake(:repeated_name) }
+  part = @parts.size
+  @parts.push(Part { shaft: name.text() })
+  @shafts_by_name[unicode.name_key(name.text())] = part
+
+  for at, char in shaft.chars {
+    position = shaft.position_of(at)
+    if char.is_digit() {
+      if at == 0 or not shaft.chars[at - 1].is_digit() {
+        @gears.push(Gear { part, teeth: read_teeth(shaft, at), position })
+      }
+
+      @mark(position, :gear(@gears.size - 1))
+    } else {
+      @mark(position, :shaft)
+    }
+  }
+}
+
+fn Sketch.mark(edit self, position: Position, cell: Cell) {
+  @rows[position.line - 1][position.column - 1] = cell
+}
+
+fn split_words(chars: [Char], line: Int) -> List<Word> {
+  var words = List<Word>()
+  for at, char in chars {
+    position = Position { line, column: at + 1 }
+    if char == '\t' { fail Mistake { problem: :tab, position } }
+    if char == ' ' { continue }
+    if at == 0 or chars[at - 1] == ' ' { words.push(Word { chars: [], position }) }
+    words[words.size - 1].chars.push(char)
+  }
+
+  words
+}
+
+fn check_name(name: Word) {
+  if name.chars.find_where(char => not is_name_char(char)) is some(at) {
+    fail name.mistake(:bad_name, at)
+  }
+}
+
+// A wide letter would make the columns after it look different from how they're counted.
+fn is_name_char(char: Char) -> Bool {
+  char.is_digit() or char == '_' or (unicode.is_letter(char) and unicode.char_width(char) == 1)
+}
+
+fn check_shaft(shaft: Word) {
+  has_line = shaft.chars.any(char => char is '-' | '=')
+  for at, char in shaft.chars {
+    match char {
+      '-' | '=' => {}
+      '0'..='9' => if not has_line { fail shaft.mistake(:count_alone, at) }
+      '|' if has_line => fail shaft.mistake(:bar_in_shaft, at)
+      else => fail shaft.mistake(:unknown_mark, at)
+    }
+  }
+}
+
+fn read_teeth(shaft: Word, start: Size) -> Positive {
+  rest = shaft.chars[start..]
+  digits = rest[..rest.find_where(char => not char.is_digit()) else rest.size]
+  count = text_of(digits).to_int() else fail shaft.mistake(:too_many_teeth, start)
+  Positive.of(count) else fail shaft.mistake(:no_teeth, start)
+}
+
+fn text_of(chars: [Char]) -> Text {
+  var text = ""
+  for char in chars { text.push_char(char) }
+  text
+}
+
+fn Word.text(self) -> Text { text_of(@chars) }
+
+fn Word.position_of(self, at: Size) -> Position {
+  Position { line: @position.line, column: @position.column + at }
+}
+
+fn Word.mistake(self, problem: Problem, at: Size = 0) -> Mistake {
+  Mistake { problem, position: @position_of(at) }
+}

@@ -1,0 +1,51 @@
+// Lists each gear as its shaft, teeth and position, or else the mistake.
+fn summary(text: Str) -> Text {
+  sketch = read(text) catch mistake {
+    return "{mistake.problem.name} {mistake.position.line}:{mistake.position.column}"
+  }
+
+  gears = sketch.gears.map(gear => {
+    "{sketch.parts[gear.part].shaft} {gear.teeth} {gear.position.line}:{gear.position.column}"
+  })
+
+  gears.join(", ")
+}
+
+test "gears belong to the shaft that they're on" {
+  expect summary("a --12--8-\n\nb ==120==") == "a 12 1:5, a 8 1:9, b 120 3:5"
+  expect summary("a 12--8") == "a 12 1:3, a 8 1:7"
+}
+
+test "a name can be at either end, and two shafts can share a line" {
+  expect summary("--12-- a") == "a 12 1:3"
+  expect summary("a --12-- | --40-- b_2") == "a 12 1:5, b_2 40 1:14"
+}
+
+test "columns count characters, and not bytes" { expect summary("piñón --12--") == "piñón 12 1:9" }
+
+test "comments and Windows line endings are ignored" {
+  expect summary("# a\t--3--\r\na --12--\t# --9--\r\n") == "a 12 2:5"
+}
+
+test "each digit of a count is its gear" {
+  sketch = read("a -12- |")
+  expect sketch.rows == [[:blank, :blank, :shaft, :gear(0), :gear(0), :shaft, :blank, :bar]]
+  expect sketch.cell(Position { line: 0, column: 4 }) == :blank
+  expect sketch.cell(Position { line: 1, column: 9 }) == :blank
+}
+
+test "a mistake in a line is pointed out" {
+  expect summary("a\t--12--") == "tab 1:2"
+  expect summary("a --12T--") == "unknown_mark 1:7"
+  expect summary("a --1.5--") == "unknown_mark 1:6"
+  expect summary("  ||") == "unknown_mark 1:3"
+  expect summary("out-1 --12--") == "bad_name 1:4"
+  expect summary("軸 --12--") == "bad_name 1:1"
+  expect summary("a --12--\nA --8--") == "repeated_name 2:1"
+  expect summary("left wheel --12--") == "name_alone 1:6"
+  expect summary("a --12-- --8--") == "unnamed_shaft 1:10"
+  expect summary("a -- 12 --") == "count_alone 1:6"
+  expect summary("a --0--") == "no_teeth 1:5"
+  expect summary("a --9223372036854775808--") == "too_many_teeth 1:5"
+  expect summary("a --|12--") == "bar_in_shaft 1:5"
+}
