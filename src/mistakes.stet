@@ -12,6 +12,13 @@ pub table Problem | message: Str {
   no_teeth        | "a gear needs at least one tooth"
   too_many_teeth  | "this tooth count is too large"
   bar_in_shaft    | "where a gear crosses its shaft, write its tooth count in place of the bar"
+  stray_bar       | "this bar isn't above or below a tooth count"
+  bar_hits_shaft  | "this bar runs into a shaft, where there's no tooth count"
+  near_miss       | "this bar just misses another gear, so line them up or move them apart"
+  two_columns     | "this gear already has something on this side, in another column"
+  stacked_counts  | "leave a line between two tooth counts, for their bars"
 }
 
 pub data Mistake { problem: Problem, position: Position }
+
+pub data NoMotor {}

@@ -1,0 +1,61 @@
+// Lists each link by its tooth counts, or else the mistake.
+fn summary(lines: [Str]) -> Text {
+  found = read(lines.join("\n")) catch failure {
+    return match failure {
+      Mistake(at) => "{at.problem.name} {at.position.line}:{at.position.column}"
+      NoMotor(_) => "no motor"
+    }
+  }
+
+  found.links.map(link => "{link.from.teeth} {link.coupling.name} {link.to.teeth}").join(", ")
+}
+
+test "gears that touch in one column mesh" {
+  expect summary([
+    "         |",
+    "motor --12-------",
+    "         |",
+    "         |    |",
+    "a     --36---10--",
+    "        |     |",
+    "b     --20---40--",
+    "        |     |",
+  ]) == "12 mesh 36, 36 mesh 20, 10 mesh 40"
+}
+
+test "gears with a gap between them don't mesh" {
+  expect summary([
+    "motor --12--",
+    "        |",
+    "",
+    "        |",
+    "a     --36--",
+  ]) == ""
+}
+
+test "a mesh can pass the end of a short shaft" {
+  expect summary([
+    "motor --12---20--",
+    "        |     |",
+    "a     --36--  |",
+    "              |",
+    "b     -------30--",
+  ]) == "12 mesh 36, 20 mesh 30"
+}
+
+test "the motor is the shaft of that name" {
+  expect read("a ---\nMotor ---").motor == 1
+  expect summary(["motors ---"]) == "no motor"
+  expect summary([]) == "no motor"
+}
+
+test "a bar that makes no sense is pointed out" {
+  expect summary(["motor -12-", "", "       |"]) == "stray_bar 3:8"
+  expect summary(["motor -12-", "         |"]) == "bar_hits_shaft 2:10"
+  expect summary(["motor -12-", "       |", "a -----"]) == ""
+  expect summary(["motor -12-", "       |", "a ------"]) == "bar_hits_shaft 2:8"
+  expect summary(["motor -12-", "       |", "        |", "a     -36-"]) == "near_miss 2:8"
+  expect summary(["motor -8", "        |", "a     -36-"]) == "near_miss 2:9"
+  expect summary(["motor -120-", "       | |", "a     -8-9-"]) == "two_columns 2:10"
+  expect summary(["motor -12-", "a     -36-"]) == "stacked_counts 2:8"
+}
