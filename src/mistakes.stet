@@ -22,3 +22,11 @@ pub table Problem | message: Str {
 pub data Mistake { problem: Problem, position: Position }
 
 pub data NoMotor {}
+
+// Says what's wrong, and points to it under a copy of its line in `drawing`.
+pub fn Mistake.explain(self, drawing: Str) -> Text {
+  Position { line, column } = @position
+  "line {line}, column {column}: {@problem.message}\n"
+    + "  {drawing.lines()[line - 1]}\n"
+    + "  {"^".pad_start(column)}"
+}

@@ -1,0 +1,79 @@
+// Words the results for people.
+import unicode
+import ./fraction { Fraction }
+import ./gearbox { Gear, Gearbox, Link }
+import ./motion { Lock, Motion, Movement, Route }
+
+pub data Report { text: Text, is_sound: Bool }
+
+pub fn describe(gearbox: Gearbox) -> Report {
+  solved = motion.solve(gearbox)
+  var sections: List<Text> = [speed_table(gearbox, solved)]
+  if not gearbox.links.is_empty() { sections.push(link_table(gearbox)) }
+  for lock in solved.locks { sections.push(lock_text(gearbox, lock)) }
+  Report { text: sections.join("\n"), is_sound: solved.locks.is_empty() }
+}
+
+fn speed_table(gearbox: Gearbox, solved: Motion) -> Text {
+  var rows: List<List<Text>> = [["Shaft", "Direction", "Ratio", "Speed"]]
+  for part, movement in solved.movements {
+    rows.push([part_name(gearbox, part)] + movement_cells(movement))
+  }
+
+  unicode.format_table(rows, [])
+}
+
+fn movement_cells(movement: Movement) -> List<Text> {
+  match movement {
+    :driven(speed) => [direction(speed), ratio_text(speed), "{speed.abs()}"]
+    :not_driven => ["not driven"]
+    :locked => ["locked"]
+  }
+}
+
+fn direction(speed: Fraction) -> Str {
+  if speed.is_negative() { "counterclockwise" } else { "clockwise" }
+}
+
+// The motor's turns come first, so 3:1 is a reduction.
+fn ratio_text(speed: Fraction) -> Text {
+  ratio = speed.abs().inverse()
+  "{ratio.numerator}:{ratio.denominator}"
+}
+
+fn link_table(gearbox: Gearbox) -> Text {
+  var rows: List<List<Text>> = [["Gear", "Connection", "Gear"]]
+  for link in gearbox.links { rows.push(link_cells(gearbox, link)) }
+  unicode.format_table(rows, [])
+}
+
+fn link_cells(gearbox: Gearbox, link: Link) -> List<Text> {
+  verb = match link.coupling {
+    :mesh => "meshes with"
+    :chain => "is chained to"
+  }
+
+  [gear_name(gearbox, link.from), verb, gear_name(gearbox, link.to)]
+}
+
+fn lock_text(gearbox: Gearbox, lock: Lock) -> Text {
+  meeting = part_name(gearbox, lock.meeting)
+  "LOCKED: a loop demands two different speeds from {meeting}.\n"
+    + "  For each clockwise turn of {part_name(gearbox, lock.fork)}, it has to turn\n"
+    + "  {route_text(gearbox, lock.first)}"
+    + "  but also {route_text(gearbox, lock.second)}"
+}
+
+fn route_text(gearbox: Gearbox, route: Route) -> Text {
+  var text = "{route.speed.abs()} {direction(route.speed)}, because\n"
+  for link in route.links { text.add("    {link_cells(gearbox, link).join(" ")}\n") }
+  text
+}
+
+fn part_name(gearbox: Gearbox, part: Size) -> Text { gearbox.parts[part].shaft }
+
+// The line and column tell apart two gears of one size on one shaft.
+fn gear_name(gearbox: Gearbox, gear: Gear) -> Text {
+  shaft = gearbox.parts[gear.part].shaft
+  "{gear.teeth}T on {shaft} [{gear.position.line},{gear.position.column}]"
+}
