@@ -1,5 +1,5 @@
 // Turns a drawing into a gearbox, by following its upright marks from one gear to the next.
-import ./gearbox { Gearbox, Link, Position }
+import ./gearbox { Coupling, Gearbox, Link, Position }
 import ./mistakes { Mistake, NoMotor }
 import ./sketch { Cell, Sketch }
 
@@ -22,11 +22,16 @@ pub fn read(text: Str) -> Gearbox {
 fn find_links(drawn: Sketch) -> List<Link> {
   var links = List<Link>(), used_sides = Set<(Size, Side)>()
   for run in find_runs(drawn) {
+    coupling = run.coupling()
     upper = gear_at_end(drawn, run, :above, edit used_sides)
     lower = gear_at_end(drawn, run, :below, edit used_sides)
     match (upper, lower) {
       (some(from), some(to)) => {
-        links.push(Link { coupling: :mesh, from: drawn.gears[from], to: drawn.gears[to] })
+        links.push(Link { coupling, from: drawn.gears[from], to: drawn.gears[to] })
+      }
+      (none, _) if run.is_chain() => fail Mistake { problem: :loose_chain, position: run.top }
+      (_, none) if run.is_chain() => {
+        fail Mistake { problem: :loose_chain, position: run.end(:below) }
       }
       (some(_), none) => check_rim(drawn, run, :below)
       (none, some(_)) => check_rim(drawn, run, :above)
@@ -73,7 +78,7 @@ fn gear_at_end(drawn: Sketch, run: Run, side: Side, edit used_sides: Set<(Size, 
       if not used_sides.add((gear, side)) { fail Mistake { problem: :two_columns, position } }
       gear
     }
-    :shaft => fail Mistake { problem: :bar_hits_shaft, position }
+    :shaft if not run.is_chain() => fail Mistake { problem: :bar_hits_shaft, position }
     else => none
   }
 }
@@ -89,6 +94,26 @@ fn check_rim(drawn: Sketch, run: Run, side: Side) {
   }
 }
 
+fn Run.is_chain(self) -> Bool { @marks.any(mark => mark != :bar) }
+
+// A chain may have bars above and below it, which are its sprockets.
+fn Run.coupling(self) -> Coupling {
+  first = @marks.find_where(mark => mark != :bar) else return :mesh
+  last = @marks.find_last_where(mark => mark != :bar) else panic("there's a first")
+
+  var coupling = Coupling.chain
+  for at in first..=last {
+    position = moved(@top, at)
+    if @marks[at] == :bar { fail Mistake { problem: :bar_in_chain, position } }
+    if @marks[at] == :cross {
+      if coupling == :crossed_chain { fail Mistake { problem: :crossed_twice, position } }
+      coupling = :crossed_chain
+    }
+  }
+
+  coupling
+}
+
 fn Run.end(self, side: Side) -> Position {
   match side {
     :above => @top
@@ -96,7 +121,7 @@ fn Run.end(self, side: Side) -> Position {
   }
 }
 
-fn is_upright(cell: Cell) -> Bool { cell is :bar }
+fn is_upright(cell: Cell) -> Bool { cell is :bar | :dots | :cross }
 
 fn moved(position: Position, lines: Int, columns: Int = 0) -> Position {
   Position { line: position.line + lines, column: position.column + columns }

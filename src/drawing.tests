@@ -59,3 +59,32 @@ test "a bar that makes no sense is pointed out" {
   expect summary(["motor -120-", "       | |", "a     -8-9-"]) == "two_columns 2:10"
   expect summary(["motor -12-", "a     -36-"]) == "stacked_counts 2:8"
 }
+
+test "dots are a chain, with or without bars, and an x crosses it" {
+  expect summary([
+    "motor --12---10---8--",
+    "        :    |    :",
+    "        :    :    x",
+    "        :    |    :",
+    "a     --36---20---9--",
+  ]) == "12 chain 36, 10 chain 20, 8 crossed_chain 9"
+}
+
+test "a chain can pass a shaft, or take in a sprocket on it" {
+  expect summary([
+    "motor --12---10--",
+    "        :    :",
+    "a     --:----15--",
+    "        :    :",
+    "b     --36---20--",
+  ]) == "12 chain 36, 10 chain 15, 15 chain 20"
+}
+
+test "a chain that makes no sense is pointed out" {
+  expect summary(["motor -12-", "       :", "       :"]) == "loose_chain 3:8"
+  expect summary(["motor -12-", "", "       :", "a     -36-"]) == "loose_chain 3:8"
+  expect summary(["motor -12-", "       :", "a ------"]) == "loose_chain 2:8"
+  expect summary(["motor -12:36-"]) == "loose_chain 1:10"
+  expect summary(["motor 1-", "      :", "      |", "      :", "a     2-"]) == "bar_in_chain 3:7"
+  expect summary(["motor 1-", "      x", "      X", "a     2-"]) == "crossed_twice 3:7"
+}

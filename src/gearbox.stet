@@ -13,6 +13,7 @@ pub data Gear { part: Size, teeth: Positive, position: Position }
 pub table Coupling | reverses: Bool {
   mesh             | true
   chain            | false
+  crossed_chain    | true
 }
 
 // Two gears that have to turn together. Either one can drive the other.

@@ -17,6 +17,9 @@ pub table Problem | message: Str {
   near_miss       | "this bar just misses another gear, so line them up or move them apart"
   two_columns     | "this gear already has something on this side, in another column"
   stacked_counts  | "leave a line between two tooth counts, for their bars"
+  loose_chain     | "this chain needs a tooth count at each end (it passes a shaft as --:--)"
+  bar_in_chain    | "a chain can have bars only at its ends, where they're part of its sprockets"
+  crossed_twice   | "a chain can be crossed only once"
 }
 
 pub data Mistake { problem: Problem, position: Position }

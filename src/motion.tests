@@ -11,9 +11,10 @@ fn speeds(parts: Size, links: [Link], motor: Size = 0) -> Text {
   words.join(" ")
 }
 
-test "a mesh reverses, and a chain doesn't" {
+test "a mesh reverses, and a chain doesn't unless it's crossed" {
   expect speeds(2, [link(:mesh, (0, 12), (1, 36))]) == "1 -1/3"
   expect speeds(2, [link(:chain, (0, 12), (1, 36))]) == "1 1/3"
+  expect speeds(2, [link(:crossed_chain, (0, 12), (1, 36))]) == "1 -1/3"
 }
 
 test "stages multiply, whichever shaft has the motor" {

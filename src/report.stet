@@ -51,6 +51,7 @@ fn link_cells(gearbox: Gearbox, link: Link) -> List<Text> {
   verb = match link.coupling {
     :mesh => "meshes with"
     :chain => "is chained to"
+    :crossed_chain => "is cross-chained to"
   }
 
   [gear_name(gearbox, link.from), verb, gear_name(gearbox, link.to)]

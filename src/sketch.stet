@@ -6,7 +6,7 @@ import ./gearbox { Gear, Part, Position }
 import ./mistakes { Mistake, Problem }
 
 // What one character of the drawing is. Each digit of a tooth count is its gear.
-pub type Cell = blank | shaft | gear(Size) | bar
+pub type Cell = blank | shaft | gear(Size) | bar | dots | cross
 
 pub type Sketch {
   pub readonly parts: List<Part> = [],
@@ -40,8 +40,8 @@ fn Sketch.add_line(edit self, line: Str) {
 
   var names = List<Word>(), shafts = List<Word>()
   for word in split_words(chars, @rows.size) {
-    if word.chars == ['|'] {
-      @mark(word.position, :bar)
+    if upright_mark(word.text()) is some(cell) {
+      @mark(word.position, cell)
     } else if unicode.is_letter(word.chars[0]) {
       check_name(word)
       names.push(word)
@@ -72,7 +72,7 @@ fn Sketch.add_shaft(edit self, name: Word, shaft: Word) {
 
       @mark(position, :gear(@gears.size - 1))
     } else {
-      @mark(position, :shaft)
+      @mark(position, if char == ':' { :dots } else { :shaft })
     }
   }
 }
@@ -94,6 +94,13 @@ fn split_words(chars: [Char], line: Int) -> List<Word> {
   words
 }
 
+table upright_mark(word: Str) -> Cell? {
+  "|"        => :bar
+  ":"        => :dots
+  "x" or "X" => :cross
+  else       => none
+}
+
 fn check_name(name: Word) {
   if name.chars.find_where(char => not is_name_char(char)) is some(at) {
     fail name.mistake(:bad_name, at)
@@ -111,6 +118,7 @@ fn check_shaft(shaft: Word) {
     match char {
       '-' | '=' => {}
       '0'..='9' => if not has_line { fail shaft.mistake(:count_alone, at) }
+      ':' if has_line => {}  // A chain that passes the shaft.
       '|' if has_line => fail shaft.mistake(:bar_in_shaft, at)
       else => fail shaft.mistake(:unknown_mark, at)
     }
