@@ -4,8 +4,11 @@ import ./fraction { Fraction, Positive }
 // A place in the drawing, counted from 1 as an editor does.
 pub data Position { line: Int, column: Int }
 
-// Something that turns as one piece.
-pub data Part { shaft: Text }
+// Something that turns as one piece: a shaft with the gears that are fixed to it, or a group of
+// joined gears that spins freely on that shaft. Nothing links a free group to its shaft.
+pub type Part = shaft(Text) | free(FreeGroup)
+
+pub data FreeGroup { shaft: Text, gears: List<Gear> } where gears.size > 0
 
 // A gear or a sprocket. `part` is an index into the gearbox's parts.
 pub data Gear { part: Size, teeth: Positive, position: Position }

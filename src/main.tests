@@ -3,11 +3,13 @@ import server/scenarios { CommandResult, run_command, start_command, write_file 
 
 const reducer: [u8] = embed "../examples/reducer.txt"
 const jammed: [u8] = embed "../examples/jammed.txt"
+const two_speed: [u8] = embed "../examples/two-speed.txt"
 
 fn with_tool(scene: fn()) {
   scenarios.run(main, autostart: false, () => {
     write_file("reducer", reducer)
     write_file("jammed", jammed)
+    write_file("two-speed", two_speed)
     scene()
   })
 }
@@ -52,6 +54,23 @@ test "a lock is reported with its gears, and exits with 1" with scenarios {
   with_tool(() => {
     expect run_command("jammed") == CommandResult { exit_code: 1, stdout }
   })
+}
+
+test "a free gear turns at its own speed, and doesn't lock its shaft" with scenarios {
+  stdout = """
+    Shaft                      Direction         Ratio  Speed
+    motor                      clockwise         1:1    1
+    output                     counterclockwise  3:1    1/3
+    free 24T on output [6,21]  counterclockwise  1:1    1
+    wheel                      counterclockwise  22:5   5/22
+
+    Gear                  Connection     Gear
+    12T on motor [3,13]   meshes with    36T on output [6,13]
+    24T on motor [3,21]   meshes with    free 24T on output [6,21]
+    15T on output [6,29]  is chained to  22T on wheel [9,29]
+
+    """
+  with_tool(() => { expect run_command("two-speed") == CommandResult { stdout } })
 }
 
 test "standard input, with a byte-order mark and a shaft that isn't driven" with scenarios {

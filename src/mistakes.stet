@@ -12,6 +12,8 @@ pub table Problem | message: Str {
   no_teeth        | "a gear needs at least one tooth"
   too_many_teeth  | "this tooth count is too large"
   bar_in_shaft    | "where a gear crosses its shaft, write its tooth count in place of the bar"
+  unpaired_paren  | "parentheses go in pairs around free gears, as in --(12)--"
+  empty_parens    | "there's no gear in these parentheses"
   stray_bar       | "this bar isn't above or below a tooth count"
   bar_hits_shaft  | "this bar runs into a shaft, where there's no tooth count"
   near_miss       | "this bar just misses another gear, so line them up or move them apart"

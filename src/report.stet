@@ -1,7 +1,7 @@
 // Words the results for people.
 import unicode
 import ./fraction { Fraction }
-import ./gearbox { Gear, Gearbox, Link }
+import ./gearbox { Gear, Gearbox, Link, Position }
 import ./motion { Lock, Motion, Movement, Route }
 
 pub data Report { text: Text, is_sound: Bool }
@@ -71,10 +71,22 @@ fn route_text(gearbox: Gearbox, route: Route) -> Text {
   text
 }
 
-fn part_name(gearbox: Gearbox, part: Size) -> Text { gearbox.parts[part].shaft }
+fn part_name(gearbox: Gearbox, part: Size) -> Text {
+  match gearbox.parts[part] {
+    :shaft(name) => name
+    :free(group) => {
+      sizes = group.gears.map(gear => "{gear.teeth}T").join("+")
+      "free {sizes} on {group.shaft} {position_text(group.gears[0].position)}"
+    }
+  }
+}
+
+fn gear_name(gearbox: Gearbox, gear: Gear) -> Text {
+  match gearbox.parts[gear.part] {
+    :shaft(name) => "{gear.teeth}T on {name} {position_text(gear.position)}"
+    :free(group) => "free {gear.teeth}T on {group.shaft} {position_text(gear.position)}"
+  }
+}
 
 // The line and column tell apart two gears of one size on one shaft.
-fn gear_name(gearbox: Gearbox, gear: Gear) -> Text {
-  shaft = gearbox.parts[gear.part].shaft
-  "{gear.teeth}T on {shaft} [{gear.position.line},{gear.position.column}]"
-}
+fn position_text(position: Position) -> Text { "[{position.line},{position.column}]" }

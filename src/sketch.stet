@@ -2,7 +2,7 @@
 // left for the module drawing.
 import unicode
 import ./fraction { Positive }
-import ./gearbox { Gear, Part, Position }
+import ./gearbox { FreeGroup, Gear, Part, Position }
 import ./mistakes { Mistake, Problem }
 
 // What one character of the drawing is. Each digit of a tooth count is its gear.
@@ -59,22 +59,36 @@ fn Sketch.add_line(edit self, line: Str) {
 
 fn Sketch.add_shaft(edit self, name: Word, shaft: Word) {
   if @find_shaft(name.text()) is not none { fail name.mistake(:repeated_name) }
-  part = @parts.size
-  @parts.push(Part { shaft: name.text() })
-  @shafts_by_name[unicode.name_key(name.text())] = part
+  shaft_part = @parts.size
+  @parts.push(:shaft(name.text()))
+  @shafts_by_name[unicode.name_key(name.text())] = shaft_part
 
+  // Where the open parenthesis is, and the gears since. They become the next part when it closes.
+  var opened_at: Size? = none, free_gears = List<Gear>()
   for at, char in shaft.chars {
     position = shaft.position_of(at)
-    if char.is_digit() {
-      if at == 0 or not shaft.chars[at - 1].is_digit() {
-        @gears.push(Gear { part, teeth: read_teeth(shaft, at), position })
-      }
-
-      @mark(position, :gear(@gears.size - 1))
-    } else {
-      @mark(position, if char == ':' { :dots } else { :shaft })
+    if char == '(' {
+      if opened_at is not none { fail shaft.mistake(:unpaired_paren, at) }
+      opened_at = at
+    } else if char == ')' {
+      if opened_at.take() is none { fail shaft.mistake(:unpaired_paren, at) }
+      if free_gears.is_empty() { fail shaft.mistake(:empty_parens, at) }
+      @parts.push(:free(FreeGroup { shaft: name.text(), gears: replace(edit free_gears, []) }))
+    } else if starts_count(shaft, at) {
+      part = if opened_at is none { shaft_part } else { @parts.size }
+      gear = Gear { part, teeth: read_teeth(shaft, at), position }
+      @gears.push(gear)
+      if opened_at is not none { free_gears.push(gear) }
     }
+
+    @mark(position, match char {
+      '0'..='9' => :gear(@gears.size - 1)
+      ':' => :dots
+      else => :shaft
+    })
   }
+
+  if opened_at is some(at) { fail shaft.mistake(:unpaired_paren, at) }
 }
 
 fn Sketch.mark(edit self, position: Position, cell: Cell) {
@@ -117,12 +131,16 @@ fn check_shaft(shaft: Word) {
   for at, char in shaft.chars {
     match char {
       '-' | '=' => {}
-      '0'..='9' => if not has_line { fail shaft.mistake(:count_alone, at) }
+      '0'..='9' | '(' | ')' => if not has_line { fail shaft.mistake(:count_alone, at) }
       ':' if has_line => {}  // A chain that passes the shaft.
       '|' if has_line => fail shaft.mistake(:bar_in_shaft, at)
       else => fail shaft.mistake(:unknown_mark, at)
     }
   }
+}
+
+fn starts_count(shaft: Word, at: Size) -> Bool {
+  shaft.chars[at].is_digit() and (at == 0 or not shaft.chars[at - 1].is_digit())
 }
 
 fn read_teeth(shaft: Word, start: Size) -> Positive {

@@ -5,7 +5,12 @@ fn summary(text: Str) -> Text {
   }
 
   gears = sketch.gears.map(gear => {
-    "{sketch.parts[gear.part].shaft} {gear.teeth} {gear.position.line}:{gear.position.column}"
+    part = match sketch.parts[gear.part] {
+      :shaft(name) => "{name}"
+      :free(group) => "{group.shaft}({group.gears.map(free => "{free.teeth}").join("+")})"
+    }
+
+    "{part} {gear.teeth} {gear.position.line}:{gear.position.column}"
   })
 
   gears.join(", ")
@@ -48,4 +53,17 @@ test "a mistake in a line is pointed out" {
   expect summary("a --0--") == "no_teeth 1:5"
   expect summary("a --9223372036854775808--") == "too_many_teeth 1:5"
   expect summary("a --|12--") == "bar_in_shaft 1:5"
+}
+
+test "gears in parentheses are joined to each other, and not to their shaft" {
+  expect summary("a -1-(2)-3-(4-5)(6)-7")
+    == "a 1 1:4, a(2) 2 1:7, a 3 1:10, a(4+5) 4 1:13, a(4+5) 5 1:15, a(6) 6 1:18, a 7 1:21"
+}
+
+test "parentheses have to pair up around a gear" {
+  expect summary("a --(12--") == "unpaired_paren 1:5"
+  expect summary("a --12)--") == "unpaired_paren 1:7"
+  expect summary("a --((12))--") == "unpaired_paren 1:6"
+  expect summary("a --(-)--") == "empty_parens 1:7"
+  expect summary("a (12)") == "count_alone 1:3"
 }
