@@ -8,7 +8,13 @@ pub type Positive = Int where it > 0
 pub type Fraction { pub readonly numerator: Integer, pub readonly denominator: Integer }
 
 pub fn Fraction.new(numerator: NonZero, denominator: Positive = 1) -> Fraction {
-  (top, bottom) = cancel(Integer.from_int(numerator), Integer.from_int(denominator))
+  Fraction.of(Integer.from_int(numerator), Integer.from_int(denominator))
+}
+
+pub fn Fraction.of(numerator: Integer, denominator: Integer) -> Fraction {
+  require not numerator.is_zero(), not denominator.is_zero(), not denominator.negative
+
+  (top, bottom) = cancel(numerator, denominator)
   Fraction { numerator: top, denominator: bottom }
 }
 

@@ -1,11 +1,12 @@
-// gearbox [FILE]
+// gearbox [OPTIONS] [FILE]
 //
 // Reads a drawing of a gearbox, and prints how its shafts turn. README.md describes the drawings.
 import cli
 import io
+import ./amount { Amount }
 import ./drawing
 import ./mistakes { Mistake, NoMotor }
-import ./report
+import ./report { Setup }
 
 const exit_unsound: u8 = 1
 const exit_bad_input: u8 = 2
@@ -14,9 +15,13 @@ const exit_output_lost: u8 = 3
 // Works out the speeds and directions in a gearbox that's drawn in text, and finds loops that lock.
 data Options {
   file: cli.FileOrDash?,  // the drawing, or standard input if it's left out
+  rpm: Amount?,           // the motor's speed, in turns a minute
+  ccw: Bool,              // the motor turns counterclockwise
 }
 
-Options is cli.Cli { file as "FILE" }
+Options is cli.Cli { file as "FILE", rpm as "--rpm N" }
+
+fn Options.setup(self) -> Setup { Setup { rpm: @rpm?.value, is_counterclockwise: @ccw } }
 
 fn main() -> u8 {
   options = cli.read<Options>("gearbox") catch e { return cli.report(e) }
@@ -33,7 +38,7 @@ fn main() -> u8 {
     }
   }
 
-  findings = report.describe(gearbox)
+  findings = report.describe(gearbox, options.setup())
   io.with_stdout(print => print(findings.text)) catch e {
     return io.report(exit_output_lost, "gearbox: the output is incomplete: {e}")
   }

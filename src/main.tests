@@ -20,10 +20,10 @@ fn refusal(message: Str) -> CommandResult {
 
 test "a reducer" with scenarios {
   stdout = """
-    Shaft   Direction         Ratio  Speed
-    motor   clockwise         1:1    1
-    middle  counterclockwise  3:1    1/3
-    wheel   clockwise         60:7   7/60
+    Shaft   Direction         Ratio                  Speed
+    motor   clockwise         1:1                    1
+    middle  counterclockwise  3:1                    1/3
+    wheel   clockwise         60:7 (about 8.5714:1)  7/60
 
     Gear                  Connection   Gear
     12T on motor [3,12]   meshes with  36T on middle [7,12]
@@ -31,6 +31,20 @@ test "a reducer" with scenarios {
 
     """
   with_tool(() => { expect run_command("reducer") == CommandResult { stdout } })
+}
+
+test "the motor's speed and direction can be given" with scenarios {
+  speeds = """
+    Shaft   Direction         Ratio                  Speed
+    motor   counterclockwise  1:1                    100 rpm
+    middle  clockwise         3:1                    100/3 rpm (about 33.3333)
+    wheel   counterclockwise  60:7 (about 8.5714:1)  35/3 rpm (about 11.6667)
+
+    """
+  with_tool(() => {
+    expect run_command("reducer --rpm 100 --ccw").stdout.starts_with(speeds)
+    expect run_command("reducer --rpm 0").exit_code == 2
+  })
 }
 
 test "a lock is reported with its gears, and exits with 1" with scenarios {
@@ -58,11 +72,11 @@ test "a lock is reported with its gears, and exits with 1" with scenarios {
 
 test "a free gear turns at its own speed, and doesn't lock its shaft" with scenarios {
   stdout = """
-    Shaft                      Direction         Ratio  Speed
-    motor                      clockwise         1:1    1
-    output                     counterclockwise  3:1    1/3
-    free 24T on output [6,21]  counterclockwise  1:1    1
-    wheel                      counterclockwise  22:5   5/22
+    Shaft                      Direction         Ratio         Speed
+    motor                      clockwise         1:1           1
+    output                     counterclockwise  3:1           1/3
+    free 24T on output [6,21]  counterclockwise  1:1           1
+    wheel                      counterclockwise  22:5 (4.4:1)  5/22
 
     Gear                  Connection     Gear
     12T on motor [3,13]   meshes with    36T on output [6,13]

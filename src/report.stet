@@ -1,31 +1,39 @@
 // Words the results for people.
 import unicode
+import ./amount
 import ./fraction { Fraction }
 import ./gearbox { Gear, Gearbox, Link, Position }
 import ./motion { Lock, Motion, Movement, Route }
 
+// What a drawing doesn't say about its motor.
+pub data Setup { rpm: Fraction? = none, is_counterclockwise: Bool = false }
+
 pub data Report { text: Text, is_sound: Bool }
 
-pub fn describe(gearbox: Gearbox) -> Report {
+pub fn describe(gearbox: Gearbox, setup: Setup) -> Report {
   solved = motion.solve(gearbox)
-  var sections: List<Text> = [speed_table(gearbox, solved)]
+  var sections: List<Text> = [speed_table(gearbox, solved, setup)]
   if not gearbox.links.is_empty() { sections.push(link_table(gearbox)) }
   for lock in solved.locks { sections.push(lock_text(gearbox, lock)) }
   Report { text: sections.join("\n"), is_sound: solved.locks.is_empty() }
 }
 
-fn speed_table(gearbox: Gearbox, solved: Motion) -> Text {
+fn speed_table(gearbox: Gearbox, solved: Motion, setup: Setup) -> Text {
   var rows: List<List<Text>> = [["Shaft", "Direction", "Ratio", "Speed"]]
   for part, movement in solved.movements {
-    rows.push([part_name(gearbox, part)] + movement_cells(movement))
+    rows.push([part_name(gearbox, part)] + movement_cells(movement, setup))
   }
 
   unicode.format_table(rows, [])
 }
 
-fn movement_cells(movement: Movement) -> List<Text> {
+fn movement_cells(movement: Movement, setup: Setup) -> List<Text> {
   match movement {
-    :driven(speed) => [direction(speed), ratio_text(speed), "{speed.abs()}"]
+    :driven(speed) => [
+      direction(if setup.is_counterclockwise { speed.times(Fraction(-1)) } else { speed }),
+      ratio_text(speed),
+      speed_text(speed, setup.rpm),
+    ]
     :not_driven => ["not driven"]
     :locked => ["locked"]
   }
@@ -38,7 +46,19 @@ fn direction(speed: Fraction) -> Str {
 // The motor's turns come first, so 3:1 is a reduction.
 fn ratio_text(speed: Fraction) -> Text {
   ratio = speed.abs().inverse()
-  "{ratio.numerator}:{ratio.denominator}"
+  exact = "{ratio.numerator}:{ratio.denominator}"
+  if ratio.is_whole() or speed.is_whole() { return exact }
+
+  match amount.to_decimal(ratio) {
+    :exact(digits) => "{exact} ({digits}:1)"
+    :rounded(digits) => "{exact} (about {digits}:1)"
+    :too_small => exact
+  }
+}
+
+fn speed_text(speed: Fraction, motor_rpm: Fraction?) -> Text {
+  rpm = motor_rpm else return "{speed.abs()}"
+  amount.with_unit(speed.abs().times(rpm), " rpm")
 }
 
 fn link_table(gearbox: Gearbox) -> Text {
