@@ -24,7 +24,7 @@ pub Amount is FromText {
 }
 
 // A short decimal if that's exact, or else a fraction.
-fn exact_text(value: Fraction) -> Text {
+pub fn exact_text(value: Fraction) -> Text {
   if to_decimal(value) is :exact(digits) { digits } else { "{value}" }
 }
 

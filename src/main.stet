@@ -5,23 +5,36 @@ import cli
 import io
 import ./amount { Amount }
 import ./drawing
+import ./fraction { Fraction }
 import ./mistakes { Mistake, NoMotor }
 import ./report { Setup }
+import ./spacing { ToothSize }
 
 const exit_unsound: u8 = 1
 const exit_bad_input: u8 = 2
 const exit_output_lost: u8 = 3
 
-// Works out the speeds and directions in a gearbox that's drawn in text, and finds loops that lock.
+// Works out speeds, directions and spacings in a gearbox that's drawn in text, and finds locks.
 data Options {
   file: cli.FileOrDash?,  // the drawing, or standard input if it's left out
   rpm: Amount?,           // the motor's speed, in turns a minute
   ccw: Bool,              // the motor turns counterclockwise
+  metric: Amount?,        // the gears' module, for spacings in millimeters (1 if it's left out)
+  dp: Amount?,            // the gears' diametral pitch, for spacings in inches
+} where metric is none or dp is none, "give --module or --dp, and not both"
+
+Options is cli.Cli {
+  file as "FILE", rpm as "--rpm N", metric as "--module N", dp as "--dp N"
 }
 
-Options is cli.Cli { file as "FILE", rpm as "--rpm N" }
+fn Options.setup(self) -> Setup {
+  tooth_size: ToothSize = match @dp {
+    some(pitch) => :diametral(pitch.value)
+    none => :metric(@metric?.value else Fraction(1))
+  }
 
-fn Options.setup(self) -> Setup { Setup { rpm: @rpm?.value, is_counterclockwise: @ccw } }
+  Setup { rpm: @rpm?.value, is_counterclockwise: @ccw, tooth_size }
+}
 
 fn main() -> u8 {
   options = cli.read<Options>("gearbox") catch e { return cli.report(e) }

@@ -25,9 +25,9 @@ test "a reducer" with scenarios {
     middle  counterclockwise  3:1                    1/3
     wheel   clockwise         60:7 (about 8.5714:1)  7/60
 
-    Gear                  Connection   Gear
-    12T on motor [3,12]   meshes with  36T on middle [7,12]
-    14T on middle [7,19]  meshes with  40T on wheel [11,19]
+    Gear                  Connection   Gear                  Shaft spacing (module 1)
+    12T on motor [3,12]   meshes with  36T on middle [7,12]  24 mm
+    14T on middle [7,19]  meshes with  40T on wheel [11,19]  27 mm
 
     """
   with_tool(() => { expect run_command("reducer") == CommandResult { stdout } })
@@ -53,9 +53,9 @@ test "a lock is reported with its gears, and exits with 1" with scenarios {
     motor  locked
     wheel  locked
 
-    Gear                 Connection   Gear
-    12T on motor [3,12]  meshes with  36T on wheel [6,12]
-    24T on motor [3,19]  meshes with  24T on wheel [6,19]
+    Gear                 Connection   Gear                 Shaft spacing (module 1)
+    12T on motor [3,12]  meshes with  36T on wheel [6,12]  24 mm
+    24T on motor [3,19]  meshes with  24T on wheel [6,19]  24 mm
 
     LOCKED: a loop demands two different speeds from wheel.
       For each clockwise turn of motor, it has to turn
@@ -78,13 +78,52 @@ test "a free gear turns at its own speed, and doesn't lock its shaft" with scena
     free 24T on output [6,21]  counterclockwise  1:1           1
     wheel                      counterclockwise  22:5 (4.4:1)  5/22
 
-    Gear                  Connection     Gear
-    12T on motor [3,13]   meshes with    36T on output [6,13]
-    24T on motor [3,21]   meshes with    free 24T on output [6,21]
-    15T on output [6,29]  is chained to  22T on wheel [9,29]
+    Gear                  Connection     Gear                       Shaft spacing (module 1)
+    12T on motor [3,13]   meshes with    36T on output [6,13]       24 mm
+    24T on motor [3,21]   meshes with    free 24T on output [6,21]  24 mm
+    15T on output [6,29]  is chained to  22T on wheel [9,29]        depends on the chain
 
     """
   with_tool(() => { expect run_command("two-speed") == CommandResult { stdout } })
+}
+
+test "the tooth size is a module or a diametral pitch" with scenarios {
+  with_tool(() => {
+    metric = run_command("reducer --module 0.8").stdout
+    expect metric.contains("(module 0.8)\n") and metric.ends_with("  21.6 mm\n")
+    diametral = run_command("reducer --dp 24").stdout
+    expect diametral.contains("(24 DP)\n") and diametral.ends_with("  1.125 in\n")
+    expect run_command("reducer --dp 24 --module 1")
+      == refusal("give --module or --dp, and not both (see --help)")
+  })
+}
+
+test "shafts in line need the same spacing, and exit with 1 if they can't have it" with scenarios {
+  input = """
+    motor --12--   --41-- wheel
+            |        |
+    lay   -(36-------8)--
+    """
+  stdout = """
+    Shaft                     Direction         Ratio             Speed
+    motor                     clockwise         1:1               1
+    wheel                     clockwise         123:8 (15.375:1)  8/123
+    lay                       not driven
+    free 36T+8T on lay [3,9]  counterclockwise  3:1               1/3
+
+    Gear                 Connection   Gear                   Shaft spacing (module 1)
+    12T on motor [1,9]   meshes with  free 36T on lay [3,9]  24 mm
+    41T on wheel [1,18]  meshes with  free 8T on lay [3,18]  24.5 mm
+
+    DOESN'T FIT: two meshes need different spacings between the same two lines.
+      24 mm, where 12T on motor [1,9] meshes with free 36T on lay [3,9]
+      24.5 mm, where 41T on wheel [1,18] meshes with free 8T on lay [3,18]
+
+    """
+  with_tool(() => {
+    expect run_command("", input: input) == CommandResult { exit_code: 1, stdout }
+    expect run_command("", input: input.replace("41", "40")).exit_code == 0
+  })
 }
 
 test "standard input, with a byte-order mark and a shaft that isn't driven" with scenarios {

@@ -4,18 +4,25 @@ import ./amount
 import ./fraction { Fraction }
 import ./gearbox { Gear, Gearbox, Link, Position }
 import ./motion { Lock, Motion, Movement, Route }
+import ./spacing { Misfit, ToothSize }
 
-// What a drawing doesn't say about its motor.
-pub data Setup { rpm: Fraction? = none, is_counterclockwise: Bool = false }
+// What a drawing doesn't say about its motor and gears.
+pub data Setup { rpm: Fraction?, is_counterclockwise: Bool, tooth_size: ToothSize }
 
 pub data Report { text: Text, is_sound: Bool }
 
 pub fn describe(gearbox: Gearbox, setup: Setup) -> Report {
   solved = motion.solve(gearbox)
+  misfits = spacing.find_misfits(gearbox.links)
+
   var sections: List<Text> = [speed_table(gearbox, solved, setup)]
-  if not gearbox.links.is_empty() { sections.push(link_table(gearbox)) }
+  if not gearbox.links.is_empty() { sections.push(link_table(gearbox, setup.tooth_size)) }
   for lock in solved.locks { sections.push(lock_text(gearbox, lock)) }
-  Report { text: sections.join("\n"), is_sound: solved.locks.is_empty() }
+  for misfit in misfits {
+    sections.push(misfit_text(gearbox, misfit, setup.tooth_size))
+  }
+
+  Report { text: sections.join("\n"), is_sound: solved.locks.is_empty() and misfits.is_empty() }
 }
 
 fn speed_table(gearbox: Gearbox, solved: Motion, setup: Setup) -> Text {
@@ -61,10 +68,25 @@ fn speed_text(speed: Fraction, motor_rpm: Fraction?) -> Text {
   amount.with_unit(speed.abs().times(rpm), " rpm")
 }
 
-fn link_table(gearbox: Gearbox) -> Text {
-  var rows: List<List<Text>> = [["Gear", "Connection", "Gear"]]
-  for link in gearbox.links { rows.push(link_cells(gearbox, link)) }
+fn link_table(gearbox: Gearbox, size: ToothSize) -> Text {
+  size_text = match size {
+    :metric(value) => "module {amount.exact_text(value)}"
+    :diametral(value) => "{amount.exact_text(value)} DP"
+  }
+
+  var rows: List<List<Text>> = [["Gear", "Connection", "Gear", "Shaft spacing ({size_text})"]]
+  for link in gearbox.links {
+    rows.push(link_cells(gearbox, link) + [spacing_text(link, size)])
+  }
+
   unicode.format_table(rows, [])
+}
+
+fn spacing_text(link: Link, size: ToothSize) -> Text {
+  match link.coupling {
+    :mesh => amount.with_unit(spacing.center_distance(link, size), " {size.unit()}")
+    :chain | :crossed_chain => "depends on the chain"
+  }
 }
 
 fn link_cells(gearbox: Gearbox, link: Link) -> List<Text> {
@@ -77,6 +99,8 @@ fn link_cells(gearbox: Gearbox, link: Link) -> List<Text> {
   [gear_name(gearbox, link.from), verb, gear_name(gearbox, link.to)]
 }
 
+fn link_text(gearbox: Gearbox, link: Link) -> Text { link_cells(gearbox, link).join(" ") }
+
 fn lock_text(gearbox: Gearbox, lock: Lock) -> Text {
   meeting = part_name(gearbox, lock.meeting)
   "LOCKED: a loop demands two different speeds from {meeting}.\n"
@@ -87,7 +111,16 @@ fn lock_text(gearbox: Gearbox, lock: Lock) -> Text {
 
 fn route_text(gearbox: Gearbox, route: Route) -> Text {
   var text = "{route.speed.abs()} {direction(route.speed)}, because\n"
-  for link in route.links { text.add("    {link_cells(gearbox, link).join(" ")}\n") }
+  for link in route.links { text.add("    {link_text(gearbox, link)}\n") }
+  text
+}
+
+fn misfit_text(gearbox: Gearbox, misfit: Misfit, size: ToothSize) -> Text {
+  var text = "DOESN'T FIT: two meshes need different spacings between the same two lines.\n"
+  for link in [misfit.first, misfit.second] {
+    text.add("  {spacing_text(link, size)}, where {link_text(gearbox, link)}\n")
+  }
+
   text
 }
 

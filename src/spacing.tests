@@ -1,0 +1,30 @@
+import ./samples { link }
+
+test "the spacing is half the sum of the two diameters" {
+  mesh = link(:mesh, (0, 12), (1, 35))
+  expect center_distance(mesh, :metric(Fraction(1))) == Fraction(47, 2)
+  expect center_distance(mesh, :metric(Fraction(4, 5))) == Fraction(94, 5)
+  expect center_distance(mesh, :diametral(Fraction(20))) == Fraction(47, 40)
+}
+
+test "the largest tooth counts don't overflow" {
+  most = Int.max_value()
+  mesh = link(:mesh, (0, most), (1, most))
+  expect center_distance(mesh, :metric(Fraction(1))) == Fraction(most)
+  expect find_misfits([mesh, link(:mesh, (0, most), (1, most - 1))]).size == 1
+}
+
+test "only meshes between the same two lines have to agree" {
+  first = link(:mesh, (0, 12), (1, 36))
+  fitting = [
+    first,
+    link(:mesh, (0, 24), (1, 24)),
+    link(:chain, (0, 10), (1, 10)),
+    link(:mesh, (1, 10), (2, 10)),
+  ]
+
+  expect find_misfits(fitting).is_empty()
+
+  second = link(:mesh, (1, 24), (0, 25))
+  expect find_misfits(fitting[..] + [second]) == [Misfit { first, second }]
+}
