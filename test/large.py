@@ -1,0 +1,65 @@
+#!/usr/bin/env python3
+"""Runs the built program, $PROGRAM, on gearboxes far larger than anyone would draw by hand."""
+import os
+import random
+import subprocess
+from fractions import Fraction
+
+
+def run(lines):
+    result = subprocess.run(
+        [os.environ["PROGRAM"]], input="\n".join(lines), capture_output=True, text=True, timeout=60
+    )
+    assert result.stderr == "", result.stderr
+    return result.returncode, result.stdout
+
+
+def long_train(stages, is_looped=False):
+    """Returns a drawing of a compound train, and each shaft's speed by Python's own fractions."""
+    rng = random.Random(1)
+    lines, speeds, driver = [], [Fraction(1)], None
+    for shaft in range(stages + 1):
+        follower, next_driver = rng.randint(10, 40), rng.randint(41, 99)
+        if driver:
+            speeds.append(-speeds[-1] * driver / follower)
+        driver = next_driver
+
+        left, right = (follower, driver) if shaft % 2 else (driver, follower)
+        chain = "--" if not is_looped else "10" if shaft in (0, stages) else ":-"
+        lines.append(f"{f's{shaft}' if shaft else 'motor':8}-{left}-{right}-{chain}-")
+        if shaft < stages:
+            lines.append(" " * 9 + ("   |  " if shaft % 2 else "|     ") + ":" * is_looped)
+    return lines, speeds
+
+
+def test_long_train():
+    lines, speeds = long_train(2000)
+    code, output = run(lines)
+    rows = output.split("\n\n")[0].splitlines()[1:]
+    assert code == 0 and len(rows) == len(speeds)
+    for row, speed in zip(rows, speeds):
+        cells = row.split()
+        assert cells[1] == ("clockwise" if speed > 0 else "counterclockwise"), row
+        assert cells[2] == f"{speed.denominator}:{abs(speed.numerator)}", row
+        assert cells[-1] == str(abs(speed)), row
+
+
+def test_long_loop():
+    code, output = run(long_train(2000, is_looped=True)[0])
+    [_, lock] = output.split("LOCKED")
+    assert code == 1 and lock.count("meshes with") == 2000 and lock.count("is chained to") == 1
+
+
+def test_many_locks():
+    count = 50_000
+    code, output = run([
+        "motor -12" + "-24" * count,
+        "       |" + "  |" * count,
+        "wheel -36" + "-24" * count,
+    ])
+    assert code == 1 and output.count("LOCKED") == count
+
+
+test_long_train()
+test_long_loop()
+test_many_locks()
