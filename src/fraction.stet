@@ -6,13 +6,26 @@ pub type Positive = Int where it > 0
 
 // A fraction in lowest terms. It's never zero, so it can always be divided by.
 pub type Fraction { pub readonly numerator: Integer, pub readonly denominator: Integer }
+  claim @numerator.value() != 0, @denominator.value() > 0
+
+pub spec fn Fraction.top(self) -> Int { @numerator.value() }
+
+pub spec fn Fraction.bottom(self) -> Int { @denominator.value() }
+
+// The fraction's value is exactly `over / under`.
+pub spec fn Fraction.equals(self, over: Int, under: Int) -> Bool {
+  @top() * under == over * @bottom()
+}
 
 pub fn Fraction.new(numerator: NonZero, denominator: Positive = 1) -> Fraction {
+  claim result.equals(numerator, denominator)
+
   Fraction.of(Integer.from_int(numerator), Integer.from_int(denominator))
 }
 
 pub fn Fraction.of(numerator: Integer, denominator: Integer) -> Fraction {
   require not numerator.is_zero(), not denominator.is_zero(), not denominator.negative
+  claim result.equals(numerator.value(), denominator.value())
 
   (top, bottom) = cancel(numerator, denominator)
   Fraction { numerator: top, denominator: bottom }
@@ -20,17 +33,25 @@ pub fn Fraction.of(numerator: Integer, denominator: Integer) -> Fraction {
 
 // Divides two numbers by their greatest common factor.
 fn cancel(top: Integer, bottom: Integer) -> (Integer, Integer) {
+  claim result.0.value() * bottom.value() == top.value() * result.1.value()
+  claim (result.0.value() == 0) == (top.value() == 0)
+  claim if bottom.value() > 0 { result.1.value() > 0 }
+
   factor = top.magnitude.gcd(bottom.magnitude).to_integer()
   (divide_exactly(top, factor), divide_exactly(bottom, factor))
 }
 
 fn divide_exactly(number: Integer, factor: Integer) -> Integer {
+  claim factor.value() != 0 and result.value() * factor.value() == number.value()
+
   division = number.div_rem_truncated(factor) else panic("a common factor isn't zero")
   if not division.remainder.is_zero() { panic("a common factor leaves no remainder") }
   division.quotient
 }
 
 pub fn Fraction.times(self, other: Fraction) -> Fraction {
+  claim result.equals(@top() * other.top(), @bottom() * other.bottom())
+
   // Canceling crosswise first is quick when one fraction is small, as a pair of gears is.
   (top, other_bottom) = cancel(@numerator, other.denominator)
   (other_top, bottom) = cancel(other.numerator, @denominator)
@@ -38,6 +59,8 @@ pub fn Fraction.times(self, other: Fraction) -> Fraction {
 }
 
 pub fn Fraction.inverse(self) -> Fraction {
+  claim result.equals(@bottom(), @top())
+
   if @is_negative() {
     Fraction { numerator: @denominator.neg(), denominator: @numerator.neg() }
   } else {
@@ -46,10 +69,16 @@ pub fn Fraction.inverse(self) -> Fraction {
 }
 
 pub fn Fraction.abs(self) -> Fraction {
+  claim result.equals(max(@top(), -@top()), @bottom())
+
   Fraction { numerator: @numerator.abs(), denominator: @denominator }
 }
 
-pub fn Fraction.is_negative(self) -> Bool { @numerator.negative }
+pub fn Fraction.is_negative(self) -> Bool {
+  claim result == (@top() < 0)
+
+  @numerator.negative
+}
 
 pub fn Fraction.is_whole(self) -> Bool { @denominator.to_int() == 1 }
 
@@ -57,4 +86,13 @@ pub Fraction is Shown {
   fn text(self) -> Text {
     if @is_whole() { "{@numerator}" } else { "{@numerator}/{@denominator}" }
   }
+}
+
+// A factor can be written in any terms, and not just its lowest.
+pub proof fn product_equals(a: Fraction, over: Int, under: Int, b: Fraction, product: Fraction) {
+  require a.equals(over, under), product.equals(a.top() * b.top(), a.bottom() * b.bottom())
+  claim product.equals(over * b.top(), under * b.bottom())
+
+  prove a.bottom() * (product.top() * under * b.bottom())
+    == a.bottom() * (over * b.top() * product.bottom())
 }

@@ -17,23 +17,67 @@ pub fn ToothSize.unit(self) -> Str {
 
 // The distance between the centers of two meshing gears, in the tooth size's unit.
 pub fn center_distance(mesh: Link, size: ToothSize) -> Fraction {
+  // It's the sum of the two gears' radii.
+  spec total = mesh.from.teeth + mesh.to.teeth
+  claim match size {
+    :metric(millimeters) => result.equals(total * millimeters.top(), 2 * millimeters.bottom())
+    :diametral(pitch) => result.equals(total * pitch.bottom(), 2 * pitch.top())
+  }
+
   diameter_per_tooth = match size {
     :metric(millimeters) => millimeters
     :diametral(pitch) => pitch.inverse()
   }
 
   teeth = Integer.from_int(mesh.from.teeth).add_int(mesh.to.teeth)
-  Fraction.of(teeth, Integer.from_int(2)).times(diameter_per_tooth)
+  half_teeth = Fraction.of(teeth, Integer.from_int(2))
+  distance = half_teeth.times(diameter_per_tooth)
+  proof fraction.product_equals(half_teeth, total, 2, diameter_per_tooth, distance)
+  distance
 }
 
 // Two meshes that need different spacings between the same two lines of the drawing.
 pub data Misfit { first: Link, second: Link }
 
+spec fn clash(a: Link, b: Link) -> Bool {
+  a_lines = (a.from.position.line, a.to.position.line)
+  b_lines = (b.from.position.line, b.to.position.line)
+  a.coupling == :mesh
+    and b.coupling == :mesh
+    and (a_lines == b_lines or a_lines == (b_lines.1, b_lines.0))
+    and a.from.teeth + a.to.teeth != b.from.teeth + b.to.teeth
+}
+
 // Compares each mesh with the first one between its two lines. It goes by lines and not by parts,
 // since free gears and shafts that are drawn end to end all share one axis.
 pub fn find_misfits(links: [Link]) -> List<Misfit> {
+  // No clash is missed, and none is made up.
+  claim if result.is_empty() {
+    every a in links {
+      every b in links { not clash(a, b) }
+    }
+  }
+
+  claim every misfit in result {
+    links.has(misfit.first) and links.has(misfit.second) and clash(misfit.first, misfit.second)
+  }
+
   var first_meshes = Map<(Int, Int), Link>(), misfits = List<Misfit>()
-  for link in links {
+  for at, link in links {
+    invariant every lines, mesh in first_meshes {
+      links.has(mesh) and mesh.coupling == :mesh and lines_of(mesh) == lines
+    }
+
+    invariant every misfit in misfits {
+      links.has(misfit.first) and links.has(misfit.second) and clash(misfit.first, misfit.second)
+    }
+
+    invariant every seen in links[..at] {
+      if seen.coupling == :mesh and misfits.is_empty() {
+        first_meshes.get(lines_of(seen)) is some(mesh) and total_teeth(mesh) == total_teeth(seen)
+      }
+    }
+
     if link.coupling != :mesh { continue }
     first = first_meshes.get_or_insert(lines_of(link), link)
     if total_teeth(first) != total_teeth(link) { misfits.push(Misfit { first, second: link }) }
