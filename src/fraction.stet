@@ -80,6 +80,13 @@ pub fn Fraction.is_negative(self) -> Bool {
   @numerator.negative
 }
 
+// This is `==` with a proof, which can't rely on fractions being in lowest terms.
+pub fn Fraction.is_same(self, other: Fraction) -> Bool {
+  claim result == @equals(other.top(), other.bottom())
+
+  self == other or @numerator.mul(other.denominator).compare(other.numerator.mul(@denominator)) == 0
+}
+
 pub fn Fraction.is_whole(self) -> Bool { @denominator.to_int() == 1 }
 
 pub Fraction is Shown {

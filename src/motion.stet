@@ -2,6 +2,8 @@
 //
 // Parts that are linked, directly or through others, make a train. One part of each train is its
 // leader, and the speeds of the rest are given in turns for each turn of the leader.
+part proofs/motion
+
 import ./fraction { Fraction }
 import ./gearbox { Gearbox, Link }
 
@@ -20,12 +22,87 @@ pub data Motion { movements: List<Movement>, locks: List<Lock> }
 // A part's place in its train. It's `depth` links from the leader, and `via` is the last of those.
 data Place { leader: Size, speed: Fraction, depth: Int = 0, via: Link? = none }
 
+// How far someone tries to turn each part, in any one unit of angle.
+spec data Attempt { turns: List<Int> }
+
+// The law of gears: as many teeth pass on one side of a link as on the other, and only an uncrossed
+// chain keeps the direction. It's written apart from `Link.speed_factor`, so as to check that.
+spec fn obeys(link: Link, from_turns: Int, to_turns: Int) -> Bool {
+  sign = if link.coupling == :chain { 1 } else { -1 }
+  to_turns * link.to.teeth == sign * from_turns * link.from.teeth
+}
+
+// The same law for fractions, which are put over a common denominator.
+spec fn speeds_obey(link: Link, from: Fraction, to: Fraction) -> Bool {
+  obeys(link, from.top() * to.bottom(), to.top() * from.bottom())
+}
+
+spec fn is_possible(gearbox: Gearbox, attempt: Attempt) -> Bool {
+  attempt.turns.size == gearbox.parts.size and every link in gearbox.links {
+    obeys(link, attempt.turns[link.from.part], attempt.turns[link.to.part])
+  }
+}
+
+// A speed for each part. Since they're fractions, none is zero.
+spec data Speeds { of_part: List<Fraction> }
+
+spec fn all_turn(gearbox: Gearbox, movements: [Movement], speeds: Speeds) -> Bool {
+  movements.size == gearbox.parts.size
+    and speeds.of_part.size == gearbox.parts.size
+    and every link in gearbox.links {
+      movements[link.from.part] is :locked
+        or speeds_obey(link, speeds.of_part[link.from.part], speeds.of_part[link.to.part])
+    }
+}
+
 pub fn solve(gearbox: Gearbox) -> Motion {
+  claim result.movements.size == gearbox.parts.size
+  claim match result.movements[gearbox.motor] {
+    :driven(speed) => speed.equals(1, 1)
+    :not_driven => false
+    :locked => true
+  }
+
+  // No lock is missed: the speeds satisfy every link, and linked parts share their fate.
+  claim every link in gearbox.links {
+    match (result.movements[link.from.part], result.movements[link.to.part]) {
+      (:driven(from), :driven(to)) => speeds_obey(link, from, to)
+      (:not_driven, :not_driven) | (:locked, :locked) => true
+      else => false
+    }
+  }
+
+  // That goes for trains without the motor too: all that isn't locked can turn at once.
+  claim any speeds: Speeds { all_turn(gearbox, result.movements, speeds) }
+
+  // Nothing is made up: whatever is tried, a driven part turns at just that speed, and a locked
+  // part doesn't turn at all.
+  claim every attempt: Attempt {
+    if is_possible(gearbox, attempt) {
+      every part, movement in result.movements {
+        match movement {
+          :driven(speed) => speed.equals(attempt.turns[part], attempt.turns[gearbox.motor])
+          :not_driven => true
+          :locked => attempt.turns[part] == 0
+        }
+      }
+    }
+  }
+
+  claim result.locks.is_empty() == not result.movements.has(:locked)
+
   places = find_places(gearbox)
   conflicts = gearbox.links.filter(link => not agrees(link, places))
+  prove every link in conflicts { is_stuck(gearbox, places[link.from.part].leader) } by {
+    conflict_stops_leader(gearbox, link, places[link.from.part], places[link.to.part])
+  }
 
-  var is_locked = List.filled(gearbox.parts.size, false)
-  for link in conflicts { is_locked[places[link.from.part].leader] = true }
+  is_locked = locked_leaders(conflicts, places)
+  prove every part, place in places {
+    if is_locked[place.leader] { is_stuck(gearbox, part) }
+  } by {
+    stuck_with_leader(gearbox, part, place)
+  }
 
   movements = places.map(place => {
     if is_locked[place.leader] {
@@ -37,22 +114,57 @@ pub fn solve(gearbox: Gearbox) -> Motion {
     }
   })
 
+  prove all_turn(gearbox, movements, Speeds { of_part: places.map(place => place.speed) })
   Motion { movements, locks: conflicts.map(link => trace_lock(link, places)) }
+}
+
+// For each part, whether it leads a train that has a conflict.
+fn locked_leaders(conflicts: [Link], places: [Place]) -> List<Bool> {
+  claim result.size == places.size
+  claim every leader, is_locked in result {
+    is_locked == conflicts.any(link => places[link.from.part].leader == leader)
+  }
+
+  var is_locked = List.filled(places.size, false)
+  for link in conflicts { is_locked[places[link.from.part].leader] = true }
+  is_locked
 }
 
 // Whether a link's two gears can turn at the speeds that their parts have been given.
 fn agrees(link: Link, places: [Place]) -> Bool {
-  places[link.from.part].speed.times(link.speed_factor()) == places[link.to.part].speed
+  claim result == speeds_obey(link, places[link.from.part].speed, places[link.to.part].speed)
+
+  driver = places[link.from.part].speed
+  follower = places[link.to.part].speed
+  asked = pass_on(link, driver)
+  proof only_one_speed_obeys(link, driver, asked, follower)
+  asked.is_same(follower)
+}
+
+// The speed that a link gives its second gear, when the first has this one.
+fn pass_on(link: Link, speed: Fraction) -> Fraction {
+  claim speeds_obey(link, speed, result)
+
+  speed.times(link.speed_factor())
 }
 
 // Gives every part the speed that its shortest route from a leader asks for. The motor leads its
 // own train. The others are followed too, since they can lock without being driven.
 fn find_places(gearbox: Gearbox) -> List<Place> {
+  claim result.size == gearbox.parts.size
+  claim result[gearbox.motor].leader == gearbox.motor and result[gearbox.motor].speed.equals(1, 1)
+  claim every part, place in result { is_forced(gearbox, part, place) }
+  claim every link in gearbox.links { result[link.from.part].leader == result[link.to.part].leader }
+
   outgoing = outgoing_links(gearbox)
   var places = List<Place?>.filled(gearbox.parts.size, none)
-  follow_train(gearbox.motor, outgoing, edit places)
+  follow_train(gearbox, gearbox.motor, outgoing, edit places)
+  spec motor_place = places[gearbox.motor]
   for part in 0..gearbox.parts.size {
-    if places[part] is none { follow_train(part, outgoing, edit places) }
+    invariant are_forced(gearbox, places) and are_whole_trains(gearbox, places)
+    invariant places[gearbox.motor] == motor_place
+
+    if places[part] is none { follow_train(gearbox, part, outgoing, edit places) }
   }
 
   places.map(place => place else panic("every part leads a train or follows one"))
@@ -60,8 +172,13 @@ fn find_places(gearbox: Gearbox) -> List<Place> {
 
 // For each part, its links, turned so that they start from it.
 fn outgoing_links(gearbox: Gearbox) -> List<List<Link>> {
+  claim are_outgoing(gearbox, result)
+
   var outgoing = List.filled(gearbox.parts.size, List<Link>())
-  for link in gearbox.links {
+  for at, link in gearbox.links {
+    invariant start_from_their_parts(gearbox, outgoing)
+    invariant every done in gearbox.links[..at] { is_listed(done, outgoing) }
+
     outgoing[link.from.part].push(link)
     outgoing[link.to.part].push(link.flipped())
   }
@@ -69,19 +186,65 @@ fn outgoing_links(gearbox: Gearbox) -> List<List<Link>> {
   outgoing
 }
 
-fn follow_train(leader: Size, outgoing: [List<Link>], edit places: [Place?]) {
-  places[leader] = Place { leader, speed: Fraction(1) }
-  var waiting = Deque<Size>()
-  waiting.push_back(leader)
-  while waiting.pop_front() is some(part) {
-    driver = places[part] else panic("a part is placed before it waits")
-    for link in outgoing[part] {
-      if places[link.to.part] is not none { continue }
-      speed = driver.speed.times(link.speed_factor())
-      places[link.to.part] = Place { leader, speed, depth: driver.depth + 1, via: link }
-      waiting.push_back(link.to.part)
-    }
+// Places every part of a leader's train, nearest first.
+fn follow_train(gearbox: Gearbox, leader: Size, outgoing: [List<Link>], edit places: [Place?]) {
+  proved require are_outgoing(gearbox, outgoing)
+  proved require are_forced(gearbox, places), are_whole_trains(gearbox, places)
+  proved require leader < places.size, places[leader] is none
+  claim are_forced(gearbox, places), are_whole_trains(gearbox, places)
+  claim keeps_places(old places, places)
+  claim places[leader] is some(place) and place.leader == leader and place.speed.equals(1, 1)
+
+  start = Place { leader, speed: Fraction(1) }
+  proof leader_is_forced(gearbox, start)
+  places[leader] = start
+  spec leader_place = places[leader]
+
+  var train: List<Size> = [leader], done = 0
+  while done < train.size {
+    invariant 0 <= done <= train.size and are_forced(gearbox, places)
+    invariant places[leader] == leader_place
+    invariant has_grown(old places, places, train, leader)
+    invariant every part in train[..done] { has_placed(outgoing[part], places) }
+
+    part = train[done]
+    driver = places[part] else panic("a part is placed before it joins a train")
+    train.append(drive_neighbors(gearbox, driver, outgoing[part], edit places))
+    done += 1
   }
+
+  proof train_is_whole(gearbox, outgoing, old places, places, train, leader)
+}
+
+// Places the parts that a part's links reach for the first time, and returns them.
+fn drive_neighbors(
+  gearbox: Gearbox,
+  driver: Place,
+  links: [Link],
+  edit places: [Place?],
+) -> List<Size> {
+  proved require are_forced(gearbox, places)
+  proved require every link in links {
+    is_link_of(gearbox, link) and is_forced(gearbox, link.from.part, driver)
+  }
+
+  claim are_forced(gearbox, places), has_placed(links, places)
+  claim has_grown(old places, places, result, driver.leader)
+
+  var reached = List<Size>()
+  for at, link in links {
+    invariant are_forced(gearbox, places) and has_placed(links[..at], places)
+    invariant has_grown(old places, places, reached, driver.leader)
+
+    if places[link.to.part] is not none { continue }
+    speed = pass_on(link, driver.speed)
+    place = Place { leader: driver.leader, speed, depth: driver.depth + 1, via: link }
+    proof follower_is_forced(gearbox, link, driver, place)
+    places[link.to.part] = place
+    reached.push(link.to.part)
+  }
+
+  reached
 }
 
 // Finds the loop that a conflicting link closes, by walking back from both of its ends until they
