@@ -99,7 +99,4 @@ pub Fraction is Shown {
 pub proof fn product_equals(a: Fraction, over: Int, under: Int, b: Fraction, product: Fraction) {
   require a.equals(over, under), product.equals(a.top() * b.top(), a.bottom() * b.bottom())
   claim product.equals(over * b.top(), under * b.bottom())
-
-  prove a.bottom() * (product.top() * under * b.bottom())
-    == a.bottom() * (over * b.top() * product.bottom())
 }

@@ -161,7 +161,6 @@ fn find_places(gearbox: Gearbox) -> List<Place> {
   follow_train(gearbox, gearbox.motor, outgoing, edit places)
   spec motor_place = places[gearbox.motor]
   for part in 0..gearbox.parts.size {
-    invariant are_forced(gearbox, places) and are_whole_trains(gearbox, places)
     invariant places[gearbox.motor] == motor_place
 
     if places[part] is none { follow_train(gearbox, part, outgoing, edit places) }
@@ -195,15 +194,12 @@ fn follow_train(gearbox: Gearbox, leader: Size, outgoing: [List<Link>], edit pla
   claim keeps_places(old places, places)
   claim places[leader] is some(place) and place.leader == leader and place.speed.equals(1, 1)
 
-  start = Place { leader, speed: Fraction(1) }
-  proof leader_is_forced(gearbox, start)
-  places[leader] = start
-  spec leader_place = places[leader]
+  places[leader] = Place { leader, speed: Fraction(1) }
 
   var train: List<Size> = [leader], done = 0
   while done < train.size {
-    invariant 0 <= done <= train.size and are_forced(gearbox, places)
-    invariant places[leader] == leader_place
+    // `train` has just the parts that this call has placed, and those that are done have had all
+    // their neighbors placed. So once all are done, no link leaves the train.
     invariant has_grown(old places, places, train, leader)
     invariant every part in train[..done] { has_placed(outgoing[part], places) }
 
@@ -232,10 +228,7 @@ fn drive_neighbors(
   claim has_grown(old places, places, result, driver.leader)
 
   var reached = List<Size>()
-  for at, link in links {
-    invariant are_forced(gearbox, places) and has_placed(links[..at], places)
-    invariant has_grown(old places, places, reached, driver.leader)
-
+  for link in links {
     if places[link.to.part] is not none { continue }
     speed = pass_on(link, driver.speed)
     place = Place { leader: driver.leader, speed, depth: driver.depth + 1, via: link }

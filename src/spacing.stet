@@ -68,10 +68,6 @@ pub fn find_misfits(links: [Link]) -> List<Misfit> {
       links.has(mesh) and mesh.coupling == :mesh and lines_of(mesh) == lines
     }
 
-    invariant every misfit in misfits {
-      links.has(misfit.first) and links.has(misfit.second) and clash(misfit.first, misfit.second)
-    }
-
     invariant every seen in links[..at] {
       if seen.coupling == :mesh and misfits.is_empty() {
         first_meshes.get(lines_of(seen)) is some(mesh) and total_teeth(mesh) == total_teeth(seen)

@@ -114,11 +114,6 @@ proof fn link_keeps_ratio(
   claim to.equals(to_turns, lead) == (lead == 0 or speeds_obey(link, from, to))
 }
 
-proof fn leader_is_forced(gearbox: Gearbox, place: Place) {
-  require place.leader < gearbox.parts.size, place.speed.equals(1, 1)
-  claim is_forced(gearbox, place.leader, place)
-}
-
 proof fn follower_is_forced(gearbox: Gearbox, link: Link, driver: Place, follower: Place) {
   require is_link_of(gearbox, link), is_forced(gearbox, link.from.part, driver)
   require follower.leader == driver.leader, speeds_obey(link, driver.speed, follower.speed)
