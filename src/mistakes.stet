@@ -3,7 +3,7 @@ import ./gearbox { Position }
 
 pub table Problem | message: Str {
   tab             | "a tab hides which column things are in, so use spaces"
-  unknown_mark    | "this mark means nothing here"
+  unknown_mark    | "this mark means nothing here (shafts are -, bars are | and chains are :)"
   bad_name        | "a name is one word of letters, digits and _, with a space after it"
   repeated_name   | "another shaft already has this name"
   name_alone      | "this name has no shaft (a name is one word, and a comment starts with #)"

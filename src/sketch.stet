@@ -38,9 +38,10 @@ fn Sketch.add_line(edit self, line: Str) {
   chars = drawn.trim_end().char_list()
   @rows.push(List.filled(chars.size, Cell.blank))
 
+  has_shaft = chars.any(is_shaft_line)
   var names = List<Word>(), shafts = List<Word>()
   for word in split_words(chars, @rows.size) {
-    if upright_mark(word.text()) is some(cell) {
+    if upright_mark(word.text(), has_shaft) is some(cell) {
       @mark(word.position, cell)
     } else if unicode.is_letter(word.chars[0]) {
       check_name(word)
@@ -108,11 +109,12 @@ fn split_words(chars: [Char], line: Int) -> List<Word> {
   words
 }
 
-table upright_mark(word: Str) -> Cell? {
-  "|"        => :bar
-  ":"        => :dots
-  "x" or "X" => :cross
-  else       => none
+// On a line that has a shaft, x is a name.
+table upright_mark(word: Str, has_shaft: Bool) -> Cell? {
+  "|"        | _     => :bar
+  ":"        | _     => :dots
+  "x" or "X" | false => :cross
+  _          | _     => none
 }
 
 fn check_name(name: Word) {
@@ -126,8 +128,10 @@ fn is_name_char(char: Char) -> Bool {
   char.is_digit() or char == '_' or (unicode.is_letter(char) and unicode.char_width(char) == 1)
 }
 
+fn is_shaft_line(char: Char) -> Bool { char is '-' | '=' }
+
 fn check_shaft(shaft: Word) {
-  has_line = shaft.chars.any(char => char is '-' | '=')
+  has_line = shaft.chars.any(is_shaft_line)
   for at, char in shaft.chars {
     match char {
       '-' | '=' => {}

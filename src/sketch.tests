@@ -26,6 +26,8 @@ test "a name can be at either end, and two shafts can share a line" {
   expect summary("a --12-- | --40-- b_2") == "a 12 1:5, b_2 40 1:14"
 }
 
+test "a shaft can be named x" { expect summary("x --12--") == "x 12 1:5" }
+
 test "columns count characters, and not bytes" { expect summary("piñón --12--") == "piñón 12 1:9" }
 
 test "comments and Windows line endings are ignored" {
