@@ -180,3 +180,8 @@ test "a slip of the pen is read or pointed out" (columns: [Column; 3], slips: Li
     return
   }
 }
+
+test "a line that's shown back can't change the terminal's colors" {
+  mistake = Mistake { problem: :unknown_mark, position: Position { line: 1, column: 1 } }
+  expect not mistake.explain("\u{1B}[31m").contains("\u{1B}")
+}

@@ -1,4 +1,5 @@
 // The ways that a drawing can fail to make sense.
+import printf
 import ./gearbox { Position }
 
 pub table Problem | message: Str {
@@ -32,6 +33,6 @@ pub data NoMotor {}
 pub fn Mistake.explain(self, drawing: Str) -> Text {
   Position { line, column } = @position
   "line {line}, column {column}: {@problem.message}\n"
-    + "  {drawing.lines()[line - 1]}\n"
+    + "  {printf.replace_control_chars(drawing.lines()[line - 1])}\n"
     + "  {"^".pad_start(column)}"
 }
