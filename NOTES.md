@@ -18,3 +18,20 @@
 5. A free gear never drives its shaft, and its shaft never drives it.
 6. The connections are the ones that I drew. A mark that makes no sense is pointed out, not skipped.
 7. Shafts that are set at the printed spacing let their gears mesh.
+
+## Other rules
+- Names ignore case, so `Motor` is the motor, and `a` and `A` can't both be shafts. A name starts
+  with a letter, and can't have a wide one, which would shift the columns.
+- Every shaft needs a name, so that an accidental gap in one is noticed. The names and shafts on a
+  line pair up from left to right.
+- A bar that runs into a shaft or a parenthesis, or misses another gear by one column, is refused.
+  So are two tooth counts with no line between them. Only the first mistake is shown.
+- A count needs no bar. One wheel may mesh on one side and carry a chain on the other, and a chain
+  that meets a count on its way takes in that sprocket.
+- A loop that locks is reported, and exits with 1, even if the motor doesn't reach it. A shaft that
+  just isn't driven is no fault.
+- A lock's speeds are for one clockwise turn of the part where its two routes divide, whatever the
+  options say.
+- Speeds are still printed for a gearbox that doesn't fit.
+- A decimal has at most four places. If that isn't exact, the fraction is printed too, and the
+  decimal is marked "about", or left out if it rounds to 0.
