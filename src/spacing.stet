@@ -48,16 +48,21 @@ spec fn clash(a: Link, b: Link) -> Bool {
     and a.from.teeth + a.to.teeth != b.from.teeth + b.to.teeth
 }
 
+spec fn is_reported(mesh: Link, misfits: [Misfit]) -> Bool {
+  any misfit in misfits { misfit.second == mesh }
+}
+
 // Compares each mesh with the first one between its two lines. It goes by lines and not by parts,
 // since free gears and shafts that are drawn end to end all share one axis.
 pub fn find_misfits(links: [Link]) -> List<Misfit> {
-  // No clash is missed, and none is made up.
-  claim if result.is_empty() {
-    every a in links {
-      every b in links { not clash(a, b) }
+  // No clash is missed: of any two meshes that clash, at least one is reported.
+  claim every a in links {
+    every b in links {
+      if clash(a, b) { is_reported(a, result) or is_reported(b, result) }
     }
   }
 
+  // None is made up.
   claim every misfit in result {
     links.has(misfit.first) and links.has(misfit.second) and clash(misfit.first, misfit.second)
   }
@@ -69,7 +74,7 @@ pub fn find_misfits(links: [Link]) -> List<Misfit> {
     }
 
     invariant every seen in links[..at] {
-      if seen.coupling == :mesh and misfits.is_empty() {
+      if seen.coupling == :mesh and not is_reported(seen, misfits) {
         first_meshes.get(lines_of(seen)) is some(mesh) and total_teeth(mesh) == total_teeth(seen)
       }
     }

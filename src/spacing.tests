@@ -28,3 +28,13 @@ test "only meshes between the same two lines have to agree" {
   second = link(:mesh, (1, 24), (0, 25))
   expect find_misfits(fitting[..] + [second]) == [Misfit { first, second }]
 }
+
+test "each mesh that doesn't fit is reported, between every two lines" {
+  upper = [12, 13, 12, 14].map(teeth => link(:mesh, (0, teeth), (1, 36)))
+  lower = [20, 21].map(teeth => link(:mesh, (1, teeth), (2, 10)))
+  expect find_misfits([upper[0], lower[0], upper[1], upper[2], lower[1], upper[3]]) == [
+    Misfit { first: upper[0], second: upper[1] },
+    Misfit { first: lower[0], second: lower[1] },
+    Misfit { first: upper[0], second: upper[3] },
+  ]
+}
