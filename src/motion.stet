@@ -55,6 +55,32 @@ spec fn all_turn(gearbox: Gearbox, movements: [Movement], speeds: Speeds) -> Boo
     }
 }
 
+// Parts that no link joins to any other part: a train, or several whole trains.
+spec data Group { has: List<Bool> }
+
+spec fn is_apart(gearbox: Gearbox, group: Group) -> Bool {
+  group.has.size == gearbox.parts.size
+    and every link in gearbox.links { group.has[link.from.part] == group.has[link.to.part] }
+}
+
+// A link that the gearbox has, either way round.
+spec fn is_link_of(gearbox: Gearbox, link: Link) -> Bool {
+  link.from.part < gearbox.parts.size
+    and link.to.part < gearbox.parts.size
+    and (gearbox.links.has(link) or gearbox.links.has(link.flipped()))
+}
+
+spec fn closes(lock: Lock, link: Link) -> Bool {
+  lock.second.links.last() is some(last) and (last == link or last == link.flipped())
+}
+
+spec fn turns_once_opened(gearbox: Gearbox, locks: [Lock], speeds: Speeds) -> Bool {
+  speeds.of_part.size == gearbox.parts.size and every link in gearbox.links {
+    speeds_obey(link, speeds.of_part[link.from.part], speeds.of_part[link.to.part])
+      or any lock in locks { closes(lock, link) }
+  }
+}
+
 pub fn solve(gearbox: Gearbox) -> Motion {
   claim result.movements.size == gearbox.parts.size
   claim match result.movements[gearbox.motor] {
@@ -91,6 +117,22 @@ pub fn solve(gearbox: Gearbox) -> Motion {
 
   claim result.locks.is_empty() == not result.movements.has(:locked)
 
+  // Each locked train gets a report of its own, and no other train gets one.
+  claim every group: Group {
+    if is_apart(gearbox, group) {
+      every part, movement in result.movements {
+        if group.has[part] and movement is :locked {
+          any lock in result.locks { lock.meeting < group.has.size and group.has[lock.meeting] }
+        }
+      }
+    }
+  }
+
+  claim every lock in result.locks { result.movements.get(lock.meeting) is some(:locked) }
+
+  // No fault is left out: without the last link of each reported loop, everything can turn.
+  claim any speeds: Speeds { turns_once_opened(gearbox, result.locks, speeds) }
+
   places = find_places(gearbox)
   conflicts = gearbox.links.filter(link => not agrees(link, places))
   prove every link in conflicts { is_stuck(gearbox, places[link.from.part].leader) } by {
@@ -114,8 +156,19 @@ pub fn solve(gearbox: Gearbox) -> Motion {
     }
   })
 
-  prove all_turn(gearbox, movements, Speeds { of_part: places.map(place => place.speed) })
-  Motion { movements, locks: conflicts.map(link => trace_lock(link, places)) }
+  locks = conflicts.map(link => trace_lock(link, places))
+  spec speeds = Speeds { of_part: places.map(place => place.speed) }
+  prove all_turn(gearbox, movements, speeds)
+  prove turns_once_opened(gearbox, locks, speeds)
+  prove every group: Group {
+    if is_apart(gearbox, group) {
+      every part, place in places { group.has[part] == group.has[place.leader] }
+    }
+  } by {
+    groups_keep_trains(gearbox, places, group)
+  }
+
+  Motion { movements, locks }
 }
 
 // For each part, whether it leads a train that has a conflict.
@@ -155,6 +208,7 @@ fn find_places(gearbox: Gearbox) -> List<Place> {
   claim result[gearbox.motor].leader == gearbox.motor and result[gearbox.motor].speed.equals(1, 1)
   claim every part, place in result { is_forced(gearbox, part, place) }
   claim every link in gearbox.links { result[link.from.part].leader == result[link.to.part].leader }
+  claim are_traced(gearbox, result)
 
   outgoing = outgoing_links(gearbox)
   var places = List<Place?>.filled(gearbox.parts.size, none)
@@ -162,6 +216,7 @@ fn find_places(gearbox: Gearbox) -> List<Place> {
   spec motor_place = places[gearbox.motor]
   for part in 0..gearbox.parts.size {
     invariant places[gearbox.motor] == motor_place
+    invariant are_traced_so_far(gearbox, places)
 
     if places[part] is none { follow_train(gearbox, part, outgoing, edit places) }
   }
@@ -190,6 +245,8 @@ fn follow_train(gearbox: Gearbox, leader: Size, outgoing: [List<Link>], edit pla
   proved require are_outgoing(gearbox, outgoing)
   proved require are_forced(gearbox, places), are_whole_trains(gearbox, places)
   proved require leader < places.size, places[leader] is none
+  proved require are_traced_so_far(gearbox, places)
+  claim are_traced_so_far(gearbox, places)
   claim are_forced(gearbox, places), are_whole_trains(gearbox, places)
   claim keeps_places(old places, places)
   claim places[leader] is some(place) and place.leader == leader and place.speed.equals(1, 1)
@@ -201,6 +258,7 @@ fn follow_train(gearbox: Gearbox, leader: Size, outgoing: [List<Link>], edit pla
     // `train` has just the parts that this call has placed, and those that are done have had all
     // their neighbors placed. So once all are done, no link leaves the train.
     invariant has_grown(old places, places, train, leader)
+    invariant are_traced_so_far(gearbox, places)
     invariant every part in train[..done] { has_placed(outgoing[part], places) }
 
     part = train[done]
@@ -219,12 +277,12 @@ fn drive_neighbors(
   links: [Link],
   edit places: [Place?],
 ) -> List<Size> {
-  proved require are_forced(gearbox, places)
+  proved require are_forced(gearbox, places), are_traced_so_far(gearbox, places)
   proved require every link in links {
-    is_link_of(gearbox, link) and is_forced(gearbox, link.from.part, driver)
+    is_link_of(gearbox, link) and places[link.from.part] == driver
   }
 
-  claim are_forced(gearbox, places), has_placed(links, places)
+  claim are_forced(gearbox, places), are_traced_so_far(gearbox, places), has_placed(links, places)
   claim has_grown(old places, places, result, driver.leader)
 
   var reached = List<Size>()
@@ -243,6 +301,9 @@ fn drive_neighbors(
 // Finds the loop that a conflicting link closes, by walking back from both of its ends until they
 // meet. The links between the leader and the fork aren't at fault, so they're left out.
 fn trace_lock(conflict: Link, places: [Place]) -> Lock {
+  claim closes(result, conflict)
+  claim result.meeting == conflict.from.part or result.meeting == conflict.to.part
+
   is_backward = places[conflict.from.part].depth > places[conflict.to.part].depth
   closing = if is_backward { conflict.flipped() } else { conflict }
 

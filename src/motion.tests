@@ -57,6 +57,18 @@ test "a lock names the gears of its loop, and not those that lead to it" {
   ]
 }
 
+test "each locked train has its own report, whichever has the motor" {
+  links = [
+    link(:mesh, (0, 12), (1, 36)),
+    link(:chain, (2, 10), (3, 10)),
+    link(:mesh, (0, 24), (1, 24)),
+    link(:crossed_chain, (2, 10), (3, 10)),
+  ]
+
+  locks = solve(gearbox_of(5, links, motor: each(0, 2, 4))).locks
+  expect locks.map(lock => (lock.fork, lock.meeting)) == [(0, 1), (2, 3)]
+}
+
 // Few parts and few sizes, so that loops are common and some of them agree.
 const part_count = 5
 type SmallPart = Size where it < part_count

@@ -22,10 +22,39 @@ spec fn is_stuck(gearbox: Gearbox, part: Int) -> Bool {
   }
 }
 
-spec fn is_link_of(gearbox: Gearbox, link: Link) -> Bool {
-  link.from.part < gearbox.parts.size
-    and link.to.part < gearbox.parts.size
-    and (gearbox.links.has(link) or gearbox.links.has(link.flipped()))
+// A part got its place from its driver's, through this link.
+spec fn follows(gearbox: Gearbox, link: Link, driver: Place, follower: Place) -> Bool {
+  is_link_of(gearbox, link)
+    and follower.leader == driver.leader
+    and 0 <= driver.depth == follower.depth - 1
+    and speeds_obey(link, driver.speed, follower.speed)
+}
+
+// From every part, `via` leads back to its leader, one level at a time.
+spec fn are_traced(gearbox: Gearbox, places: [Place]) -> Bool {
+  places.size == gearbox.parts.size and every part, place in places {
+    match place.via {
+      none => place.leader == part and place.depth == 0
+      some(link) => link.to.part == part
+        and places.get(link.from.part) is some(driver)
+        and follows(gearbox, link, driver, place)
+    }
+  }
+}
+
+// The same, while some parts have no place yet.
+spec fn are_traced_so_far(gearbox: Gearbox, places: [Place?]) -> Bool {
+  every part, slot in places {
+    if slot is some(place) {
+      match place.via {
+        none => place.leader == part and place.depth == 0
+        some(link) => link.to.part == part
+          and link.from.part < places.size
+          and places[link.from.part] is some(driver)
+          and follows(gearbox, link, driver, place)
+      }
+    }
+  }
 }
 
 spec fn start_from_their_parts(gearbox: Gearbox, outgoing: [List<Link>]) -> Bool {
@@ -160,4 +189,19 @@ proof fn conflict_stops_leader(gearbox: Gearbox, link: Link, from: Place, to: Pl
 proof fn stuck_with_leader(gearbox: Gearbox, part: Int, place: Place) {
   require is_forced(gearbox, part, place), is_stuck(gearbox, place.leader)
   claim is_stuck(gearbox, part)
+}
+
+proof fn groups_keep_trains(gearbox: Gearbox, places: [Place], group: Group) {
+  require are_traced(gearbox, places), is_apart(gearbox, group)
+  claim every part, place in places { group.has.get(place.leader) == group.has[part] } by {
+    grouped_with_leader(gearbox, places, group, part)
+  }
+}
+
+proof fn grouped_with_leader(gearbox: Gearbox, places: [Place], group: Group, part: Int) {
+  require are_traced(gearbox, places), is_apart(gearbox, group), 0 <= part < places.size
+  claim group.has.get(places[part].leader) == group.has[part]
+  decreases places[part].depth
+
+  if places[part].via is some(link) { grouped_with_leader(gearbox, places, group, link.from.part) }
 }
