@@ -100,3 +100,9 @@ pub proof fn product_equals(a: Fraction, over: Int, under: Int, b: Fraction, pro
   require a.equals(over, under), product.equals(a.top() * b.top(), a.bottom() * b.bottom())
   claim product.equals(over * b.top(), under * b.bottom())
 }
+
+// Two ways of writing a fraction are the same just when their cross products are.
+pub proof fn in_other_terms(a: Fraction, over: Int, under: Int, new_over: Int, new_under: Int) {
+  require a.equals(over, under), under != 0
+  claim a.equals(new_over, new_under) == (over * new_under == new_over * under)
+}

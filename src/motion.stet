@@ -28,8 +28,11 @@ spec data Attempt { turns: List<Int> }
 // The law of gears: as many teeth pass on one side of a link as on the other, and only an uncrossed
 // chain keeps the direction. It's written apart from `Link.speed_factor`, so as to check that.
 spec fn obeys(link: Link, from_turns: Int, to_turns: Int) -> Bool {
-  sign = if link.coupling == :chain { 1 } else { -1 }
-  to_turns * link.to.teeth == sign * from_turns * link.from.teeth
+  to_turns * link.to.teeth == direction_sign(link) * from_turns * link.from.teeth
+}
+
+spec fn direction_sign(link: Link) -> Int {
+  if link.coupling == :chain { 1 } else { -1 }
 }
 
 // The same law for fractions, which are put over a common denominator.
@@ -68,6 +71,53 @@ spec fn is_link_of(gearbox: Gearbox, link: Link) -> Bool {
   link.from.part < gearbox.parts.size
     and link.to.part < gearbox.parts.size
     and (gearbox.links.has(link) or gearbox.links.has(link.flipped()))
+}
+
+// The links are in the gearbox, and lead one after another from `start` to `end`.
+spec fn is_path(gearbox: Gearbox, links: [Link], start: Int, end: Int) -> Bool {
+  if links.is_empty() { return start == end }
+  links[0].from.part == start
+    and links[links.size - 1].to.part == end
+    and (every link in links { is_link_of(gearbox, link) })
+    and every at in 1..links.size { links[at - 1].to.part == links[at].from.part }
+}
+
+// The product of the driving gears' tooth counts, with its sign changed by each link that reverses.
+spec fn driving_teeth(links: [Link]) -> Int {
+  last = links.last() else return 1
+  driving_teeth(links[..links.size - 1]) * direction_sign(last) * last.from.teeth
+}
+
+spec fn driven_teeth(links: [Link]) -> Int {
+  claim result > 0
+
+  last = links.last() else return 1
+  driven_teeth(links[..links.size - 1]) * last.to.teeth
+}
+
+spec fn is_route(gearbox: Gearbox, route: Route, start: Int, end: Int) -> Bool {
+  is_path(gearbox, route.links, start, end)
+    and route.speed.equals(driving_teeth(route.links), driven_teeth(route.links))
+}
+
+// Going out by one route and back by the other passes no part twice, so every link is in the loop.
+spec fn is_one_loop(first: [Link], second: [Link]) -> Bool {
+  (every a in 0..first.size {
+    every b in 0..a { first[a].from.part != first[b].from.part }
+  })
+    and (every a in 0..second.size {
+      every b in 0..a { second[a].to.part != second[b].to.part }
+    })
+    and every out in first {
+      every back in second { out.from.part != back.to.part }
+    }
+}
+
+spec fn is_real_lock(gearbox: Gearbox, lock: Lock) -> Bool {
+  is_route(gearbox, lock.first, lock.fork, lock.meeting)
+    and is_route(gearbox, lock.second, lock.fork, lock.meeting)
+    and is_one_loop(lock.first.links, lock.second.links)
+    and not lock.first.speed.equals(lock.second.speed.top(), lock.second.speed.bottom())
 }
 
 spec fn closes(lock: Lock, link: Link) -> Bool {
@@ -117,6 +167,9 @@ pub fn solve(gearbox: Gearbox) -> Motion {
 
   claim result.locks.is_empty() == not result.movements.has(:locked)
 
+  // Each report is of a loop in the gearbox, whose tooth counts give two different speeds.
+  claim every lock in result.locks { is_real_lock(gearbox, lock) }
+
   // Each locked train gets a report of its own, and no other train gets one.
   claim every group: Group {
     if is_apart(gearbox, group) {
@@ -156,7 +209,7 @@ pub fn solve(gearbox: Gearbox) -> Motion {
     }
   })
 
-  locks = conflicts.map(link => trace_lock(link, places))
+  locks = conflicts.map(link => trace_lock(gearbox, link, places))
   spec speeds = Speeds { of_part: places.map(place => place.speed) }
   prove all_turn(gearbox, movements, speeds)
   prove turns_once_opened(gearbox, locks, speeds)
@@ -300,16 +353,25 @@ fn drive_neighbors(
 
 // Finds the loop that a conflicting link closes, by walking back from both of its ends until they
 // meet. The links between the leader and the fork aren't at fault, so they're left out.
-fn trace_lock(conflict: Link, places: [Place]) -> Lock {
-  claim closes(result, conflict)
+fn trace_lock(gearbox: Gearbox, conflict: Link, places: [Place]) -> Lock {
+  proved require are_traced(gearbox, places), is_link_of(gearbox, conflict)
+  proved require not places_agree(conflict, places)
+  claim is_real_lock(gearbox, result), closes(result, conflict)
   claim result.meeting == conflict.from.part or result.meeting == conflict.to.part
 
   is_backward = places[conflict.from.part].depth > places[conflict.to.part].depth
   closing = if is_backward { conflict.flipped() } else { conflict }
 
-  var first = List<Link>(), second: List<Link> = [closing]
+  var first = List<Link>(), second = List<Link>()
   var first_start = closing.to.part, second_start = closing.from.part
   while first_start != second_start {
+    invariant has_walked(places, first, closing.to.part, first_start)
+    invariant has_walked(places, second, closing.from.part, second_start)
+    invariant keeps_clear(places, first, second_start), keeps_clear(places, second, first_start)
+    invariant every a in first {
+      every b in second { a.to.part != b.to.part }
+    }
+
     if places[first_start].depth >= places[second_start].depth {
       first_start = step_back(places[first_start], edit first)
     } else {
@@ -317,12 +379,16 @@ fn trace_lock(conflict: Link, places: [Place]) -> Lock {
     }
   }
 
-  Lock {
+  proof walks_make_a_loop(gearbox, places, first, second, closing, first_start)
+  lock = Lock {
     fork: first_start,
     meeting: closing.to.part,
     first: route_along(first.reversed()),
-    second: route_along(second.reversed()),
+    second: route_along(second.reversed() + [closing]),
   }
+
+  proof routes_disagree(gearbox, places, lock)
+  lock
 }
 
 // Adds the link that drives a part to `walked`, and returns the part at its other end.
@@ -333,7 +399,17 @@ fn step_back(place: Place, edit walked: List<Link>) -> Size {
 }
 
 fn route_along(take links: List<Link>) -> Route {
+  claim result.links == links
+  claim result.speed.equals(driving_teeth(links), driven_teeth(links))
+
   var speed = Fraction(1)
-  for link in links { speed = speed.times(link.speed_factor()) }
+  for at, link in links {
+    invariant speed.equals(driving_teeth(links[..at]), driven_teeth(links[..at]))
+
+    next = pass_on(link, speed)
+    proof one_more_link(link, speed, next, driving_teeth(links[..at]), driven_teeth(links[..at]))
+    speed = next
+  }
+
   Route { links, speed }
 }

@@ -205,3 +205,155 @@ proof fn grouped_with_leader(gearbox: Gearbox, places: [Place], group: Group, pa
 
   if places[part].via is some(link) { grouped_with_leader(gearbox, places, group, link.from.part) }
 }
+
+spec fn places_agree(link: Link, places: [Place]) -> Bool {
+  places.get(link.from.part) is some(from)
+    and places.get(link.to.part) is some(to)
+    and speeds_obey(link, from.speed, to.speed)
+}
+
+// `walked` has the links that were passed in going back from `start` toward its leader, to `end`.
+spec fn has_walked(places: [Place], walked: [Link], start: Size, end: Size) -> Bool {
+  start < places.size
+    and end < places.size
+    and places[end].depth == places[start].depth - walked.size
+    and end == (if walked.is_empty() { start } else { walked[walked.size - 1].from.part })
+    and every at, link in walked {
+      link.to.part == (if at == 0 { start } else { walked[at - 1].from.part })
+        and link.to.part < places.size
+        and places[link.to.part].via == link
+        and places[link.to.part].depth == places[start].depth - at
+    }
+}
+
+// A walk back from `part` can't reach a part that this walk has left.
+spec fn keeps_clear(places: [Place], walked: [Link], part: Size) -> Bool {
+  part < places.size and every link in walked {
+    link.to.part < places.size
+      and link.to.part != part
+      and places[link.to.part].depth >= places[part].depth
+  }
+}
+
+proof fn walk_is_a_path(gearbox: Gearbox, places: [Place], walked: [Link], start: Size, end: Size) {
+  require are_traced(gearbox, places), has_walked(places, walked, start, end)
+  claim is_path(gearbox, walked.reversed(), end, start)
+  claim every at, link in walked.reversed() {
+    places_agree(link, places)
+      and places[link.from.part].depth == places[end].depth + at
+      and places[link.to.part].depth == places[end].depth + at + 1
+  }
+}
+
+proof fn walks_make_a_loop(
+  gearbox: Gearbox,
+  places: [Place],
+  first: [Link],
+  second: [Link],
+  closing: Link,
+  fork: Size,
+) {
+  require are_traced(gearbox, places), is_link_of(gearbox, closing)
+  require places[closing.from.part].depth <= places[closing.to.part].depth
+  require has_walked(places, first, closing.to.part, fork)
+  require has_walked(places, second, closing.from.part, fork)
+  require every a in first {
+    every b in second { a.to.part != b.to.part }
+  }
+
+  spec out = first.reversed()
+  spec back = second.reversed() + [closing]
+  claim is_path(gearbox, out, fork, closing.to.part), is_path(gearbox, back, fork, closing.to.part)
+  claim every link in out { places_agree(link, places) }
+  claim every link in back[..back.size - 1] { places_agree(link, places) }
+  claim is_one_loop(out, back)
+
+  walk_is_a_path(gearbox, places, first, closing.to.part, fork)
+  walk_is_a_path(gearbox, places, second, closing.from.part, fork)
+}
+
+proof fn one_more_link(link: Link, from: Fraction, to: Fraction, over: Int, under: Int) {
+  require from.equals(over, under), under > 0
+  claim to.equals(over * direction_sign(link) * link.from.teeth, under * link.to.teeth)
+    == speeds_obey(link, from, to)
+
+  link_keeps_ratio(
+    link,
+    from,
+    to,
+    over * link.to.teeth,
+    over * direction_sign(link) * link.from.teeth,
+    under * link.to.teeth,
+  )
+}
+
+// The tooth counts along these links take the speed `from` to the speed `to`.
+spec fn leads_to(links: [Link], from: Fraction, to: Fraction) -> Bool {
+  to.equals(from.top() * driving_teeth(links), from.bottom() * driven_teeth(links))
+}
+
+proof fn last_link_decides(
+  gearbox: Gearbox,
+  places: [Place],
+  links: [Link],
+  start: Size,
+  end: Size,
+) {
+  require is_path(gearbox, links, start, end), places.size == gearbox.parts.size
+  require start < places.size, end < places.size
+  require every at in 0..links.size - 1 { places_agree(links[at], places) }
+  claim leads_to(links, places[start].speed, places[end].speed)
+    == (links.is_empty() or places_agree(links[links.size - 1], places))
+  decreases links.size
+
+  if links.last() is some(last) {
+    before = links[..links.size - 1]
+    last_link_decides(gearbox, places, before, start, last.from.part)
+    one_more_link(
+      last,
+      places[last.from.part].speed,
+      places[end].speed,
+      places[start].speed.top() * driving_teeth(before),
+      places[start].speed.bottom() * driven_teeth(before),
+    )
+  }
+}
+
+proof fn same_speed_leads_alike(first: Route, second: Route, from: Fraction, to: Fraction) {
+  require first.speed.equals(driving_teeth(first.links), driven_teeth(first.links))
+  require second.speed.equals(driving_teeth(second.links), driven_teeth(second.links))
+  require leads_to(first.links, from, to), not leads_to(second.links, from, to)
+  claim not first.speed.equals(second.speed.top(), second.speed.bottom())
+
+  (over, under) = (driving_teeth(first.links), driven_teeth(first.links))
+  (other_over, other_under) = (driving_teeth(second.links), driven_teeth(second.links))
+  fraction.in_other_terms(
+    to,
+    from.top() * over,
+    from.bottom() * under,
+    from.top() * other_over,
+    from.bottom() * other_under,
+  )
+  prove over * other_under != other_over * under
+  fraction.in_other_terms(second.speed, other_over, other_under, over, under)
+  fraction.in_other_terms(first.speed, over, under, second.speed.top(), second.speed.bottom())
+}
+
+proof fn routes_disagree(gearbox: Gearbox, places: [Place], lock: Lock) {
+  require places.size == gearbox.parts.size, lock.fork < places.size, lock.meeting < places.size
+  require is_route(gearbox, lock.first, lock.fork, lock.meeting)
+  require is_route(gearbox, lock.second, lock.fork, lock.meeting)
+  require every link in lock.first.links { places_agree(link, places) }
+  require lock.second.links.last() is some(last) and not places_agree(last, places)
+  require every at in 0..lock.second.links.size - 1 { places_agree(lock.second.links[at], places) }
+  claim not lock.first.speed.equals(lock.second.speed.top(), lock.second.speed.bottom())
+
+  last_link_decides(gearbox, places, lock.first.links, lock.fork, lock.meeting)
+  last_link_decides(gearbox, places, lock.second.links, lock.fork, lock.meeting)
+  same_speed_leads_alike(
+    lock.first,
+    lock.second,
+    places[lock.fork].speed,
+    places[lock.meeting].speed,
+  )
+}
