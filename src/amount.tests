@@ -16,3 +16,17 @@ test "a value is written exactly, and a rounded one says so" {
   expect with_unit(Fraction(299_999, 300_000), "") == "299999/300000 (about 1.0000)"
   expect with_unit(Fraction(1, 30_000), "") == "1/30000"
 }
+
+test "a decimal is rounded to the nearest, and a tie to the even one" {
+  expect to_decimal(Fraction(2, 3)) == :rounded("0.6667")
+  expect to_decimal(Fraction(1, 32)) == :rounded("0.0312")
+  expect to_decimal(Fraction(3, 32)) == :rounded("0.0938")
+  expect to_decimal(Fraction(1, 10_000)) == :exact("0.0001")
+  expect to_decimal(Fraction(1, 19_999)) == :rounded("0.0001")
+  expect to_decimal(Fraction(1, 20_000)) == :too_small
+}
+
+test "a tooth size with many places is shown as a fraction, and not rounded" {
+  expect exact_text(Fraction(127, 100)) == "1.27"
+  expect exact_text(Fraction(123_457, 100_000)) == "123457/100000"
+}

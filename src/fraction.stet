@@ -17,6 +17,10 @@ pub spec fn Fraction.equals(self, over: Int, under: Int) -> Bool {
   @top() * under == over * @bottom()
 }
 
+pub spec fn Fraction.spelled(self) -> [u8] {
+  signed_decimal(@top()) + if @bottom() == 1 { [] } else { ['/'] + signed_decimal(@bottom()) }
+}
+
 pub fn Fraction.new(numerator: NonZero, denominator: Positive = 1) -> Fraction {
   claim result.equals(numerator, denominator)
 
@@ -91,6 +95,8 @@ pub fn Fraction.is_whole(self) -> Bool { @denominator.to_int() == 1 }
 
 pub Fraction is Shown {
   fn text(self) -> Text {
+    claim result == @spelled()
+
     if @is_whole() { "{@numerator}" } else { "{@numerator}/{@denominator}" }
   }
 }
