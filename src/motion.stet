@@ -36,7 +36,7 @@ spec fn direction_sign(link: Link) -> Int {
 }
 
 // The same law for fractions, which are put over a common denominator.
-spec fn speeds_obey(link: Link, from: Fraction, to: Fraction) -> Bool {
+pub spec fn speeds_obey(link: Link, from: Fraction, to: Fraction) -> Bool {
   obeys(link, from.top() * to.bottom(), to.top() * from.bottom())
 }
 

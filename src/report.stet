@@ -11,11 +11,50 @@ pub data Setup { rpm: Fraction?, is_counterclockwise: Bool, tooth_size: ToothSiz
 
 pub data Report { text: Text, is_sound: Bool }
 
+// A part with a positive speed turns the motor's way.
+spec fn is_direction(text: [u8], speed: Fraction, motor_is_counterclockwise: Bool) -> Bool {
+  is_clockwise = if motor_is_counterclockwise { speed.top() < 0 } else { speed.top() > 0 }
+  text == if is_clockwise { "clockwise".bytes } else { "counterclockwise".bytes }
+}
+
+// The motor's turns and then the part's, which may be followed by the same ratio as a decimal.
+spec fn is_ratio(text: [u8], speed: Fraction) -> Bool {
+  any ratio: Fraction {
+    exact = signed_decimal(ratio.top()) + [':'] + signed_decimal(ratio.bottom())
+    ratio.equals(speed.bottom(), speed.top().abs())
+      and (text == exact or any digits: Text {
+        (amount.is_exactly(digits, ratio) and text == exact + " ({digits}:1)".bytes)
+          or (amount.is_about(digits, ratio) and text == exact + " (about {digits}:1)".bytes)
+      })
+  }
+}
+
+spec fn is_speed(text: [u8], speed: Fraction, motor_rpm: Fraction?) -> Bool {
+  any shown: Fraction {
+    match motor_rpm {
+      none => shown.equals(speed.top().abs(), speed.bottom()) and text == shown.spelled()
+      some(rpm) => shown.equals(speed.top().abs() * rpm.top(), speed.bottom() * rpm.bottom())
+        and amount.states(text, shown, " rpm")
+    }
+  }
+}
+
+spec fn shows_movement(cells: [Text], movement: Movement, setup: Setup) -> Bool {
+  match movement {
+    :driven(speed) => cells.size == 3
+      and is_direction(cells[0], speed, setup.is_counterclockwise)
+      and is_ratio(cells[1], speed)
+      and is_speed(cells[2], speed, setup.rpm)
+    :not_driven => cells.size == 1 and cells[0] == "not driven"
+    :locked => cells.size == 1 and cells[0] == "locked"
+  }
+}
+
 pub fn describe(gearbox: Gearbox, setup: Setup) -> Report {
   solved = motion.solve(gearbox)
   misfits = spacing.find_misfits(gearbox.links)
 
-  var sections: List<Text> = [speed_table(gearbox, solved, setup)]
+  var sections: List<Text> = [unicode.format_table(speed_rows(gearbox, solved, setup), [])]
   if not gearbox.links.is_empty() { sections.push(link_table(gearbox, setup.tooth_size)) }
   for lock in solved.locks { sections.push(lock_text(gearbox, lock)) }
   for misfit in misfits {
@@ -25,19 +64,28 @@ pub fn describe(gearbox: Gearbox, setup: Setup) -> Report {
   Report { text: sections.join("\n"), is_sound: solved.locks.is_empty() and misfits.is_empty() }
 }
 
-fn speed_table(gearbox: Gearbox, solved: Motion, setup: Setup) -> Text {
+fn speed_rows(gearbox: Gearbox, solved: Motion, setup: Setup) -> List<List<Text>> {
+  // Below the headings, each part has a row with its own name and movement.
+  claim result.size == solved.movements.size + 1
+  claim every part, movement in solved.movements {
+    row = result[part + 1]
+    row.first() == part_name(gearbox, part) and shows_movement(row[1..], movement, setup)
+  }
+
   var rows: List<List<Text>> = [["Shaft", "Direction", "Ratio", "Speed"]]
   for part, movement in solved.movements {
     rows.push([part_name(gearbox, part)] + movement_cells(movement, setup))
   }
 
-  unicode.format_table(rows, [])
+  rows
 }
 
 fn movement_cells(movement: Movement, setup: Setup) -> List<Text> {
+  claim shows_movement(result, movement, setup)
+
   match movement {
     :driven(speed) => [
-      direction(if setup.is_counterclockwise { speed.times(Fraction(-1)) } else { speed }),
+      direction(speed, setup.is_counterclockwise),
       ratio_text(speed),
       speed_text(speed, setup.rpm),
     ]
@@ -46,12 +94,16 @@ fn movement_cells(movement: Movement, setup: Setup) -> List<Text> {
   }
 }
 
-fn direction(speed: Fraction) -> Str {
-  if speed.is_negative() { "counterclockwise" } else { "clockwise" }
+fn direction(speed: Fraction, motor_is_counterclockwise: Bool = false) -> Str {
+  claim is_direction(result, speed, motor_is_counterclockwise)
+
+  if speed.is_negative() != motor_is_counterclockwise { "counterclockwise" } else { "clockwise" }
 }
 
 // The motor's turns come first, so 3:1 is a reduction.
 fn ratio_text(speed: Fraction) -> Text {
+  claim is_ratio(result, speed)
+
   ratio = speed.abs().inverse()
   exact = "{ratio.numerator}:{ratio.denominator}"
   if ratio.is_whole() or speed.is_whole() { return exact }
@@ -64,6 +116,8 @@ fn ratio_text(speed: Fraction) -> Text {
 }
 
 fn speed_text(speed: Fraction, motor_rpm: Fraction?) -> Text {
+  claim is_speed(result, speed, motor_rpm)
+
   rpm = motor_rpm else return "{speed.abs()}"
   amount.with_unit(speed.abs().times(rpm), " rpm")
 }
@@ -83,6 +137,11 @@ fn link_table(gearbox: Gearbox, size: ToothSize) -> Text {
 }
 
 fn spacing_text(link: Link, size: ToothSize) -> Text {
+  claim if link.coupling == :mesh {
+    unit = if size is :metric(_) { " mm" } else { " in" }
+    amount.states(result, spacing.center_distance(link, size), unit)
+  }
+
   match link.coupling {
     :mesh => amount.with_unit(spacing.center_distance(link, size), " {size.unit()}")
     :chain | :crossed_chain => "depends on the chain"
@@ -143,3 +202,10 @@ fn gear_name(gearbox: Gearbox, gear: Gear) -> Text {
 
 // The line and column tell apart two gears of one size on one shaft.
 fn position_text(position: Position) -> Text { "[{position.line},{position.column}]" }
+
+// Whichever way the motor turns, two gears that mesh are never said to turn the same way, and two
+// on an uncrossed chain are never said to turn opposite ways.
+pub proof fn directions_follow_links(link: Link, from: Fraction, to: Fraction, is_reversed: Bool) {
+  require motion.speeds_obey(link, from, to)
+  claim (direction(from, is_reversed) == direction(to, is_reversed)) == (link.coupling == :chain)
+}
