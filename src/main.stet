@@ -27,6 +27,17 @@ Options is cli.Cli {
   file as "FILE", rpm as "--rpm N", metric as "--module N", dp as "--dp N"
 }
 
+spec fn follows(setup: Setup, options: Options) -> Bool {
+  setup.is_counterclockwise == options.ccw
+    and setup.rpm == options.rpm?.value
+    and match (setup.tooth_size, options.metric, options.dp) {
+      (:metric(size), none, none) => size.equals(1, 1)
+      (:metric(size), some(given), none) | (:diametral(size), none, some(given)) =>
+        size == given.value
+      else => false
+    }
+}
+
 fn Options.setup(self) -> Setup {
   tooth_size: ToothSize = match @dp {
     some(pitch) => :diametral(pitch.value)
@@ -37,6 +48,27 @@ fn Options.setup(self) -> Setup {
 }
 
 fn main() -> u8 {
+  // The report is about the drawing that was read, with the options that were given.
+  claim before report.describe(gearbox, setup) {
+    (last drawing.read returned found and found == gearbox)
+      and any cli.read<Options>(_, _, _, _, _) returned options { follows(setup, options) }
+  }
+
+  // Unless the output is lost, that report is all that's printed, and it sets the exit code.
+  claim every report.describe(_, _) returned findings {
+    if io.with_stdout failed _ {
+      result == 3
+    } else {
+      io.printed() == findings.text.bytes and result == if findings.is_sound { 0 } else { 1 }
+    }
+  }
+
+  // A drawing that can be read always gets a report, and one that is refused prints nothing.
+  claim after drawing.read(_) returned _ { report.describe called }
+  claim if drawing.read called and report.describe never called {
+    result == 2 and io.printed() == []
+  }
+
   options = cli.read<Options>("gearbox") catch e { return cli.report(e) }
   bytes = io.reader_or_stdin(options.file?.path()).read_all() catch e {
     return io.report(exit_bad_input, "gearbox: {e}")

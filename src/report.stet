@@ -51,17 +51,35 @@ spec fn shows_movement(cells: [Text], movement: Movement, setup: Setup) -> Bool 
 }
 
 pub fn describe(gearbox: Gearbox, setup: Setup) -> Report {
+  // A gearbox is sound just when nothing in it is locked, and no two of its meshes clash.
+  claim result.is_sound
+    == (not motion.solve(gearbox).movements.has(:locked) and every a in gearbox.links {
+      every b in gearbox.links { not spacing.clash(a, b) }
+    })
+
+  claim result.text
+    == sections_of(gearbox, motion.solve(gearbox), spacing.find_misfits(gearbox.links), setup)
+      .join("\n")
+
   solved = motion.solve(gearbox)
   misfits = spacing.find_misfits(gearbox.links)
+  Report {
+    text: sections_of(gearbox, solved, misfits, setup).join("\n"),
+    is_sound: solved.locks.is_empty() and misfits.is_empty(),
+  }
+}
+
+fn sections_of(gearbox: Gearbox, solved: Motion, misfits: [Misfit], setup: Setup) -> List<Text> {
+  // The report begins with the speeds, and leaves out no lock or misfit.
+  claim result.first() == unicode.format_table(speed_rows(gearbox, solved, setup), [])
+  claim every lock in solved.locks { result.has(lock_text(gearbox, lock)) }
+  claim every misfit in misfits { result.has(misfit_text(gearbox, misfit, setup.tooth_size)) }
 
   var sections: List<Text> = [unicode.format_table(speed_rows(gearbox, solved, setup), [])]
   if not gearbox.links.is_empty() { sections.push(link_table(gearbox, setup.tooth_size)) }
-  for lock in solved.locks { sections.push(lock_text(gearbox, lock)) }
-  for misfit in misfits {
-    sections.push(misfit_text(gearbox, misfit, setup.tooth_size))
-  }
-
-  Report { text: sections.join("\n"), is_sound: solved.locks.is_empty() and misfits.is_empty() }
+  sections.append(solved.locks.map(lock => lock_text(gearbox, lock)))
+  sections.append(misfits.map(misfit => misfit_text(gearbox, misfit, setup.tooth_size)))
+  sections
 }
 
 fn speed_rows(gearbox: Gearbox, solved: Motion, setup: Setup) -> List<List<Text>> {

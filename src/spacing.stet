@@ -39,7 +39,7 @@ pub fn center_distance(mesh: Link, size: ToothSize) -> Fraction {
 // Two meshes that need different spacings between the same two lines of the drawing.
 pub data Misfit { first: Link, second: Link }
 
-spec fn clash(a: Link, b: Link) -> Bool {
+pub spec fn clash(a: Link, b: Link) -> Bool {
   a_lines = (a.from.position.line, a.to.position.line)
   b_lines = (b.from.position.line, b.to.position.line)
   a.coupling == :mesh
