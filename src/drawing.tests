@@ -1,4 +1,4 @@
-import ./gearbox { Gear }
+import ./layouts { Layout, draw }
 
 // Lists each link by its tooth counts, or else the mistake.
 fn summary(lines: [Str]) -> Text {
@@ -91,81 +91,20 @@ test "a chain that makes no sense is pointed out" {
   expect summary(["motor 1-", "      x", "      X", "a     2-"]) == "crossed_twice 3:7"
 }
 
-// A generated gearbox has four shafts, and each column has a slot on each of them.
-const shaft_names: List<Text> = ["a", "motor", "b", "c"]
-const column_width = 7
-const lines_per_shaft = 4
-
-type Teeth = Int where 1 <= it <= 120
-type Wheel { teeth: Teeth, is_free: Bool, to_next: Coupling? }
-type Column = [Wheel?; 4]
-
-// Draws the columns, and lists the links that the drawing should be read as.
-fn draw(columns: [Column]) -> (Text, List<Text>) {
-  width = column_width * (columns.size + 2)
-  var lines = List.filled(4 * lines_per_shaft, " ".repeat(width)), links = List<Text>()
-  for shaft, name in shaft_names {
-    lines[shaft * lines_per_shaft] = "{name} ".pad_end(width, '-')
-  }
-
-  for index, column in columns {
-    at = column_width * (index + 1) + 1
-    for shaft, slot in column {
-      wheel = slot else continue
-      top = shaft * lines_per_shaft
-      label = if wheel.is_free { "({wheel.teeth})" } else { "-{wheel.teeth}" }
-      overwrite(edit lines[top], at - 1, label)
-      overwrite(edit lines[top + 1], at, "|")
-
-      coupling = wheel.to_next else continue
-      skipped = column[shaft + 1..].find_where(other => other is not none) else continue
-      if coupling == :mesh and skipped > 0 { continue }
-
-      next_shaft = shaft + 1 + skipped
-      for line in top + 2..next_shaft * lines_per_shaft {
-        overwrite(edit lines[line], at, if coupling == :mesh { "|" } else { ":" })
-      }
-
-      if coupling == :crossed_chain { overwrite(edit lines[top + 2], at, "x") }
-      next = column[next_shaft] else panic("it was found")
-      links.push("{wheel_name(wheel, shaft)} {coupling.name} {wheel_name(next, next_shaft)}")
-    }
-  }
-
-  (lines.join("\n"), links)
+test "a gearbox that's drawn is read back" (layout: Layout) {
+  (text, expected) = draw(layout)
+  expect read(text) == expected
 }
 
 fn overwrite(edit line: Text, at: Size, text: Str) {
   line = "{line[..at]}{text}{line[at + text.size..]}"
 }
 
-fn wheel_name(wheel: Wheel, shaft: Size) -> Text {
-  "{wheel.teeth} {if wheel.is_free { "free" } else { "fixed" }} on {shaft_names[shaft]}"
-}
-
-fn gear_name(found: Gearbox, gear: Gear) -> Text {
-  match found.parts[gear.part] {
-    :shaft(name) => "{gear.teeth} fixed on {name}"
-    :free(group) => "{gear.teeth} free on {group.shaft}"
-  }
-}
-
-test "a gearbox that's drawn is read back" (columns: List<Column>) {
-  (text, expected) = draw(columns)
-  found = read(text)
-  links = found.links.map(link => {
-    "{gear_name(found, link.from)} {link.coupling.name} {gear_name(found, link.to)}"
-  })
-
-  expect links.sorted() == expected.sorted()
-  expect found.parts[found.motor] == :shaft("motor")
-}
-
 type Slip { at: u16, mark: u8 }
 
-test "a slip of the pen is read or pointed out" (columns: [Column; 3], slips: List<Slip>) {
+test "a slip of the pen is read or pointed out" (layout: Layout, slips: List<Slip>) {
   marks = " -|:x()08#a\n\t"
-  var text = draw(columns).0
+  var text = draw(layout).0
   for slip in slips.first_items(3) {
     mark = Int(slip.mark) % marks.size
     overwrite(edit text, Int(slip.at) % text.size, marks[mark..mark + 1])
