@@ -1,4 +1,5 @@
 import ./layouts { Layout, draw }
+import ./plain_reader { read_plainly }
 
 // Lists each link by its tooth counts, or else the mistake.
 fn summary(lines: [Str]) -> Text {
@@ -96,27 +97,71 @@ test "a gearbox that's drawn is read back" (layout: Layout) {
   expect read(text) == expected
 }
 
-fn overwrite(edit line: Text, at: Size, text: Str) {
-  line = "{line[..at]}{text}{line[at + text.size..]}"
-}
-
-type Slip { at: u16, mark: u8 }
-
-test "a slip of the pen is read or pointed out" (layout: Layout, slips: List<Slip>) {
-  marks = " -|:x()08#a\n\t"
-  var text = draw(layout).0
-  for slip in slips.first_items(3) {
-    mark = Int(slip.mark) % marks.size
-    overwrite(edit text, Int(slip.at) % text.size, marks[mark..mark + 1])
-  }
-
-  _ = read(text) catch failure {
+// A drawing is read just as the model reads it, or else both refuse it and a mark is pointed to.
+fn expect_plain_reading(text: Str) {
+  found = read(text) catch failure {
+    expect read_plainly(text) is none
     if failure is Mistake(mistake) {
       expect text.lines()[mistake.position.line - 1][mistake.position.column - 1] != ' '
       expect mistake.explain(text).ends_with("^")
     }
 
     return
+  }
+
+  expect read_plainly(text) == found
+}
+
+// It has every kind of mark, and they're close enough for a slip to join or split them.
+const crowded: Text = [
+  "       |   |          ",
+  "motor 120-(8-15)-9--  ",
+  "        |  |  |  :    ",
+  "        |  |  x  :    ",
+  "a  ===036==7==:==:= # ",
+  "      :    |  :  |    ",
+  "-4----:-- b -22--5- x ",
+  " |    :      |        ",
+  "11---40-----(6)- c    ",
+].join("\n")
+
+const marks = " -=|:xX()08#a_.\n\t"
+
+// An added or dropped character shifts the rest of its line.
+type Stroke = over | added | dropped
+
+fn with_slip(text: Str, at: Size, stroke: Stroke, mark: Size) -> Text {
+  match stroke {
+    :over => "{text[..at]}{marks[mark..mark + 1]}{text[at + 1..]}"
+    :added => "{text[..at]}{marks[mark..mark + 1]}{text[at..]}"
+    :dropped => "{text[..at]}{text[at + 1..]}"
+  }
+}
+
+test "the crowded drawing can be read" {
+  expect summary([crowded])
+    == "120 mesh 36, 8 mesh 7, 15 crossed_chain 22, 9 chain 5, 36 chain 40, 4 mesh 11, 22 mesh 6"
+}
+
+test "every single slip of the pen is read as drawn, or pointed out" {
+  for at in 0..crowded.size {
+    expect_plain_reading(with_slip(crowded, at, :dropped, 0))
+    for mark in 0..marks.size {
+      expect_plain_reading(with_slip(crowded, at, :over, mark))
+      expect_plain_reading(with_slip(crowded, at, :added, mark))
+    }
+  }
+}
+
+type Slip { at: u16, stroke: Stroke, mark: u8 }
+
+test "several slips are read as drawn, or pointed out" (layout: Layout, slips: List<Slip>) {
+  for drawn in [crowded, draw(layout).0] {
+    var text = copy drawn
+    for slip in slips.first_items(3) {
+      text = with_slip(text, Int(slip.at) % text.size, slip.stroke, Int(slip.mark) % marks.size)
+      expect_plain_reading(text)
+    }
   }
 }
 

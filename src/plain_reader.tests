@@ -1,0 +1,153 @@
+// A slow model of reading an ASCII drawing, written from README.md and NOTES.md. It shares no code
+// with sketch and drawing, and has to stay that way, or one slip would change both.
+import ./fraction { Positive }
+import ./gearbox { Coupling, FreeGroup, Gear, Gearbox, Link, Part, Position }
+
+data Word { text: Text, position: Position }
+
+// `marks` has G for each digit of a count, - for the rest of a shaft, and each |, : and x.
+type Page {
+  marks: Map<Position, u8> = Map(),
+  gears: Map<Position, Gear> = Map(),
+  parts: List<Part> = [],
+  shafts: Map<Text, Size> = Map(),
+}
+
+data Refused {}
+
+// Returns none for a drawing that has to be refused.
+pub fn read_plainly(text: Str) -> Gearbox? {
+  var page = Page {}
+  {
+    for index, line in text.lines() { page.read_line(line.cut('#').0.trim_end(), index + 1) }
+    motor = try page.shafts.get("motor")
+    Gearbox { parts: page.parts, links: page.links(), motor }
+  } catch Refused(_) {
+    none
+  }
+}
+
+fn refuse_if(is_wrong: Bool) {
+  if is_wrong { fail Refused {} }
+}
+
+fn is_only(text: Str, allowed: Str) -> Bool { text.bytes.all(byte => allowed.bytes.has(byte)) }
+
+fn has_shaft_line(text: Str) -> Bool { text.has('-') or text.has('=') }
+
+fn Page.read_line(edit self, line: Str, number: Int) {
+  var names = List<Text>(), shafts = List<Word>(), column = 1
+  for word in line.split(' ') {
+    position = Position { line: number, column }
+    column += word.size + 1
+    if word == "" { continue }
+    if word == "|" or word == ":" or (word.lower_ascii() == "x" and not has_shaft_line(line)) {
+      @marks[position] = word[0].lower_ascii()
+    } else if has_shaft_line(word) {
+      refuse_if(not is_only(word, "-=:()0123456789"))
+      shafts.push(Word { text: word, position })
+    } else {
+      refuse_if(not word[0].is_letter())
+      refuse_if(word.bytes.any(byte => not (byte.is_letter() or byte.is_digit() or byte == '_')))
+      names.push(word)
+    }
+  }
+
+  refuse_if(names.size != shafts.size)
+  for index, name in names { @read_shaft(name, shafts[index]) }
+}
+
+fn Page.read_shaft(edit self, name: Str, shaft: Word) {
+  refuse_if(@shafts.has(name.lower_ascii()))
+  shaft_part = @parts.size
+  @shafts[name.lower_ascii()] = shaft_part
+  @parts.push(:shaft(name))
+
+  parens = shaft.text.bytes.filter(byte => byte is '(' | ')')
+  refuse_if(parens != "()".repeat(parens.size / 2).bytes)
+  for at, byte in shaft.text.bytes {
+    @marks[shifted(shaft.position, 0, at)] = if byte == ':' { ':' } else { '-' }
+  }
+
+  // Every second piece is inside parentheses.
+  var at = 0
+  for index, piece in shaft.text.replace(")", "(").split('(').list() {
+    is_free = index % 2 == 1
+    start = shifted(shaft.position, 0, at)
+    gears = @read_counts(piece, start, if is_free { @parts.size } else { shaft_part })
+    refuse_if(is_free and gears.is_empty())
+    if is_free { @parts.push(:free(FreeGroup { shaft: name, gears })) }
+    at += piece.size + 1
+  }
+}
+
+fn Page.read_counts(edit self, piece: Str, start: Position, part: Size) -> List<Gear> {
+  var gears = List<Gear>(), position = start
+  for count in piece.replace("=", "-").replace(":", "-").split('-') {
+    if count != "" {
+      teeth = Positive.of(count.to_int() else 0) else fail Refused {}
+      gear = Gear { part, teeth, position }
+      gears.push(gear)
+      for digit in 0..count.size {
+        @marks[shifted(position, 0, digit)] = 'G'
+        @gears[shifted(position, 0, digit)] = gear
+      }
+    }
+
+    position = shifted(position, 0, count.size + 1)
+  }
+
+  gears
+}
+
+// Looks at every mark in turn, so that none can be skipped.
+fn Page.links(self) -> List<Link> {
+  var links = List<Link>(), sides = List<(Gear, Int)>()
+  for position in @marks.keys().sorted_by(place => (place.line, place.column)) {
+    above = shifted(position, -1, 0)
+    refuse_if(@mark(position) == 'G' and @mark(above) == 'G')
+    if not @is_upright(position) or @is_upright(above) { continue }
+
+    var run = "", below = position
+    while @is_upright(below) {
+      run.push_char(Char(@mark(below)))
+      below = shifted(below, 1, 0)
+    }
+
+    // What's left between the bars is a chain.
+    chain = run.trim_chars("|")
+    refuse_if(chain.has('|') or chain.count("x") > 1)
+    refuse_if(@mark(above) != 'G' and @mark(below) != 'G')
+    for (end, side) in [(above, 1), (below, -1)] {
+      if @gears.get(end) is some(gear) {
+        refuse_if(sides.has((gear, side)))
+        sides.push((gear, side))
+      } else {
+        refuse_if(chain != "" or @mark(end) == '-')
+        refuse_if([-1, 1].any(step => @mark(shifted(end, 0, step)) is '|' | 'G'))
+      }
+    }
+
+    if @gears.get(above) is some(from) and @gears.get(below) is some(to) {
+      coupling: Coupling = if chain == "" {
+        :mesh
+      } else if chain.has('x') {
+        :crossed_chain
+      } else {
+        :chain
+      }
+
+      links.push(Link { coupling, from, to })
+    }
+  }
+
+  links
+}
+
+fn Page.mark(self, position: Position) -> u8 { @marks.get(position) else ' ' }
+
+fn Page.is_upright(self, position: Position) -> Bool { @mark(position) is '|' | ':' | 'x' }
+
+fn shifted(position: Position, lines: Int, columns: Int) -> Position {
+  Position { line: position.line + lines, column: position.column + columns }
+}
