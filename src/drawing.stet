@@ -1,4 +1,6 @@
 // Turns a drawing into a gearbox, by following its upright marks from one gear to the next.
+part proofs/drawing
+
 import ./gearbox { Coupling, Gearbox, Link, Position }
 import ./mistakes { Mistake, NoMotor }
 import ./sketch { Cell, Sketch }
@@ -12,7 +14,79 @@ table Side | lines: Int {
   below    | 1
 }
 
+// The lines between `above` and `below`, in one column.
+spec data Span { column: Int, above: Int, below: Int }
+
+spec fn Span.covers(self, line: Int, column: Int) -> Bool {
+  column == @column and @above < line < @below
+}
+
+spec fn Span.is_unbroken(self, drawn: Sketch) -> Bool {
+  @above + 1 < @below
+    and every line in @above + 1..@below { drawn.at(line, @column) is :bar | :dots | :cross }
+}
+
+spec fn Span.has(self, drawn: Sketch, mark: Cell) -> Bool {
+  any line in @above + 1..@below { drawn.at(line, @column) == mark }
+}
+
+spec fn Span.joins_gears(self, drawn: Sketch) -> Bool {
+  @is_unbroken(drawn)
+    and drawn.at(@above, @column) is :gear(_)
+    and drawn.at(@below, @column) is :gear(_)
+}
+
+spec fn Span.coupling(self, drawn: Sketch) -> Coupling {
+  if @has(drawn, :cross) { :crossed_chain } else if @has(drawn, :dots) { :chain } else { :mesh }
+}
+
+spec fn Span.shows(self, drawn: Sketch, link: Link) -> Bool {
+  @is_unbroken(drawn)
+    and link.coupling == @coupling(drawn)
+    and drawn.at(@above, @column) is :gear(from)
+    and drawn.gears.get(from) == link.from
+    and drawn.at(@below, @column) is :gear(to)
+    and drawn.gears.get(to) == link.to
+}
+
+// Bars that go from a tooth count to its gear's rim, where they touch nothing.
+spec fn Span.is_rim(self, drawn: Sketch) -> Bool {
+  @is_unbroken(drawn)
+    and @coupling(drawn) == :mesh
+    and (drawn.at(@above, @column), drawn.at(@below, @column)) is (:gear(_), :blank)
+      | (:blank, :gear(_))
+}
+
+spec fn is_used(drawn: Sketch, line: Int, column: Int) -> Bool {
+  any span: Span {
+    span.covers(line, column) and (span.joins_gears(drawn) or span.is_rim(drawn))
+  }
+}
+
+// No link is made up, none is missed, and every upright mark is in a link or a gear's own bar.
+spec fn are_drawn(drawn: Sketch, links: [Link]) -> Bool {
+  (every link in links {
+    any span: Span { span.shows(drawn, link) }
+  })
+    and (every span: Span {
+      if span.joins_gears(drawn) {
+        any link in links { span.shows(drawn, link) }
+      }
+    })
+    and every row, cells in drawn.rows {
+      every index, cell in cells {
+        if cell is :bar | :dots | :cross { is_used(drawn, row + 1, index + 1) }
+      }
+    }
+}
+
 pub fn read(text: Str) -> Gearbox {
+  claim if succeeds {
+    sketch.read(text) returns drawn
+      and result.parts == drawn.parts
+      and are_drawn(drawn, result.links)
+  }
+
   drawn = sketch.read(text)
   links = find_links(drawn)
   motor = drawn.find_shaft("motor") else fail NoMotor {}
@@ -20,33 +94,65 @@ pub fn read(text: Str) -> Gearbox {
 }
 
 fn find_links(drawn: Sketch) -> List<Link> {
+  claim if succeeds { are_drawn(drawn, result) }
+
+  runs = find_runs(drawn)
   var links = List<Link>(), used_sides = Set<(Size, Side)>()
-  for run in find_runs(drawn) {
-    coupling = run.coupling()
-    upper = gear_at_end(drawn, run, :above, edit used_sides)
-    lower = gear_at_end(drawn, run, :below, edit used_sides)
-    match (upper, lower) {
-      (some(from), some(to)) => {
-        links.push(Link { coupling, from: drawn.gears[from], to: drawn.gears[to] })
-      }
-      (none, _) if run.is_chain() => fail Mistake { problem: :loose_chain, position: run.top }
-      (_, none) if run.is_chain() => {
-        fail Mistake { problem: :loose_chain, position: run.end(:below) }
-      }
-      (some(_), none) => check_rim(drawn, run, :below)
-      (none, some(_)) => check_rim(drawn, run, :above)
-      (none, none) => fail Mistake { problem: :stray_bar, position: run.top }
+  for at, run in runs {
+    invariant every link in links {
+      any done in runs[..at] { span_of(done).shows(drawn, link) }
     }
+
+    invariant every done in runs[..at] { is_accounted_for(drawn, span_of(done), links) }
+
+    if link_of(drawn, run, edit used_sides) is some(link) { links.push(link) }
   }
 
+  proof runs_give_all_links(drawn, runs, links)
   links
+}
+
+// Returns none if the run is just one gear's bar.
+fn link_of(drawn: Sketch, run: Run, edit used_sides: Set<(Size, Side)>) -> Link? {
+  proved require is_whole_run(drawn, run)
+  claim if succeeds {
+    if result is some(link) { span_of(run).shows(drawn, link) } else { span_of(run).is_rim(drawn) }
+  }
+
+  coupling = run.coupling()
+  proof marks_give_coupling(drawn, run)
+  upper = gear_at_end(drawn, run, :above, edit used_sides)
+  lower = gear_at_end(drawn, run, :below, edit used_sides)
+  match (upper, lower) {
+    (some(from), some(to)) => return Link { coupling, from: drawn.gears[from], to: drawn.gears[to] }
+    (none, _) if run.is_chain() => fail Mistake { problem: :loose_chain, position: run.top }
+    (_, none) if run.is_chain() => fail Mistake { problem: :loose_chain, position: run.end(:below) }
+    (some(_), none) => check_rim(drawn, run, :below)
+    (none, some(_)) => check_rim(drawn, run, :above)
+    (none, none) => fail Mistake { problem: :stray_bar, position: run.top }
+  }
+
+  none
 }
 
 // Returns the runs in reading order.
 fn find_runs(drawn: Sketch) -> List<Run> {
+  claim if succeeds {
+    (every run in result { is_whole_run(drawn, run) }) and every line in 1..=drawn.rows.size {
+      covers_line(drawn, result, line, drawn.rows[line - 1].size)
+    }
+  }
+
   var runs = List<Run>()
   for row, cells in drawn.rows {
+    invariant every run in runs { is_whole_run(drawn, run) }
+    invariant every line in 1..=row { covers_line(drawn, runs, line, drawn.rows[line - 1].size) }
+
     for index, cell in cells {
+      invariant every run in runs { is_whole_run(drawn, run) }
+      invariant every line in 1..=row { covers_line(drawn, runs, line, drawn.rows[line - 1].size) }
+      invariant covers_line(drawn, runs, row + 1, index)
+
       position = Position { line: row + 1, column: index + 1 }
       above = drawn.cell(moved(position, -1))
       if cell is :gear(_) and above is :gear(_) {
@@ -61,6 +167,10 @@ fn find_runs(drawn: Sketch) -> List<Run> {
 }
 
 fn run_from(drawn: Sketch, top: Position) -> Run {
+  proved require is_upright(drawn.at(top.line, top.column)),
+    not is_upright(drawn.at(top.line - 1, top.column))
+  claim result.top == top, is_whole_run(drawn, result)
+
   var marks = List<Cell>()
   loop {
     cell = drawn.cell(moved(top, marks.size))
@@ -98,6 +208,11 @@ fn Run.is_chain(self) -> Bool { @marks.any(mark => mark != :bar) }
 
 // A chain may have bars above and below it, which are its sprockets.
 fn Run.coupling(self) -> Coupling {
+  claim if succeeds {
+    (result == :crossed_chain) == @marks.has(:cross)
+      and (result == :mesh) == @marks.all(mark => mark == :bar)
+  }
+
   first = @marks.find_where(mark => mark != :bar) else return :mesh
   last = @marks.find_last_where(mark => mark != :bar) else panic("there's a first")
 

@@ -24,8 +24,15 @@ pub fn read(text: Str) -> Sketch {
   sketch
 }
 
+pub spec fn Sketch.at(self, line: Int, column: Int) -> Cell {
+  is_inside = 1 <= line <= @rows.size and 1 <= column <= @rows[line - 1].size
+  if is_inside { @rows[line - 1][column - 1] } else { :blank }
+}
+
 // Everything outside the drawing is blank.
 pub fn Sketch.cell(self, position: Position) -> Cell {
+  claim result == @at(position.line, position.column)
+
   row = @rows.get(position.line - 1) else return :blank
   row.get(position.column - 1) else :blank
 }
