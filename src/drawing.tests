@@ -54,6 +54,7 @@ test "the motor is the shaft of that name" {
 
 test "a bar that makes no sense is pointed out" {
   expect summary(["motor -12-", "", "       |"]) == "stray_bar 3:8"
+  expect summary(["motor -12-", "", "       |", "       |"]) == "stray_bar 3:8"
   expect summary(["motor -12-", "         |"]) == "bar_hits_shaft 2:10"
   expect summary(["motor -12-", "       |", "a -----"]) == ""
   expect summary(["motor -12-", "       |", "a ------"]) == "bar_hits_shaft 2:8"

@@ -70,13 +70,18 @@ pub fn describe(gearbox: Gearbox, setup: Setup) -> Report {
 }
 
 fn sections_of(gearbox: Gearbox, solved: Motion, misfits: [Misfit], setup: Setup) -> List<Text> {
-  // The report begins with the speeds, and leaves out no lock or misfit.
+  // The report begins with the speeds, and leaves out no link, lock or misfit.
   claim result.first() == unicode.format_table(speed_rows(gearbox, solved, setup), [])
+  claim gearbox.links.is_empty()
+    or result.has(unicode.format_table(link_rows(gearbox, setup.tooth_size), []))
   claim every lock in solved.locks { result.has(lock_text(gearbox, lock)) }
   claim every misfit in misfits { result.has(misfit_text(gearbox, misfit, setup.tooth_size)) }
 
   var sections: List<Text> = [unicode.format_table(speed_rows(gearbox, solved, setup), [])]
-  if not gearbox.links.is_empty() { sections.push(link_table(gearbox, setup.tooth_size)) }
+  if not gearbox.links.is_empty() {
+    sections.push(unicode.format_table(link_rows(gearbox, setup.tooth_size), []))
+  }
+
   sections.append(solved.locks.map(lock => lock_text(gearbox, lock)))
   sections.append(misfits.map(misfit => misfit_text(gearbox, misfit, setup.tooth_size)))
   sections
@@ -140,7 +145,11 @@ fn speed_text(speed: Fraction, motor_rpm: Fraction?) -> Text {
   amount.with_unit(speed.abs().times(rpm), " rpm")
 }
 
-fn link_table(gearbox: Gearbox, size: ToothSize) -> Text {
+fn link_rows(gearbox: Gearbox, size: ToothSize) -> List<List<Text>> {
+  // Below the headings, each link has a row that ends with its own spacing.
+  claim result.size == gearbox.links.size + 1
+  claim every at, link in gearbox.links { result[at + 1].last() == spacing_text(link, size) }
+
   size_text = match size {
     :metric(value) => "module {amount.exact_text(value)}"
     :diametral(value) => "{amount.exact_text(value)} DP"
@@ -151,7 +160,7 @@ fn link_table(gearbox: Gearbox, size: ToothSize) -> Text {
     rows.push(link_cells(gearbox, link) + [spacing_text(link, size)])
   }
 
-  unicode.format_table(rows, [])
+  rows
 }
 
 fn spacing_text(link: Link, size: ToothSize) -> Text {
