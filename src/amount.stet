@@ -104,7 +104,6 @@ pub fn to_decimal(value: Fraction) -> DecimalText {
 
   var end = digits.size
   while end > point and digits[end - 1] == '0' {
-    invariant point <= end <= digits.size
     invariant value.equals(value_of_digits(digits.bytes[..end], 10), big.power(10, end - point))
 
     end -= 1

@@ -98,13 +98,7 @@ fn find_links(drawn: Sketch) -> List<Link> {
 
   runs = find_runs(drawn)
   var links = List<Link>(), used_sides = Set<(Size, Side)>()
-  for at, run in runs {
-    invariant every link in links {
-      any done in runs[..at] { span_of(done).shows(drawn, link) }
-    }
-
-    invariant every done in runs[..at] { is_accounted_for(drawn, span_of(done), links) }
-
+  for run in runs {
     if link_of(drawn, run, edit used_sides) is some(link) { links.push(link) }
   }
 
@@ -120,7 +114,6 @@ fn link_of(drawn: Sketch, run: Run, edit used_sides: Set<(Size, Side)>) -> Link?
   }
 
   coupling = run.coupling()
-  proof marks_give_coupling(drawn, run)
   upper = gear_at_end(drawn, run, :above, edit used_sides)
   lower = gear_at_end(drawn, run, :below, edit used_sides)
   match (upper, lower) {
@@ -145,12 +138,10 @@ fn find_runs(drawn: Sketch) -> List<Run> {
 
   var runs = List<Run>()
   for row, cells in drawn.rows {
-    invariant every run in runs { is_whole_run(drawn, run) }
     invariant every line in 1..=row { covers_line(drawn, runs, line, drawn.rows[line - 1].size) }
 
     for index, cell in cells {
       invariant every run in runs { is_whole_run(drawn, run) }
-      invariant every line in 1..=row { covers_line(drawn, runs, line, drawn.rows[line - 1].size) }
       invariant covers_line(drawn, runs, row + 1, index)
 
       position = Position { line: row + 1, column: index + 1 }

@@ -269,7 +269,6 @@ fn find_places(gearbox: Gearbox) -> List<Place> {
   spec motor_place = places[gearbox.motor]
   for part in 0..gearbox.parts.size {
     invariant places[gearbox.motor] == motor_place
-    invariant are_traced_so_far(gearbox, places)
 
     if places[part] is none { follow_train(gearbox, part, outgoing, edit places) }
   }
@@ -311,7 +310,6 @@ fn follow_train(gearbox: Gearbox, leader: Size, outgoing: [List<Link>], edit pla
     // `train` has just the parts that this call has placed, and those that are done have had all
     // their neighbors placed. So once all are done, no link leaves the train.
     invariant has_grown(old places, places, train, leader)
-    invariant are_traced_so_far(gearbox, places)
     invariant every part in train[..done] { has_placed(outgoing[part], places) }
 
     part = train[done]
@@ -368,6 +366,8 @@ fn trace_lock(gearbox: Gearbox, conflict: Link, places: [Place]) -> Lock {
     invariant has_walked(places, first, closing.to.part, first_start)
     invariant has_walked(places, second, closing.from.part, second_start)
     invariant keeps_clear(places, first, second_start), keeps_clear(places, second, first_start)
+
+    // The deeper end always steps first, so the two walks never share a part before they meet.
     invariant every a in first {
       every b in second { a.to.part != b.to.part }
     }
@@ -406,9 +406,7 @@ fn route_along(take links: List<Link>) -> Route {
   for at, link in links {
     invariant speed.equals(driving_teeth(links[..at]), driven_teeth(links[..at]))
 
-    next = pass_on(link, speed)
-    proof one_more_link(link, speed, next, driving_teeth(links[..at]), driven_teeth(links[..at]))
-    speed = next
+    speed = pass_on(link, speed)
   }
 
   Route { links, speed }

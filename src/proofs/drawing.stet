@@ -27,12 +27,6 @@ spec fn is_accounted_for(drawn: Sketch, span: Span, links: [Link]) -> Bool {
   span.is_rim(drawn) or any link in links { span.shows(drawn, link) }
 }
 
-proof fn marks_give_coupling(drawn: Sketch, run: Run) {
-  require is_whole_run(drawn, run)
-  claim (span_of(run).coupling(drawn) == :crossed_chain) == run.marks.has(:cross)
-  claim (span_of(run).coupling(drawn) == :mesh) == run.marks.all(mark => mark == :bar)
-}
-
 proof fn runs_give_all_links(drawn: Sketch, runs: [Run], links: [Link]) {
   require every run in runs {
     is_whole_run(drawn, run) and is_accounted_for(drawn, span_of(run), links)

@@ -276,15 +276,6 @@ proof fn one_more_link(link: Link, from: Fraction, to: Fraction, over: Int, unde
   require from.equals(over, under), under > 0
   claim to.equals(over * direction_sign(link) * link.from.teeth, under * link.to.teeth)
     == speeds_obey(link, from, to)
-
-  link_keeps_ratio(
-    link,
-    from,
-    to,
-    over * link.to.teeth,
-    over * direction_sign(link) * link.from.teeth,
-    under * link.to.teeth,
-  )
 }
 
 // The tooth counts along these links take the speed `from` to the speed `to`.
@@ -335,8 +326,6 @@ proof fn same_speed_leads_alike(first: Route, second: Route, from: Fraction, to:
     from.bottom() * other_under,
   )
   prove over * other_under != other_over * under
-  fraction.in_other_terms(second.speed, other_over, other_under, over, under)
-  fraction.in_other_terms(first.speed, over, under, second.speed.top(), second.speed.bottom())
 }
 
 proof fn routes_disagree(gearbox: Gearbox, places: [Place], lock: Lock) {
@@ -348,6 +337,7 @@ proof fn routes_disagree(gearbox: Gearbox, places: [Place], lock: Lock) {
   require every at in 0..lock.second.links.size - 1 { places_agree(lock.second.links[at], places) }
   claim not lock.first.speed.equals(lock.second.speed.top(), lock.second.speed.bottom())
 
+  // The first route leads to the speed that the meeting part was given, and the second doesn't.
   last_link_decides(gearbox, places, lock.first.links, lock.fork, lock.meeting)
   last_link_decides(gearbox, places, lock.second.links, lock.fork, lock.meeting)
   same_speed_leads_alike(
