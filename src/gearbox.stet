@@ -31,4 +31,9 @@ pub fn Link.speed_factor(self) -> Fraction {
   Fraction(if @coupling.reverses { -@from.teeth } else { @from.teeth }, @to.teeth)
 }
 
-pub fn Link.flipped(self) -> Link { Link { coupling: @coupling, from: @to, to: @from } }
+pub fn Link.flipped(self) -> Link {
+  // The claims about loops call this too, so they'd share a slip in it.
+  claim result.coupling == @coupling and result.from == @to and result.to == @from
+
+  Link { coupling: @coupling, from: @to, to: @from }
+}
