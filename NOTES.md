@@ -32,6 +32,9 @@
   just isn't driven is no fault.
 - A lock's speeds are for one clockwise turn of the part where its two routes divide, whatever the
   options say.
-- Speeds are still printed for a gearbox that doesn't fit.
+- Speeds are still printed for a gearbox that doesn't fit. Each mesh is compared with the first one
+  between its two lines, and gets a report if they differ.
 - A decimal has at most four places. If that isn't exact, the fraction is printed too, and the
-  decimal is marked "about", or left out if it rounds to 0.
+  decimal is marked "about", or left out if it rounds to 0. A tie rounds to the even digit.
+- A number in an option is above 0, and has at most 5,000 digits.
+- If the reader of the output goes away, as with `| head`, the exit code is 141.

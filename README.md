@@ -93,21 +93,41 @@ can be placed in a triangle.
 
 ## What's proved and what's tested
 
-Given the connections that were read from the drawing, it's proved that:
+The proofs start from the shafts, gears and marks that were found on each line, and end at the
+cells of the report's tables. They're about runs that finish, so they don't rule out a crash.
 
-- The speeds and directions that are worked out satisfy every mesh and chain exactly, and the gears
-  allow no others.
-- A part that's called locked can't turn at all, and all the other parts can, driven or not. A loop
-  is reported just when something is locked.
-- A mesh's spacing is the sum of its gears' pitch radii. A misfit is found just when two meshes
-  between the same two lines need different spacings.
+It's proved that:
+
+- **Connections.** If a drawing is accepted, two gears are connected just when an unbroken column of
+  marks joins their counts, as the mesh or chain that those marks show. Every other `|` is part of
+  one gear's own bar, and no `:` or `x` mark is left over.
+- **Speeds.** The speeds and directions satisfy every mesh and chain exactly, and the gears allow no
+  others. A part that's connected to the motor is never called not driven.
+- **Locks.** A part that's called locked can't turn at all, and all the other parts can, driven or
+  not. Each locked train has a loop reported, and no other train does. Each loop is made of the
+  drawing's connections, passes no part twice, and has two routes whose tooth counts give two
+  different speeds. Without the last connection of every reported loop, everything can turn.
+- **Spacings.** A mesh's spacing is the sum of its gears' pitch radii. Of any two meshes between the
+  same two lines that need different spacings, at least one is reported, and no misfit is made up.
+- **The numbers shown.** Each part's row has its direction, with or without `--ccw`, its ratio with
+  the motor's turns first, and its speed or rpm. Each mesh's row has its spacing, in the right unit.
+  A decimal is exact, or else it's marked "about" and is the nearest one of four places. The numbers
+  in options are read exactly.
+- **The outcome.** An accepted drawing gets a report with a row for every part and connection, and a
+  section for every lock and misfit that was found. If that can't be written, the exit code is 3.
+  Otherwise it's 1 if anything is locked or doesn't fit, and 0 if not. A refused drawing exits with
+  2, and prints no report.
 
 These are only tested:
 
-- Reading the drawing, including which gears are free, on examples and on generated drawings.
-- Which gears and speeds a lock's report names, and which parts are called not driven, against a
-  simple model.
-- That fractions are in lowest terms, and the options, rounding, wording and exit codes. A train of
-  2,000 stages is compared with Python's fractions.
+- Finding the shafts, names, counts and marks on each line, which gears are free, and which shaft is
+  the motor. Generated drawings have to be read back exactly.
+- Which drawings are refused. A separate, plain reader has to agree on every one-character slip in a
+  drawing that has each kind of mark, and on several slips in generated ones. Letters outside ASCII,
+  and which mistake is named, are tested by examples.
+- The names of parts and gears in the report, the layout of its tables, and the wording of a lock or
+  a misfit, including the numbers in it. These are tested by examples.
+- That fractions are in lowest terms. A train of 2,000 stages is compared with Python's fractions.
+- Reading the file and the command line, and the exit code when that fails.
 
 That a common factor divides exactly is checked each time a fraction is reduced.
