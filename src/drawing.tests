@@ -64,6 +64,25 @@ test "a bar that makes no sense is pointed out" {
   expect summary(["motor -12-", "a     -36-"]) == "stacked_counts 2:8"
 }
 
+test "a name that's in the way of a mesh is pointed out" {
+  // With the mesh on the right, this gearbox locks.
+  expect summary([
+    "motor --12--------24--",
+    "        |         |",
+    "      --36--10- idler",
+    "            |     |",
+    "wheel ------10----24--",
+  ]) == "name_in_the_way 2:19"
+}
+
+test "a gear's own bar can end at a name" {
+  expect summary([
+    "motor --12---10--",
+    "        |    |",
+    "       out --40--",
+  ]) == "10 mesh 40"
+}
+
 test "dots are a chain, with or without bars, and an x crosses it" {
   expect summary([
     "motor --12---10---8--",
