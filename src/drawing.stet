@@ -49,12 +49,27 @@ spec fn Span.shows(self, drawn: Sketch, link: Link) -> Bool {
     and drawn.gears.get(to) == link.to
 }
 
+// A bar that heads for this place leads to nothing, even if it's taken to go on behind a name.
+spec fn is_dead_end(drawn: Sketch, line: Int, column: Int, onward: Int) -> Bool {
+  (drawn.at(line, column), drawn.at(line + onward, column)) is (:blank, _)
+    | (:name, :blank | :shaft)
+}
+
 // Bars that go from a tooth count to its gear's rim, where they touch nothing.
 spec fn Span.is_rim(self, drawn: Sketch) -> Bool {
   @is_unbroken(drawn)
     and @coupling(drawn) == :mesh
-    and (drawn.at(@above, @column), drawn.at(@below, @column)) is (:gear(_), :blank)
-      | (:blank, :gear(_))
+    and ((drawn.at(@above, @column) is :gear(_) and is_dead_end(drawn, @below, @column, 1))
+      or (drawn.at(@below, @column) is :gear(_) and is_dead_end(drawn, @above, @column, -1)))
+}
+
+// Bars that would join two gears, if names weren't written across them.
+spec fn Span.is_hidden_mesh(self, drawn: Sketch) -> Bool {
+  drawn.at(@above, @column) is :gear(_)
+    and drawn.at(@below, @column) is :gear(_)
+    and @has(drawn, :bar)
+    and @has(drawn, :name)
+    and every line in @above + 1..@below { drawn.at(line, @column) is :bar | :name }
 }
 
 spec fn is_used(drawn: Sketch, line: Int, column: Int) -> Bool {
@@ -85,6 +100,7 @@ pub fn read(text: Str) -> Gearbox {
     sketch.read(text) returns drawn
       and result.parts == drawn.parts
       and are_drawn(drawn, result.links)
+      and every span: Span { not span.is_hidden_mesh(drawn) }
   }
 
   drawn = sketch.read(text)

@@ -75,6 +75,11 @@ test "a name that's in the way of a mesh is pointed out" {
   ]) == "name_in_the_way 2:19"
 }
 
+test "no name hides a mesh, wherever it is in the column" {
+  between = List.filled_by(3, line => each("        |", "", "--- s{line}_name", "s{line} ------"))
+  expect_plain_reading("motor --12--\n{between.join("\n")}\nwheel --36--")
+}
+
 test "a gear's own bar can end at a name" {
   expect summary([
     "motor --12---10--",

@@ -5,7 +5,8 @@ import ./gearbox { Coupling, FreeGroup, Gear, Gearbox, Link, Part, Position }
 
 data Word { text: Text, position: Position }
 
-// `marks` has G for each digit of a count, - for the rest of a shaft, and each |, : and x.
+// `marks` has G for each digit of a count, - for the rest of a shaft, N for each character of a
+// name, and each |, : and x.
 type Page {
   marks: Map<Position, u8> = Map(),
   gears: Map<Position, Gear> = Map(),
@@ -50,6 +51,7 @@ fn Page.read_line(edit self, line: Str, number: Int) {
       refuse_if(not word[0].is_letter())
       refuse_if(word.bytes.any(byte => not (byte.is_letter() or byte.is_digit() or byte == '_')))
       names.push(word)
+      for at in 0..word.size { @marks[shifted(position, 0, at)] = 'N' }
     }
   }
 
@@ -124,6 +126,7 @@ fn Page.links(self) -> List<Link> {
         sides.push((gear, side))
       } else {
         refuse_if(chain != "" or @mark(end) == '-')
+        refuse_if(@mark(end) == 'N' and @mark(shifted(end, -side, 0)) is not ' ' | '-')
         refuse_if([-1, 1].any(step => @mark(shifted(end, 0, step)) is '|' | 'G'))
       }
     }

@@ -6,7 +6,7 @@ import ./gearbox { FreeGroup, Gear, Part, Position }
 import ./mistakes { Mistake, Problem }
 
 // What one character of the drawing is. Each digit of a tooth count is its gear.
-pub type Cell = blank | shaft | gear(Size) | bar | dots | cross
+pub type Cell = blank | name | shaft | gear(Size) | bar | dots | cross
 
 pub type Sketch {
   pub readonly parts: List<Part> = [],
@@ -70,6 +70,7 @@ fn Sketch.add_shaft(edit self, name: Word, shaft: Word) {
   shaft_part = @parts.size
   @parts.push(:shaft(name.text()))
   @shafts_by_name[unicode.name_key(name.text())] = shaft_part
+  for at in 0..name.chars.size { @mark(name.position_of(at), :name) }
 
   // Where the open parenthesis is, and the gears since. They become the next part when it closes.
   var opened_at: Size? = none, free_gears = List<Gear>()

@@ -36,7 +36,7 @@ test "comments and Windows line endings are ignored" {
 
 test "each digit of a count is its gear" {
   sketch = read("a -12- |")
-  expect sketch.rows == [[:blank, :blank, :shaft, :gear(0), :gear(0), :shaft, :blank, :bar]]
+  expect sketch.rows == [[:name, :blank, :shaft, :gear(0), :gear(0), :shaft, :blank, :bar]]
   expect sketch.cell(Position { line: 0, column: 4 }) == :blank
   expect sketch.cell(Position { line: 1, column: 9 }) == :blank
 }
