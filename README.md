@@ -100,7 +100,7 @@ It's proved that:
 
 - **Connections.** If a drawing is accepted, two gears are connected just when an unbroken column of
   marks joins their counts, as the mesh or chain that those marks show. Every other `|` is part of
-  one gear's own bar, and no `:` or `x` mark is left over.
+  one gear's own bar, no `:` or `x` mark is left over, and no name is written across a mesh.
 - **Speeds.** The speeds and directions satisfy every mesh and chain exactly, and the gears allow no
   others. A part that's connected to the motor is never called not driven.
 - **Locks.** A part that's called locked can't turn at all, and all the other parts can, driven or

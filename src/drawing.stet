@@ -200,14 +200,19 @@ fn gear_at_end(drawn: Sketch, run: Run, side: Side, edit used_sides: Set<(Size, 
   }
 }
 
-// A bar that touches nothing ends at its gear's rim. If it's one column from touching, that's
-// likely to be a slip, and reading it as a gap could hide a lock.
+// A bar that touches nothing ends at its gear's rim. If it's one column from touching, or only a
+// name is in between, that's likely to be a slip, and reading it as a gap could hide a lock.
 fn check_rim(drawn: Sketch, run: Run, side: Side) {
   position = run.end(side)
+  next = moved(position, side.lines)
   for columns in [-1, 1] {
-    if drawn.cell(moved(position, side.lines, columns)) is :bar | :gear(_) {
+    if drawn.cell(moved(next, 0, columns)) is :bar | :gear(_) {
       fail Mistake { problem: :near_miss, position }
     }
+  }
+
+  if drawn.cell(next) is :name and drawn.cell(moved(next, side.lines)) is not :blank | :shaft {
+    fail Mistake { problem: :name_in_the_way, position }
   }
 }
 
