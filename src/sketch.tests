@@ -26,6 +26,12 @@ test "a name can be at either end, and two shafts can share a line" {
   expect summary("a --12-- | --40-- b_2") == "a 12 1:5, b_2 40 1:14"
 }
 
+test "a spare word doesn't name a shaft that it isn't beside" {
+  expect summary("left wheel --36-- --24--") == "name_alone 1:1"
+  expect summary("drive motor --12--   --40--") == "name_alone 1:1"
+  expect summary("--36-- --24-- left wheel") == "unnamed_shaft 1:1"
+}
+
 test "a shaft can be named x" { expect summary("x --12--") == "x 12 1:5" }
 
 test "columns count characters, and not bytes" { expect summary("piñón --12--") == "piñón 12 1:9" }
