@@ -37,7 +37,7 @@ fn is_only(text: Str, allowed: Str) -> Bool { text.bytes.all(byte => allowed.byt
 fn has_shaft_line(text: Str) -> Bool { text.has('-') or text.has('=') }
 
 fn Page.read_line(edit self, line: Str, number: Int) {
-  var names = List<Text>(), shafts = List<Word>(), column = 1
+  var names = List<Text>(), shafts = List<Word>(), order = "", column = 1
   for word in line.split(' ') {
     position = Position { line: number, column }
     column += word.size + 1
@@ -47,15 +47,17 @@ fn Page.read_line(edit self, line: Str, number: Int) {
     } else if has_shaft_line(word) {
       refuse_if(not is_only(word, "-=:()0123456789"))
       shafts.push(Word { text: word, position })
+      order.push('-')
     } else {
       refuse_if(not word[0].is_letter())
       refuse_if(word.bytes.any(byte => not (byte.is_letter() or byte.is_digit() or byte == '_')))
       names.push(word)
+      order.push('N')
       for at in 0..word.size { @marks[shifted(position, 0, at)] = 'N' }
     }
   }
 
-  refuse_if(names.size != shafts.size)
+  refuse_if(order.bytes.chunks(2).any(pair => pair != "N-".bytes and pair != "-N".bytes))
   for index, name in names { @read_shaft(name, shafts[index]) }
 }
 

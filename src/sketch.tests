@@ -32,6 +32,22 @@ test "a spare word doesn't name a shaft that it isn't beside" {
   expect summary("--36-- --24-- left wheel") == "unnamed_shaft 1:1"
 }
 
+test "in any order of names and shafts, each shaft has the name at one of its ends" {
+  // Each word has its own place in it, as in "n1 -2- -3- n4".
+  is_name = List.filled_by(each(1..=6), _ => each(true, false))
+  words = List.filled_by(is_name.size, at => if is_name[at] { "n{at + 1}" } else { "-{at + 1}-" })
+  sketch = read(words.join(each(" ", " | "))) catch _ {
+    expect is_name.chunks(2).any(pair => pair != [true, false] and pair != [false, true])
+    return
+  }
+
+  expect sketch.parts.size * 2 == words.size
+  for gear in sketch.gears {
+    neighbors = [gear.teeth - 1, gear.teeth + 1]
+    expect neighbors.any(place => sketch.find_shaft("n{place}") == gear.part)
+  }
+}
+
 test "a shaft can be named x" { expect summary("x --12--") == "x 12 1:5" }
 
 test "columns count characters, and not bytes" { expect summary("piñón --12--") == "piñón 12 1:9" }
