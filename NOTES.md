@@ -23,7 +23,7 @@
 - Names ignore case, so `Motor` is the motor, and `a` and `A` can't both be shafts. A name starts
   with a letter, and can't have a wide one, which would shift the columns.
 - Every shaft needs a name, so that an accidental gap in one is noticed. The names and shafts on a
-  line pair up from left to right.
+  line pair up from left to right, and no other name or shaft may come between a pair.
 - A bar that runs into a shaft or a parenthesis, or misses another gear by one column, is refused.
   So are two tooth counts with no line between them. Only the first mistake is shown.
 - A bar that runs into a name is refused, unless what's just past the name is blank or a plain shaft.

@@ -59,10 +59,21 @@ fn Sketch.add_line(edit self, line: Str) {
     }
   }
 
-  // Names and shafts pair up from left to right, so a name can be at either end of its shaft.
+  check_pairs(names, shafts)
+  for index, shaft in shafts { @add_shaft(names[index], shaft) }
+}
+
+// Names and shafts pair up from left to right. A name can be at either end of its shaft, but no
+// other name or shaft can come between them.
+fn check_pairs(names: [Word], shafts: [Word]) {
   if names.get(shafts.size) is some(name) { fail name.mistake(:name_alone) }
   if shafts.get(names.size) is some(shaft) { fail shaft.mistake(:unnamed_shaft) }
-  for index, shaft in shafts { @add_shaft(names[index], shaft) }
+  for next in 1..names.size {
+    name = names[next - 1]
+    shaft = shafts[next - 1]
+    if names[next].is_before(shaft) { fail name.mistake(:name_alone) }
+    if shafts[next].is_before(name) { fail shaft.mistake(:unnamed_shaft) }
+  }
 }
 
 fn Sketch.add_shaft(edit self, name: Word, shaft: Word) {
@@ -169,6 +180,8 @@ fn text_of(chars: [Char]) -> Text {
 }
 
 fn Word.text(self) -> Text { text_of(@chars) }
+
+fn Word.is_before(self, other: Word) -> Bool { @position.column < other.position.column }
 
 fn Word.position_of(self, at: Size) -> Position {
   Position { line: @position.line, column: @position.column + at }
