@@ -45,7 +45,8 @@ and column. Directions are all seen from the same end of the gearbox.
 | `--dp N` | The gears' diametral pitch, for spacings in inches. |
 
 The exit code is 0 if nothing is wrong, 1 if something locks or doesn't fit, 2 if the drawing or
-an option can't be read, and 3 if the output couldn't be written.
+an option can't be read, and 3 if the report couldn't be written. If the reader of the output goes
+away, as with `| head`, it's 141.
 
 ## Drawing
 
@@ -125,9 +126,11 @@ These are only tested:
 - Which drawings are refused. A separate, plain reader has to agree on every one-character slip in a
   drawing that has each kind of mark, and on several slips in generated ones. Letters outside ASCII,
   and which mistake is named, are tested by examples.
-- The names of parts and gears in the report, the layout of its tables, and the wording of a lock or
-  a misfit, including the numbers in it. These are tested by examples.
+- The names of parts and gears in the report, the layout of its tables, the tooth size in their
+  heading, and the wording of a lock or a misfit, including the numbers in it. These are tested by
+  examples.
 - That fractions are in lowest terms. A train of 2,000 stages is compared with Python's fractions.
 - Reading the file and the command line, and the exit code when that fails.
+- That a closed pipe ends the command with 141, and not with 3.
 
 That a common factor divides exactly is checked each time a fraction is reduced.
