@@ -36,7 +36,7 @@
   line pair up from left to right, and no other name or shaft may come between a pair.
 - A bar that runs into a shaft or a parenthesis, or misses another gear by one column, is refused.
   So are two tooth counts with no line between them. Only the first mistake is shown.
-- A bar that runs into a name is refused, unless what's just past the name is blank or a plain shaft.
+- A bar that runs into a name is refused, unless what's just past the name is blank or bare shaft.
 - A count needs no bar. One wheel may mesh on one side and carry a chain on the other, and a chain
   that meets a count on its way takes in that sprocket.
 - A loop that locks is reported, and exits with 1, even if the motor doesn't reach it. A shaft that
