@@ -1,24 +1,7 @@
 # Notes
 
 ## Open questions
-- **Is "any loop" every loop?** Loops overlap, and there can be exponentially many. The report gives
-  one loop for each connection that disagrees with the rest, so that taking out the last connection
-  of every reported loop frees the gearbox. A loop that's only a mix of reported ones isn't listed.
-  So some gears that jam can go unnamed: with 12:36, 12:36 and 24:24 between two shafts, the second
-  12:36 isn't named until the first is freed. The report could instead name every such gear.
-- **Do the shafts lie in one plane?** A side view doesn't show depth, so they aren't assumed to.
-  Spacings are compared only between the same two lines of the drawing. Whether three spacings can
-  make a triangle, or a large gear clears a third shaft, isn't checked. So spacings of 10, 10 and
-  90 mm among three shafts exit with 0, though nobody could build that. It could be a misfit.
-- **Is every wider break in a bar meant?** A mesh is dropped with no warning, which can hide a lock,
-  if its bars are two columns apart on a three-digit count, or if a blank line or a comment breaks
-  it. In `| # low  | # high`, the second bar is part of the comment. These could be refused, at the
-  cost of refusing some drawings whose gears just don't touch.
-- **Can two gearboxes be drawn side by side?** Shafts on one line are taken to share an axis, so two
-  unconnected gearboxes on the same lines get a misfit if their spacings differ. Only connected
-  shafts could be compared instead.
-- **How large are the teeth?** The spec doesn't say, so all gears have one size, which an option sets.
-  A chain's spacing depends on its length, which a drawing doesn't give, so none is worked out.
+None.
 
 ## Rules that must always hold
 1. Every ratio is the exact fraction that the tooth counts give, however long the train.
@@ -48,3 +31,11 @@
 - A decimal has at most four places. If that isn't exact, the fraction is printed too, and the
   decimal is marked "about", or left out if it rounds to 0. A tie rounds to the even digit.
 - A number in an option is above 0, and has at most 5,000 digits.
+
+### Limits that the owner has settled
+- A blank line, or blank paper, between two bars means that the gears don't touch, with no warning.
+- One loop for each conflict is enough, even if some gears that jam go unnamed.
+- One line is one axis, even for shafts that aren't connected.
+- Shafts needn't lie in one plane. For now, triangles of spacings and clearances aren't checked.
+- For now, one tooth size serves all gears, and a chain gets no spacing.
+- A name with a combining accent is refused.

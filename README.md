@@ -89,8 +89,22 @@ LOCKED: a loop demands two different speeds from wheel.
 ```
 
 If two meshes between the same two lines need different spacings, it says `DOESN'T FIT` and names
-them. It doesn't check that a large gear clears other shafts, or that three shafts that all mesh
-can be placed in a triangle.
+them.
+
+## Limits
+
+- **A gap means that gears don't touch.** If there's a blank line, or blank paper, between two bars,
+  their gears don't mesh, and you get no warning.
+- **Each conflict gets one loop,** so some gears that jam may not be named. Taking out the last
+  connection of every loop frees the gearbox. Freeing a different gear may bring up another loop.
+- **One line is one axis,** even for shafts that aren't connected. Draw separate gearboxes on separate
+  lines, or their spacings will be compared.
+- **Shafts needn't lie in one plane.** Nothing checks that three spacings can make a triangle, or that
+  a large gear clears other shafts. Spacings of 10, 10 and 90 mm among three shafts exit with 0,
+  though nobody could build that.
+- **All gears have one tooth size,** which `--module` or `--dp` sets.
+- **A chain gets no spacing,** since that depends on its length.
+- **A name can't have a combining accent.** Write `ñ` as one character, and not as `n` and a tilde.
 
 ## What's proved and what's tested
 

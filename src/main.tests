@@ -241,6 +241,18 @@ test "shafts in line need the same spacing, and exit with 1 if they can't have i
   })
 }
 
+test "one line is one axis, even for gearboxes that aren't connected" with scenarios {
+  input = """
+    motor --12--   a --10--
+            |          |
+    wheel --36--   b --20--
+    """
+  with_tool(() => {
+    outcome = run_command("", input: input)
+    expect outcome.exit_code == 1 and outcome.stdout.contains("DOESN'T FIT")
+  })
+}
+
 test "standard input, with a byte-order mark and a shaft that isn't driven" with scenarios {
   stdout = """
     Shaft  Direction   Ratio  Speed

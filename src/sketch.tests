@@ -70,6 +70,7 @@ test "a mistake in a line is pointed out" {
   expect summary("  ||") == "unknown_mark 1:3"
   expect summary("out-1 --12--") == "bad_name 1:4"
   expect summary("軸 --12--") == "bad_name 1:1"
+  expect summary("pin\u{303}on --12--") == "bad_name 1:4"
   expect summary("a --12--\nA --8--") == "repeated_name 2:1"
   expect summary("left wheel --12--") == "name_alone 1:6"
   expect summary("a --12-- --8--") == "unnamed_shaft 1:10"
