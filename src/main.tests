@@ -279,6 +279,85 @@ test "input that can't be used exits with 2" with scenarios {
   })
 }
 
+fn expect_refusal(input: Str, message: Str) {
+  outcome = run_command("", input: input)
+  expect outcome.exit_code == 2 and outcome.stdout == ""
+  expect outcome.stderr.starts_with("gearbox: {message}\n")
+}
+
+test "a comment that may hide a mesh is pointed out" with scenarios {
+  beside_a_bar = """
+    motor --12--------24--
+            | # low   | # high
+    wheel --36--------24--
+    """
+  on_lines_of_its_own = """
+    motor --12--------24--
+            |         |
+    # both
+    # speeds
+            |         |
+    wheel --36--------24--
+    """
+  message = "this comment may hide a mesh, so move the comment or leave a blank line"
+  with_tool(() => {
+    expect_refusal(beside_a_bar, "line 2, column 11: {message}")
+    expect_refusal(on_lines_of_its_own, "line 3, column 1: {message}")
+  })
+}
+
+test "a comment over gears that mesh anyway is ignored" with scenarios {
+  input = """
+    # A reducer.
+            |
+    motor --120-- # input
+            | # low
+    wheel --240--
+            |
+    # The end.
+
+    """
+  stdout = """
+    Shaft  Direction         Ratio  Speed
+    motor  clockwise         1:1    1
+    wheel  counterclockwise  2:1    1/2
+
+    Gear                 Connection   Gear                 Shaft spacing (module 1)
+    120T on motor [3,9]  meshes with  240T on wheel [5,9]  180 mm
+
+    """
+  with_tool(() => {
+    expect run_command("", input: input) == CommandResult { stdout }
+  })
+}
+
+test "a comment beside a blank line is ignored" with scenarios {
+  input = """
+    motor --12--
+            |
+    wheel --36--
+            |
+
+    # The arm isn't driven yet.
+            |
+    arm   --12--
+
+    """
+  stdout = """
+    Shaft  Direction         Ratio  Speed
+    motor  clockwise         1:1    1
+    wheel  counterclockwise  3:1    1/3
+    arm    not driven
+
+    Gear                Connection   Gear                Shaft spacing (module 1)
+    12T on motor [1,9]  meshes with  36T on wheel [3,9]  24 mm
+
+    """
+  with_tool(() => {
+    expect run_command("", input: input) == CommandResult { stdout }
+  })
+}
+
 test "a reader that goes away ends the tool with 141" with scenarios {
   with_tool(() => {
     process = start_command("reducer")
