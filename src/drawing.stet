@@ -40,19 +40,21 @@ spec fn Span.coupling(self, drawn: Sketch) -> Coupling {
   if @has(drawn, :cross) { :crossed_chain } else if @has(drawn, :dots) { :chain } else { :mesh }
 }
 
-spec fn Span.shows(self, drawn: Sketch, link: Link) -> Bool {
-  @is_unbroken(drawn)
-    and link.coupling == @coupling(drawn)
-    and drawn.at(@above, @column) is :gear(from)
+spec fn Span.ends_at(self, drawn: Sketch, link: Link) -> Bool {
+  drawn.at(@above, @column) is :gear(from)
     and drawn.gears.get(from) == link.from
     and drawn.at(@below, @column) is :gear(to)
     and drawn.gears.get(to) == link.to
 }
 
+spec fn Span.shows(self, drawn: Sketch, link: Link) -> Bool {
+  @is_unbroken(drawn) and link.coupling == @coupling(drawn) and @ends_at(drawn, link)
+}
+
 // A bar that heads for this place leads to nothing, even if it's taken to go on behind a name.
 spec fn is_dead_end(drawn: Sketch, line: Int, column: Int, onward: Int) -> Bool {
-  (drawn.at(line, column), drawn.at(line + onward, column)) is (:blank, _)
-    | (:name, :blank | :shaft)
+  (drawn.at(line, column), drawn.at(line + onward, column)) is (:blank | :comment, _)
+    | (:name, :blank | :comment | :shaft)
 }
 
 // Bars that go from a tooth count to its gear's rim, where they touch nothing.
@@ -70,6 +72,23 @@ spec fn Span.is_hidden_mesh(self, drawn: Sketch) -> Bool {
     and @has(drawn, :bar)
     and @has(drawn, :name)
     and every line in @above + 1..@below { drawn.at(line, @column) is :bar | :name }
+}
+
+// Two gears that might be joined, if comments weren't written across the column between them.
+spec fn Span.is_commented_out(self, drawn: Sketch) -> Bool {
+  drawn.at(@above, @column) is :gear(_)
+    and drawn.at(@below, @column) is :gear(_)
+    and @has(drawn, :comment)
+    and every line in @above + 1..@below { drawn.at(line, @column) is :bar | :name | :comment }
+}
+
+// Wherever a comment is all that may part two gears, they're connected in another column.
+spec fn no_comment_parts_gears(drawn: Sketch, links: [Link]) -> Bool {
+  every span: Span {
+    if span.is_commented_out(drawn) {
+      any link in links { span.ends_at(drawn, link) }
+    }
+  }
 }
 
 spec fn is_used(drawn: Sketch, line: Int, column: Int) -> Bool {
@@ -100,6 +119,7 @@ pub fn read(text: Str) -> Gearbox {
     sketch.read(text) returns drawn
       and result.parts == drawn.parts
       and are_drawn(drawn, result.links)
+      and no_comment_parts_gears(drawn, result.links)
       and every span: Span { not span.is_hidden_mesh(drawn) }
   }
 
@@ -211,7 +231,8 @@ fn check_rim(drawn: Sketch, run: Run, side: Side) {
     }
   }
 
-  if drawn.cell(next) is :name and drawn.cell(moved(next, side.lines)) is not :blank | :shaft {
+  beyond = drawn.cell(moved(next, side.lines))
+  if drawn.cell(next) is :name and beyond is not :blank | :comment | :shaft {
     fail Mistake { problem: :name_in_the_way, position }
   }
 }

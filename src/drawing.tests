@@ -75,8 +75,21 @@ test "a name that's in the way of a mesh is pointed out" {
   ]) == "name_in_the_way 2:19"
 }
 
-test "no name hides a mesh, wherever it is in the column" {
-  between = List.filled_by(3, line => each("        |", "", "--- s{line}_name", "s{line} ------"))
+test "no name or comment hides a mesh, wherever it is in the column" {
+  between = List.filled_by(
+    3,
+    line => each(
+      "        |",
+      "",
+      "--- s{line}_name",
+      "s{line} ------",
+      "#",
+      "s{line} -- #",
+      "        |#",
+      "         #",
+      "        : #",
+    ),
+  )
   expect_plain_reading("motor --12--\n{between.join("\n")}\nwheel --36--")
 }
 
@@ -188,6 +201,33 @@ test "several slips are read as drawn, or pointed out" (layout: Layout, slips: L
       expect_plain_reading(text)
     }
   }
+}
+
+test "a # that's written anywhere never parts two gears silently" {
+  links = read(crowded).links
+  for at in 0..crowded.size {
+    if crowded[at] == '\n' { continue }
+    text = "{crowded[..at]}#{crowded[at + 1..]}"
+    found = read(text) catch _ { continue }
+
+    // A gear that the comment covers, or cuts short, is gone.
+    gears = sketch.read(text).gears.map(gear => (gear.position, gear.teeth))
+    for link in links {
+      if [link.from, link.to].all(gear => gears.has((gear.position, gear.teeth))) {
+        expect found.links.any(kept => {
+          kept.from.position == link.from.position and kept.to.position == link.to.position
+        })
+      }
+    }
+  }
+}
+
+test "a line of comment never parts two gears silently" (layout: Layout, at: u8) {
+  (text, expected) = draw(layout)
+  var lines = text.lines()
+  lines.insert(Int(at) % lines.size, "# words")
+  found = read(lines.join("\n")) catch _ { return }
+  expect found.links.size == expected.links.size
 }
 
 test "a line that's shown back can't change the terminal's colors" {

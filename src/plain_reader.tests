@@ -6,9 +6,10 @@ import ./gearbox { Coupling, FreeGroup, Gear, Gearbox, Link, Part, Position }
 data Word { text: Text, position: Position }
 
 // `marks` has G for each digit of a count, - for the rest of a shaft, N for each character of a
-// name, and each |, : and x.
+// name, and each |, : and x. `comments` has the column of each line's #.
 type Page {
   marks: Map<Position, u8> = Map(),
+  comments: Map<Int, Int> = Map(),
   gears: Map<Position, Gear> = Map(),
   parts: List<Part> = [],
   shafts: Map<Text, Size> = Map(),
@@ -20,9 +21,15 @@ data Refused {}
 pub fn read_plainly(text: Str) -> Gearbox? {
   var page = Page {}
   {
-    for index, line in text.lines() { page.read_line(line.cut('#').0.trim_end(), index + 1) }
+    for index, line in text.lines() {
+      if line.find('#') is some(at) { page.comments[index + 1] = at + 1 }
+      page.read_line(line.cut('#').0.trim_end(), index + 1)
+    }
+
     motor = try page.shafts.get("motor")
-    Gearbox { parts: page.parts, links: page.links(), motor }
+    links = page.links()
+    page.check_comments(links)
+    Gearbox { parts: page.parts, links, motor }
   } catch Refused(_) {
     none
   }
@@ -147,6 +154,24 @@ fn Page.links(self) -> List<Link> {
   }
 
   links
+}
+
+// Walks down from every digit, through bars, names and comments.
+fn Page.check_comments(self, links: [Link]) {
+  for digit, from in @gears {
+    var below = shifted(digit, 1, 0), has_comment = false
+    while @mark(below) is '|' | 'N' or @is_comment(below) {
+      if @is_comment(below) { has_comment = true }
+      below = shifted(below, 1, 0)
+    }
+
+    to = @gears.get(below) else continue
+    refuse_if(has_comment and not links.any(link => link.from == from and link.to == to))
+  }
+}
+
+fn Page.is_comment(self, position: Position) -> Bool {
+  @comments.get(position.line) is some(column) and column <= position.column
 }
 
 fn Page.mark(self, position: Position) -> u8 { @marks.get(position) else ' ' }

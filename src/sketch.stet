@@ -6,12 +6,12 @@ import ./gearbox { FreeGroup, Gear, Part, Position }
 import ./mistakes { Mistake, Problem }
 
 // What one character of the drawing is. Each digit of a tooth count is its gear.
-pub type Cell = blank | name | shaft | gear(Size) | bar | dots | cross
+pub type Cell = blank | comment | name | shaft | gear(Size) | bar | dots | cross
 
 pub type Sketch {
   pub readonly parts: List<Part> = [],
   pub readonly gears: List<Gear> = [],
-  pub readonly rows: List<List<Cell>> = [],
+  pub readonly rows: List<List<Cell>> = [],  // A row that has a comment ends at its #.
   shafts_by_name: Map<Text, Size> = Map(),
 }
 
@@ -25,15 +25,19 @@ pub fn read(text: Str) -> Sketch {
 }
 
 pub spec fn Sketch.at(self, line: Int, column: Int) -> Cell {
-  is_inside = 1 <= line <= @rows.size and 1 <= column <= @rows[line - 1].size
-  if is_inside { @rows[line - 1][column - 1] } else { :blank }
+  if not (1 <= line <= @rows.size and 1 <= column) { return :blank }
+  row = @rows[line - 1]
+  if column <= row.size { return row[column - 1] }
+  if row.size > 0 and row[row.size - 1] == :comment { :comment } else { :blank }
 }
 
-// Everything outside the drawing is blank.
+// A comment covers its line from the # rightward without end. All else outside the drawing is
+// blank.
 pub fn Sketch.cell(self, position: Position) -> Cell {
   claim result == @at(position.line, position.column)
 
   row = @rows.get(position.line - 1) else return :blank
+  if position.column > row.size and row.last() is some(:comment) { return :comment }
   row.get(position.column - 1) else :blank
 }
 
@@ -41,9 +45,11 @@ pub fn Sketch.cell(self, position: Position) -> Cell {
 pub fn Sketch.find_shaft(self, name: Str) -> Size? { @shafts_by_name.get(unicode.name_key(name)) }
 
 fn Sketch.add_line(edit self, line: Str) {
-  (drawn, _comment) = line.cut('#')
+  (drawn, comment) = line.cut('#')
   chars = drawn.trim_end().char_list()
-  @rows.push(List.filled(chars.size, Cell.blank))
+  var row = List.filled(drawn.char_count(), Cell.blank)
+  if comment is not none { row.push(:comment) }
+  @rows.push(row)
 
   has_shaft = chars.any(is_shaft_line)
   var names = List<Word>(), shafts = List<Word>()

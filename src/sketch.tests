@@ -56,6 +56,12 @@ test "comments and Windows line endings are ignored" {
   expect summary("# a\t--3--\r\na --12--\t# --9--\r\n") == "a 12 2:5"
 }
 
+test "a comment covers its line from the # rightward, without end" {
+  sketch = read("ñ --  #\n")
+  cells = [0, 6, 7, 8, 1000].map(column => sketch.cell(Position { line: 1, column }))
+  expect cells == [:blank, :blank, :comment, :comment, :comment]
+}
+
 test "each digit of a count is its gear" {
   sketch = read("a -12- |")
   expect sketch.rows == [[:name, :blank, :shaft, :gear(0), :gear(0), :shaft, :blank, :bar]]
