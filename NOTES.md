@@ -11,6 +11,7 @@ None.
 5. A free gear never drives its shaft, and its shaft never drives it.
 6. The connections are the ones that I drew. A mark that makes no sense is pointed out, not skipped.
 7. Shafts that are set at the printed spacing let their gears mesh.
+8. A comment never silently parts two gears that my bars would otherwise join.
 
 ## Other rules
 - Names ignore case, so `Motor` is the motor, and `a` and `A` can't both be shafts. A name starts
@@ -18,7 +19,12 @@ None.
 - Every shaft needs a name, so that an accidental gap in one is noticed. The names and shafts on a
   line pair up from left to right, and no other name or shaft may come between a pair.
 - A bar that runs into a shaft or a parenthesis, or misses another gear by one column, is refused.
-  So are two tooth counts with no line between them. Only the first mistake is shown.
+  So are two tooth counts with no line between them.
+- Only one mistake is shown. A comment that may hide a mesh comes before any mistake in a bar or a
+  chain, which it may have caused. If several comments are in that column, the top one is pointed to.
+- A comment may stand between two gears only if they mesh with each other or are chained directly, or
+  if something else parts them. Being connected through other gears doesn't count.
+- A tab before a `#` counts as one column.
 - A bar that runs into a name is refused, unless what's just past the name is blank or bare shaft.
 - A count needs no bar. One wheel may mesh on one side and carry a chain on the other, and a chain
   that meets a count on its way takes in that sprocket.

@@ -65,6 +65,11 @@ away, as with `| head`, it's 141.
 Use spaces and not tabs. Shafts that are drawn end to end on one line turn separately, but share an
 axis. examples/two-speed.txt has a free gear and a chain.
 
+A comment covers its line from the `#` rightward without end, however short its words are, so it
+could hide a mesh. A drawing is refused if two gears aren't connected to each other, and a column
+goes from one's count to the other's through nothing but bars, names and at least one comment. Move
+the comment, or leave a blank line if the gears aren't meant to touch.
+
 ## Gearboxes that won't work
 
 ```
@@ -108,14 +113,16 @@ them.
 
 ## What's proved and what's tested
 
-The proofs start from the shafts, gears and marks that were found on each line, and end at the
-cells of the report's tables. They're about runs that finish, so they don't rule out a crash.
+The proofs start from the shafts, gears, marks and comments that were found on each line, and end at
+the cells of the report's tables. They're about runs that finish, so they don't rule out a crash.
 
 It's proved that:
 
 - **Connections.** If a drawing is accepted, two gears are connected just when an unbroken column of
   marks joins their counts, as the mesh or chain that those marks show. Every other `|` is part of
   one gear's own bar, no `:` or `x` mark is left over, and no name is written across a mesh.
+- **No mesh is lost.** If a drawing is accepted, and a column has only bars, names and at least one
+  comment between two counts, those two gears are connected in another column.
 - **Speeds.** The speeds and directions satisfy every mesh and chain exactly, and the gears allow no
   others. A part that's connected to the motor is never called not driven.
 - **Locks.** A part that's called locked can't turn at all, and all the other parts can, driven or
@@ -135,8 +142,8 @@ It's proved that:
 
 These are only tested:
 
-- Finding the shafts, names, counts and marks on each line, which gears are free, and which shaft is
-  the motor. Generated drawings have to be read back exactly.
+- Finding the shafts, names, counts, marks and comments on each line, which gears are free, and which
+  shaft is the motor. Generated drawings have to be read back exactly.
 - Which drawings are refused. A separate, plain reader has to agree on every one-character slip in a
   drawing that has each kind of mark, and on several slips in generated ones. Letters outside ASCII,
   and which mistake is named, are tested by examples.

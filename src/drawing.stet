@@ -130,15 +130,20 @@ pub fn read(text: Str) -> Gearbox {
 }
 
 fn find_links(drawn: Sketch) -> List<Link> {
-  claim if succeeds { are_drawn(drawn, result) }
+  claim if succeeds {
+    are_drawn(drawn, result) and no_comment_parts_gears(drawn, result)
+  }
 
   runs = find_runs(drawn)
+  check_comments(drawn, runs)  // This comes first, since a comment can make a bar look stray.
+
   var links = List<Link>(), used_sides = Set<(Size, Side)>()
   for run in runs {
     if link_of(drawn, run, edit used_sides) is some(link) { links.push(link) }
   }
 
   proof runs_give_all_links(drawn, runs, links)
+  proof runs_beside_comments_are_links(drawn, runs, links)
   links
 }
 
@@ -235,6 +240,72 @@ fn check_rim(drawn: Sketch, run: Run, side: Side) {
   if drawn.cell(next) is :name and beyond is not :blank | :comment | :shaft {
     fail Mistake { problem: :name_in_the_way, position }
   }
+}
+
+// A comment may have been written across a mesh, so it can't be all that parts two gears. This
+// sweeps down all the columns at once, since a short comment covers any number of them.
+fn check_comments(drawn: Sketch, runs: [Run]) {
+  claim if succeeds {
+    every span: Span {
+      if span.is_commented_out(drawn) { has_run_beside(drawn, runs, span) }
+    }
+  }
+
+  joined = Set.of(runs.map(run => run.cells_past_ends(drawn)))
+
+  // For each column, the line of the count that only bars, names and comments have come after.
+  var count_lines = List<Int?>()
+  for row, cells in drawn.rows {
+    invariant every span: Span { is_swept(drawn, runs, count_lines, span, row) }
+
+    if cells.last() is not some(:comment) { count_lines.truncate(cells.size) }
+    count_lines.grow_to(cells.size, none)
+
+    for index, cell in cells {
+      invariant count_lines.size >= cells.size
+      invariant if cells.last() is not some(:comment) { count_lines.size == cells.size }
+      invariant every span: Span {
+        if span.column <= index {
+          is_swept(drawn, runs, count_lines, span, row + 1)
+        } else if span.column <= cells.size or cells.last() is some(:comment) {
+          is_swept(drawn, runs, count_lines, span, row)
+        } else {
+          is_swept(drawn, runs, count_lines, span, row + 1)
+        }
+      }
+
+      match cell {
+        :gear(_) => {
+          if count_lines[index] is some(line) {
+            upper = Position { line, column: index + 1 }
+            if not joined.has((drawn.cell(upper), cell)) { check_no_comment(drawn, upper, row + 1) }
+          }
+
+          count_lines[index] = row + 1
+        }
+        :bar | :name | :comment => {}
+        :blank | :shaft | :dots | :cross => count_lines[index] = none
+      }
+    }
+  }
+}
+
+// Points to the first comment that's below `upper` and above the line `below`.
+fn check_no_comment(drawn: Sketch, upper: Position, below: Int) {
+  claim if succeeds {
+    every line in upper.line + 1..below { drawn.at(line, upper.column) != :comment }
+  }
+
+  for line in upper.line + 1..below {
+    if drawn.cell(Position { line, column: upper.column }) is :comment {
+      position = Position { line, column: drawn.rows[line - 1].size }
+      fail Mistake { problem: :comment_in_way, position }
+    }
+  }
+}
+
+fn Run.cells_past_ends(self, drawn: Sketch) -> (Cell, Cell) {
+  (drawn.cell(moved(@top, -1)), drawn.cell(moved(@top, @marks.size)))
 }
 
 fn Run.is_chain(self) -> Bool { @marks.any(mark => mark != :bar) }

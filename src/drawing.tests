@@ -93,6 +93,21 @@ test "no name or comment hides a mesh, wherever it is in the column" {
   expect_plain_reading("motor --12--\n{between.join("\n")}\nwheel --36--")
 }
 
+test "a comment that may hide a mesh is pointed out, whatever else is in the column" {
+  expect summary(["motor --12--", "# no bars", "wheel --36--"]) == "comment_in_way 2:1"
+  expect summary(["motor --12--", "a -- # on a shaft", "wheel --36--"]) == "comment_in_way 2:6"
+  expect summary(["motor --12--", "        |", "--- a_name", "   #", "wheel --36--"])
+    == "comment_in_way 4:4"
+  expect summary(["motor --12--", "#", "        |", "#", "wheel --36--"]) == "comment_in_way 2:1"
+}
+
+test "a comment is ignored if it isn't all that parts two gears" {
+  expect summary(["motor --12--", "        :# low", "wheel --36--"]) == "12 chain 36"
+  expect summary(["motor --12--", "        |", "          # aside", "wheel --36--"]) == ""
+  expect summary(["motor --12--", "#", "a -----------", "#", "wheel --36--"]) == ""
+  expect summary(["motor --12--", "        |", "--- a_name", "# The end."]) == ""
+}
+
 test "a gear's own bar can end at a name" {
   expect summary([
     "motor --12---10--",

@@ -19,6 +19,7 @@ pub table Problem | message: Str {
   bar_hits_shaft  | "this bar runs into a shaft, where there's no tooth count"
   near_miss       | "this bar just misses another gear, so line them up or move them apart"
   name_in_the_way | "this bar may go on behind a name, so move the name out of its way"
+  comment_in_way  | "this comment may hide a mesh, so move the comment or leave a blank line"
   two_columns     | "this gear already has something on this side, in another column"
   stacked_counts  | "leave a line between two tooth counts, for their bars"
   loose_chain     | "this chain needs a tooth count at each end (it passes a shaft as --:--)"

@@ -60,6 +60,14 @@ def test_many_locks():
     assert code == 1 and output.count("LOCKED") == count
 
 
+def test_many_comments():
+    count = 100_000
+    lines = ["motor " + "-12" * count] + ["#"] * count + ["", "wheel " + "-36" * count]
+    code, output = run(lines)
+    assert code == 0 and output.endswith("wheel  not driven\n")
+
+
 test_long_train()
 test_long_loop()
 test_many_locks()
+test_many_comments()

@@ -42,3 +42,37 @@ proof fn runs_give_all_links(drawn: Sketch, runs: [Run], links: [Link]) {
 
   claim are_drawn(drawn, links)
 }
+
+// Some run goes between the same two gears as the span.
+spec fn has_run_beside(drawn: Sketch, runs: [Run], span: Span) -> Bool {
+  any run in runs {
+    other = span_of(run)
+    drawn.at(other.above, other.column) == drawn.at(span.above, span.column)
+      and drawn.at(other.below, other.column) == drawn.at(span.below, span.column)
+  }
+}
+
+// What check_comments knows of a span, once it has swept the first `lines` lines of its column.
+spec fn is_swept(drawn: Sketch, runs: [Run], count_lines: [Int?], span: Span, lines: Int) -> Bool {
+  is_open = drawn.at(span.above, span.column) is :gear(_)
+    and span.above <= lines
+    and every line in span.above + 1..lines + 1 {
+      drawn.at(line, span.column) is :bar | :name | :comment
+    }
+
+  (if is_open {
+    1 <= span.column <= count_lines.size and count_lines[span.column - 1] == some(span.above)
+  })
+    and if span.below <= lines and span.is_commented_out(drawn) {
+      has_run_beside(drawn, runs, span)
+    }
+}
+
+proof fn runs_beside_comments_are_links(drawn: Sketch, runs: [Run], links: [Link]) {
+  require every run in runs { is_accounted_for(drawn, span_of(run), links) }
+  require every span: Span {
+    if span.is_commented_out(drawn) { has_run_beside(drawn, runs, span) }
+  }
+
+  claim no_comment_parts_gears(drawn, links)
+}
