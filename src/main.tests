@@ -358,6 +358,40 @@ test "a comment beside a blank line is ignored" with scenarios {
   })
 }
 
+test "bars that miss each other by two columns are pointed out" with scenarios {
+  input = """
+    motor --12---120--
+            |    |
+            |      |
+    wheel --36---120--
+    """
+  message = "this bar just misses another gear, so line them up or move them apart"
+  with_tool(() => expect_refusal(input, "line 2, column 14: {message}"))
+}
+
+test "gears don't touch if a line between them is clear of both bars" with scenarios {
+  input = """
+    motor --12---120--
+            |    |
+            |
+            |      |
+    wheel --36---120--
+
+    """
+  stdout = """
+    Shaft  Direction         Ratio  Speed
+    motor  clockwise         1:1    1
+    wheel  counterclockwise  3:1    1/3
+
+    Gear                Connection   Gear                Shaft spacing (module 1)
+    12T on motor [1,9]  meshes with  36T on wheel [5,9]  24 mm
+
+    """
+  with_tool(() => {
+    expect run_command("", input: input) == CommandResult { stdout }
+  })
+}
+
 test "a reader that goes away ends the tool with 141" with scenarios {
   with_tool(() => {
     process = start_command("reducer")
