@@ -91,6 +91,25 @@ spec fn no_comment_parts_gears(drawn: Sketch, links: [Link]) -> Bool {
   }
 }
 
+// A bar down from one gear and a bar up from another, and a column that their counts may share.
+spec data BarPair { down: Span, up: Span, column: Int }
+
+// One gear is above the other, and their bars leave no line clear between them, but join nothing.
+spec fn BarPair.is_missed_mesh(self, drawn: Sketch) -> Bool {
+  upper = drawn.at(@down.above, @column)
+  lower = drawn.at(@up.below, @column)
+  upper is :gear(_)
+    and lower is :gear(_)
+    and @down.above < @up.below
+    and drawn.at(@down.above, @down.column) == upper
+    and drawn.at(@up.below, @up.column) == lower
+    and @down.is_rim(drawn)
+    and @up.is_rim(drawn)
+    and every line in @down.above + 1..@up.below {
+      @down.covers(line, @down.column) or @up.covers(line, @up.column)
+    }
+}
+
 spec fn is_used(drawn: Sketch, line: Int, column: Int) -> Bool {
   any span: Span {
     span.covers(line, column) and (span.joins_gears(drawn) or span.is_rim(drawn))
@@ -120,6 +139,7 @@ pub fn read(text: Str) -> Gearbox {
       and result.parts == drawn.parts
       and are_drawn(drawn, result.links)
       and no_comment_parts_gears(drawn, result.links)
+      and (every bars: BarPair { not bars.is_missed_mesh(drawn) })
       and every span: Span { not span.is_hidden_mesh(drawn) }
   }
 

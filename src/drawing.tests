@@ -108,6 +108,22 @@ test "a comment is ignored if it isn't all that parts two gears" {
   expect summary(["motor --12--", "        |", "--- a_name", "# The end."]) == ""
 }
 
+test "two gears in one column whose bars reach each other mesh, or are pointed out" {
+  // The counts have four digits, and three lines between them. A bar may have no length.
+  shift = each(0..=4)
+  (down_column, down_length) = (7 + each(0..4), each(0..=3))
+  (up_column, up_length) = (7 + shift + each(0..4), each(0..=3))
+  var between = List.filled(3, List.filled(16, u8(' ')))
+  for line in 0..down_length { between[line][down_column - 1] = '|' }
+  for line in 3 - up_length..3 { between[line][up_column - 1] = '|' }
+  text = "motor 1000-\n{between.join("\n").utf8_lossy()}\nwheel {" ".repeat(shift)}2000-"
+
+  expect_plain_reading(text)
+  if shift < 4 and down_length > 0 and up_length > 0 and down_length + up_length >= 3 {
+    expect summary([text]) != ""
+  }
+}
+
 test "a gear's own bar can end at a name" {
   expect summary([
     "motor --12---10--",

@@ -29,6 +29,7 @@ pub fn read_plainly(text: Str) -> Gearbox? {
     motor = try page.shafts.get("motor")
     links = page.links()
     page.check_comments(links)
+    page.check_own_bars()
     Gearbox { parts: page.parts, links, motor }
   } catch Refused(_) {
     none
@@ -168,6 +169,38 @@ fn Page.check_comments(self, links: [Link]) {
     to = @gears.get(below) else continue
     refuse_if(has_comment and not links.any(link => link.from == from and link.to == to))
   }
+}
+
+// Tries every two gears that have digits in the same column.
+fn Page.check_own_bars(self) {
+  for _, digits in @gears.keys().group_by(digit => digit.column) {
+    for upper in digits {
+      for lower in digits.filter(digit => digit.line > upper.line) {
+        down = @own_bar_lines(@gears[upper], 1)
+        up = @own_bar_lines(@gears[lower], -1)
+        if down.is_empty() or up.is_empty() { continue }
+        between = List.filled_by(lower.line - upper.line - 1, at => upper.line + 1 + at)
+        refuse_if(between.all(line => down.has(line) or up.has(line)))
+      }
+    }
+  }
+}
+
+// The lines of a gear's bar on one side, unless that bar joins something.
+fn Page.own_bar_lines(self, gear: Gear, step: Int) -> List<Int> {
+  var lines = List<Int>(), digit = gear.position
+  while @gears.get(digit) == gear {
+    var next = shifted(digit, step, 0)
+    while @mark(next) == '|' {
+      lines.push(next.line)
+      next = shifted(next, step, 0)
+    }
+
+    if @mark(next) is 'G' | ':' | 'x' { return [] }
+    digit = shifted(digit, 0, 1)
+  }
+
+  lines
 }
 
 fn Page.is_comment(self, position: Position) -> Bool {
