@@ -12,6 +12,7 @@ None.
 6. The connections are the ones that I drew. A mark that makes no sense is pointed out, not skipped.
 7. Shafts that are set at the printed spacing let their gears mesh.
 8. A comment never silently parts two gears that my bars would otherwise join.
+9. Two gears in one column whose bars reach each other either mesh or are pointed out.
 
 ## Other rules
 - Names ignore case, so `Motor` is the motor, and `a` and `A` can't both be shafts. A name starts
@@ -19,7 +20,8 @@ None.
 - Every shaft needs a name, so that an accidental gap in one is noticed. The names and shafts on a
   line pair up from left to right, and no other name or shaft may come between a pair.
 - A bar that runs into a shaft or a parenthesis, or misses another gear by one column, is refused.
-  So are two tooth counts with no line between them.
+  So are two tooth counts with no line between them. Of two bars that miss each other by more, the end
+  of the upper gear's is pointed to, even if a third gear stands between the two.
 - Only one mistake is shown. A comment that may hide a mesh comes before any mistake in a bar or a
   chain, which it may have caused. If several comments are in that column, the top one is pointed to.
 - A comment may stand between two gears only if they mesh with each other or are chained directly, or

@@ -70,6 +70,9 @@ could hide a mesh. A drawing is refused if two gears aren't connected to each ot
 goes from one's count to the other's through nothing but bars, names and at least one comment. Move
 the comment, or leave a blank line if the gears aren't meant to touch.
 
+A drawing is also refused if two gears' bars just miss: their counts share a column, each has a bar
+toward the other that joins nothing, and no line between the gears is clear of both bars.
+
 ## Gearboxes that won't work
 
 ```
@@ -122,7 +125,9 @@ It's proved that:
   marks joins their counts, as the mesh or chain that those marks show. Every other `|` is part of
   one gear's own bar, no `:` or `x` mark is left over, and no name is written across a mesh.
 - **No mesh is lost.** If a drawing is accepted, and a column has only bars, names and at least one
-  comment between two counts, those two gears are connected in another column.
+  comment between two counts, those two gears are connected in another column. If two counts share a
+  column, and each gear has a bar toward the other that joins nothing, a line between them is clear
+  of both bars.
 - **Speeds.** The speeds and directions satisfy every mesh and chain exactly, and the gears allow no
   others. A part that's connected to the motor is never called not driven.
 - **Locks.** A part that's called locked can't turn at all, and all the other parts can, driven or

@@ -14,6 +14,9 @@ table Side | lines: Int {
   below    | 1
 }
 
+// For each side of a gear that has a run, the far end of that run.
+type RunEnds = Map<(Size, Side), Position>
+
 // The lines between `above` and `below`, in one column.
 spec data Span { column: Int, above: Int, below: Int }
 
@@ -151,16 +154,23 @@ pub fn read(text: Str) -> Gearbox {
 
 fn find_links(drawn: Sketch) -> List<Link> {
   claim if succeeds {
-    are_drawn(drawn, result) and no_comment_parts_gears(drawn, result)
+    are_drawn(drawn, result)
+      and no_comment_parts_gears(drawn, result)
+      and every bars: BarPair { not bars.is_missed_mesh(drawn) }
   }
 
   runs = find_runs(drawn)
   check_comments(drawn, runs)  // This comes first, since a comment can make a bar look stray.
 
-  var links = List<Link>(), used_sides = Set<(Size, Side)>()
-  for run in runs {
-    if link_of(drawn, run, edit used_sides) is some(link) { links.push(link) }
+  var links = List<Link>(), run_ends = RunEnds()
+  for at, run in runs {
+    invariant every done in runs[..at] { are_ends_kept(drawn, run_ends, span_of(done)) }
+
+    if link_of(drawn, run, edit run_ends) is some(link) { links.push(link) }
   }
+
+  proof runs_give_all_rims(drawn, runs, run_ends)
+  check_missed_meshes(drawn, run_ends)
 
   proof runs_give_all_links(drawn, runs, links)
   proof runs_beside_comments_are_links(drawn, runs, links)
@@ -168,15 +178,20 @@ fn find_links(drawn: Sketch) -> List<Link> {
 }
 
 // Returns none if the run is just one gear's bar.
-fn link_of(drawn: Sketch, run: Run, edit used_sides: Set<(Size, Side)>) -> Link? {
+fn link_of(drawn: Sketch, run: Run, edit run_ends: RunEnds) -> Link? {
   proved require is_whole_run(drawn, run)
   claim if succeeds {
     if result is some(link) { span_of(run).shows(drawn, link) } else { span_of(run).is_rim(drawn) }
   }
 
+  claim if succeeds {
+    are_ends_kept(drawn, run_ends, span_of(run))
+      and every key, end in old run_ends { run_ends.get(key) == end }
+  }
+
   coupling = run.coupling()
-  upper = gear_at_end(drawn, run, :above, edit used_sides)
-  lower = gear_at_end(drawn, run, :below, edit used_sides)
+  upper = gear_at_end(drawn, run, :above, edit run_ends)
+  lower = gear_at_end(drawn, run, :below, edit run_ends)
   match (upper, lower) {
     (some(from), some(to)) => return Link { coupling, from: drawn.gears[from], to: drawn.gears[to] }
     (none, _) if run.is_chain() => fail Mistake { problem: :loose_chain, position: run.top }
@@ -232,12 +247,14 @@ fn run_from(drawn: Sketch, top: Position) -> Run {
 }
 
 // Returns the gear that's just past one end of a run, if there is one. A gear stands in one column,
-// so `used_sides` keeps a wide tooth count from having two runs on the same side.
-fn gear_at_end(drawn: Sketch, run: Run, side: Side, edit used_sides: Set<(Size, Side)>) -> Size? {
+// so `run_ends` keeps a wide tooth count from having two runs on the same side.
+fn gear_at_end(drawn: Sketch, run: Run, side: Side, edit run_ends: RunEnds) -> Size? {
   position = run.end(side)
   match drawn.cell(moved(position, side.lines)) {
     :gear(gear) => {
-      if not used_sides.add((gear, side)) { fail Mistake { problem: :two_columns, position } }
+      away = side.opposite()
+      if run_ends.has((gear, away)) { fail Mistake { problem: :two_columns, position } }
+      run_ends[(gear, away)] = run.end(away)
       gear
     }
     :shaft if not run.is_chain() => fail Mistake { problem: :bar_hits_shaft, position }
@@ -260,6 +277,49 @@ fn check_rim(drawn: Sketch, run: Run, side: Side) {
   if drawn.cell(next) is :name and beyond is not :blank | :comment | :shaft {
     fail Mistake { problem: :name_in_the_way, position }
   }
+}
+
+// If two counts share a column, and their gears' own bars leave no line clear between them, the
+// gears were likely meant to mesh, however many columns apart the bars are.
+fn check_missed_meshes(drawn: Sketch, run_ends: RunEnds) {
+  proved require every span: Span {
+    if span.is_rim(drawn) { are_ends_kept(drawn, run_ends, span) }
+  }
+
+  claim if succeeds {
+    every bars: BarPair { not bars.is_missed_mesh(drawn) }
+  }
+
+  proof missed_bars_reach(drawn)
+
+  // For each column, the lowest rim of the gears whose counts have been passed in it.
+  var lowest_rims = Map<Size, Position>()
+  for row, cells in drawn.rows {
+    invariant every bars: BarPair { is_passed(drawn, lowest_rims, bars, row) }
+
+    for index, cell in cells {
+      invariant every bars: BarPair {
+        is_passed(drawn, lowest_rims, bars, if bars.column <= index { row + 1 } else { row })
+      }
+
+      :gear(gear) = cell else continue
+      lowest = lowest_rims.get(index)
+      if lowest is some(position)
+          and rim_of(drawn, run_ends, gear, :above) is some(top)
+          and top.line <= position.line + 1 {
+        fail Mistake { problem: :near_miss, position }
+      }
+
+      bottom = rim_of(drawn, run_ends, gear, :below) else continue
+      if bottom.line > (lowest?.line else 0) { lowest_rims[index] = bottom }
+    }
+  }
+}
+
+// Returns where a gear's own bar ends, or none if that side is bare or joins another gear.
+fn rim_of(drawn: Sketch, run_ends: RunEnds, gear: Size, side: Side) -> Position? {
+  end = try run_ends.get((gear, side))
+  if drawn.cell(moved(end, side.lines)) is :gear(_) { none } else { end }
 }
 
 // A comment may have been written across a mesh, so it can't be all that parts two gears. This
@@ -358,6 +418,10 @@ fn Run.end(self, side: Side) -> Position {
     :above => @top
     :below => moved(@top, @marks.size - 1)
   }
+}
+
+fn Side.opposite(self) -> Side {
+  if self == :above { :below } else { :above }
 }
 
 fn is_upright(cell: Cell) -> Bool { cell is :bar | :dots | :cross }

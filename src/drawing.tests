@@ -108,6 +108,36 @@ test "a comment is ignored if it isn't all that parts two gears" {
   expect summary(["motor --12--", "        |", "--- a_name", "# The end."]) == ""
 }
 
+test "bars that miss each other are pointed out, even if they pass each other or a third gear" {
+  expect summary([
+    "motor --120--",
+    "        |",
+    "        | |",
+    "        | 36-- a",
+    "        |",
+  ]) == "near_miss 5:9"
+  expect summary([
+    "motor --10000--",
+    "        |",
+    "        | 8-- a",
+    "        | |",
+    "        |",
+    "            |",
+    "b     ----360--",
+  ]) == "near_miss 5:9"
+}
+
+test "a bar that joins a gear doesn't miss another" {
+  expect summary([
+    "motor --120--",
+    "        |",
+    "        | |",
+    "a     --8 |",
+    "          |",
+    "b     --360--",
+  ]) == "120 mesh 8"
+}
+
 test "two gears in one column whose bars reach each other mesh, or are pointed out" {
   // The counts have four digits, and three lines between them. A bar may have no length.
   shift = each(0..=4)

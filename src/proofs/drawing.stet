@@ -76,3 +76,57 @@ proof fn runs_beside_comments_are_links(drawn: Sketch, runs: [Run], links: [Link
 
   claim no_comment_parts_gears(drawn, links)
 }
+
+// Each gear at one end of the span has the span's other end in `run_ends`.
+spec fn are_ends_kept(drawn: Sketch, run_ends: RunEnds, span: Span) -> Bool {
+  (if drawn.at(span.above, span.column) is :gear(gear) {
+    run_ends.get((gear, :below)) is some(end)
+      and end.line == span.below - 1
+      and end.column == span.column
+  })
+    and if drawn.at(span.below, span.column) is :gear(gear) {
+      run_ends.get((gear, :above)) is some(end)
+        and end.line == span.above + 1
+        and end.column == span.column
+    }
+}
+
+proof fn runs_give_all_rims(drawn: Sketch, runs: [Run], run_ends: RunEnds) {
+  require every run in runs {
+    is_whole_run(drawn, run) and are_ends_kept(drawn, run_ends, span_of(run))
+  }
+
+  require every line in 1..=drawn.rows.size {
+    covers_line(drawn, runs, line, drawn.rows[line - 1].size)
+  }
+
+  claim every span: Span {
+    if span.is_rim(drawn) { are_ends_kept(drawn, run_ends, span) }
+  }
+}
+
+// What check_missed_meshes knows of two bars, once it has passed the first `lines` lines of their
+// column.
+spec fn is_passed(
+  drawn: Sketch,
+  lowest_rims: Map<Size, Position>,
+  bars: BarPair,
+  lines: Int,
+) -> Bool {
+  if bars.is_missed_mesh(drawn) and bars.down.above <= lines {
+    lines < bars.up.below
+      and lowest_rims.get(bars.column - 1) is some(lowest)
+      and lowest.line >= bars.down.below - 1
+  }
+}
+
+proof fn missed_bars_reach(drawn: Sketch) {
+  claim every bars: BarPair {
+    if bars.is_missed_mesh(drawn) { bars.up.above < bars.down.below }
+  } by {
+    prove if bars.is_missed_mesh(drawn) and bars.down.below < bars.up.below {
+      drawn.at(bars.down.below, bars.down.column) is not :bar
+        and bars.up.covers(bars.down.below, bars.up.column)
+    }
+  }
+}
