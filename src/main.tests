@@ -392,6 +392,28 @@ test "gears don't touch if a line between them is clear of both bars" with scena
   })
 }
 
+test "a comment that would swallow lines that end in carriage returns is refused" with scenarios {
+  input = "motor --12-- # input\r        |\rwheel --36--\r"
+  message = "a carriage return alone doesn't end a comment, so save with LF or CR LF line ends"
+  with_tool(() => expect_refusal(input, "line 1, column 21: {message}"))
+}
+
+test "comments can have Windows line ends" with scenarios {
+  input = "motor --12-- # input\r\n        |\r\nwheel --36-- # output\r\n"
+  stdout = """
+    Shaft  Direction         Ratio  Speed
+    motor  clockwise         1:1    1
+    wheel  counterclockwise  3:1    1/3
+
+    Gear                Connection   Gear                Shaft spacing (module 1)
+    12T on motor [1,9]  meshes with  36T on wheel [3,9]  24 mm
+
+    """
+  with_tool(() => {
+    expect run_command("", input: input) == CommandResult { stdout }
+  })
+}
+
 test "a reader that goes away ends the tool with 141" with scenarios {
   with_tool(() => {
     process = start_command("reducer")
