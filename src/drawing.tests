@@ -224,7 +224,7 @@ const crowded: Text = [
   "11---40-----(6)- c    ",
 ].join("\n")
 
-const marks = " -=|:xX()08#a_.\n\t"
+const marks = " -=|:xX()08#a_.\n\t\r"
 
 // An added or dropped character shifts the rest of its line.
 type Stroke = over | added | dropped
@@ -289,6 +289,23 @@ test "a line of comment never parts two gears silently" (layout: Layout, at: u8)
   lines.insert(Int(at) % lines.size, "# words")
   found = read(lines.join("\n")) catch _ { return }
   expect found.links.size == expected.links.size
+}
+
+test "whatever its lines end in, a drawing is read whole or refused" {
+  var text = "", has_lone_return = false
+  for index, line in ["# top", "motor --12--", "        |", "wheel --36--"] {
+    end = each("\n", "\r\n", "\r\r\n", "\r \n", "\r")
+    text.add("{line}{each("", " # words")}{end}")
+    if end == "\r" and index < 3 { has_lone_return = true }
+  }
+
+  expect_plain_reading(text)
+  found = read(text) catch _ {
+    expect has_lone_return
+    return
+  }
+
+  expect found.parts == [:shaft("motor"), :shaft("wheel")] and found.links.size == 1
 }
 
 test "a line that's shown back can't change the terminal's colors" {

@@ -22,7 +22,11 @@ pub fn read_plainly(text: Str) -> Gearbox? {
   var page = Page {}
   {
     for index, line in text.lines() {
-      if line.find('#') is some(at) { page.comments[index + 1] = at + 1 }
+      if line.find('#') is some(at) {
+        page.comments[index + 1] = at + 1
+        refuse_if(line[at..].split('\r').list()[1..].any(piece => piece.trim() != ""))
+      }
+
       page.read_line(line.cut('#').0.trim_end(), index + 1)
     }
 
