@@ -27,6 +27,7 @@ None.
 - A comment may stand between two gears only if they mesh with each other or are chained directly, or
   if something else parts them. Being connected through other gears doesn't count.
 - A tab before a `#` counts as one column.
+- A carriage return in a comment is ignored if only white space follows it on its line.
 - A bar that runs into a name is refused, unless what's just past the name is blank or bare shaft.
 - A count needs no bar. One wheel may mesh on one side and carry a chain on the other, and a chain
   that meets a count on its way takes in that sprocket.

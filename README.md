@@ -65,6 +65,9 @@ away, as with `| head`, it's 141.
 Use spaces and not tabs. Shafts that are drawn end to end on one line turn separately, but share an
 axis. examples/two-speed.txt has a free gear and a chain.
 
+Lines end in LF, or in CR LF as on Windows. A carriage return alone doesn't end a line, and one in a
+comment is refused if there's more text after it.
+
 A comment covers its line from the `#` rightward without end, however short its words are, so it
 could hide a mesh. A drawing is refused if two gears aren't connected to each other, and a column
 goes from one's count to the other's through nothing but bars, names and at least one comment. Move

@@ -4,6 +4,7 @@ import ./gearbox { Position }
 
 pub table Problem | message: Str {
   tab             | "a tab hides which column things are in, so use spaces"
+  carriage_return | "a carriage return alone doesn't end a comment, so save with LF or CR LF line ends"
   unknown_mark    | "this mark means nothing here (shafts are -, bars are | and chains are :)"
   bad_name        | "a name is one word of letters, digits and _, with a space after it"
   repeated_name   | "another shaft already has this name"

@@ -48,7 +48,11 @@ fn Sketch.add_line(edit self, line: Str) {
   (drawn, comment) = line.cut('#')
   chars = drawn.trim_end().char_list()
   var row = List.filled(drawn.char_count(), Cell.blank)
-  if comment is not none { row.push(:comment) }
+  if comment is some(words) {
+    row.push(:comment)
+    check_comment(words, Position { line: @rows.size + 1, column: row.size })
+  }
+
   @rows.push(row)
 
   has_shaft = chars.any(is_shaft_line)
@@ -67,6 +71,13 @@ fn Sketch.add_line(edit self, line: Str) {
 
   check_pairs(names, shafts)
   for index, shaft in shafts { @add_shaft(names[index], shaft) }
+}
+
+// An editor may show a carriage return as the end of a line, and what follows it as more drawing.
+fn check_comment(words: Str, hash: Position) {
+  (before, some(_)) = words.trim_end().cut('\r') else return
+  position = Position { ..hash, column: hash.column + before.char_count() + 1 }
+  fail Mistake { problem: :carriage_return, position }
 }
 
 // Names and shafts pair up from left to right. A name can be at either end of its shaft, but no

@@ -56,6 +56,12 @@ test "comments and Windows line endings are ignored" {
   expect summary("# a\t--3--\r\na --12--\t# --9--\r\n") == "a 12 2:5"
 }
 
+test "a carriage return in a comment is pointed out, if there's text after it" {
+  expect summary("ñ --12-- # é\rb --8--") == "carriage_return 1:13"
+  expect summary("a --12--\r  | #\r# more") == "carriage_return 1:15"
+  expect summary("a --12-- # end{each("\r", "\r\r\n", "\r \t\n")}") == "a 12 1:5"
+}
+
 test "a comment covers its line from the # rightward, without end" {
   sketch = read("ñ --  #\n")
   cells = [0, 6, 7, 8, 1000].map(column => sketch.cell(Position { line: 1, column }))
