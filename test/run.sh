@@ -35,6 +35,9 @@ expect_text err 'no such file or folder'
 if [ -w /dev/full ]; then
   expect_exit 3 sh -c '"$0" drawing > /dev/full' "$PROGRAM"
   expect_text err 'the output is incomplete'
+
+  expect_exit 3 sh -c '"$0" --help > /dev/full' "$PROGRAM"
+  expect_text err 'the output is incomplete'
 fi
 
 expect_exit 0 "$PROGRAM" --help
