@@ -63,6 +63,11 @@ fn main() -> u8 {
     }
   }
 
+  // Lost output exits with 3. Console isn't used, even by a library, since it can't report a loss.
+  claim Console.print never called
+  claim Console.line never called
+  claim if io.with_stdout failed _ { result == 3 }
+
   // A drawing that can be read always gets a report, and one that is refused prints nothing.
   claim after drawing.read(_) returned _ { report.describe called }
   claim if drawing.read called and report.describe never called {
