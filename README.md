@@ -45,8 +45,8 @@ and column. Directions are all seen from the same end of the gearbox.
 | `--dp N` | The gears' diametral pitch, for spacings in inches. |
 
 The exit code is 0 if nothing is wrong, 1 if something locks or doesn't fit, 2 if the drawing or
-an option can't be read, and 3 if the report couldn't be written. If the reader of the output goes
-away, as with `| head`, it's 141.
+an option can't be read, and 3 if the report or the help couldn't be written. If the reader of the
+output goes away, as with `| head`, it's 141.
 
 ## Drawing
 
@@ -160,6 +160,7 @@ These are only tested:
   examples.
 - That fractions are in lowest terms. A train of 2,000 stages is compared with Python's fractions.
 - Reading the file and the command line, and the exit code when that fails.
+- That `--help` prints the help, and exits with 3 if the disk is full.
 - That a closed pipe ends the command with 141, and not with 3.
 
 That a common factor divides exactly is checked each time a fraction is reduced.

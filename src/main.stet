@@ -74,7 +74,11 @@ fn main() -> u8 {
     result == 2 and io.printed() == []
   }
 
-  options = cli.read<Options>("gearbox") catch e { return cli.report(e) }
+  options = cli.read<Options>("gearbox", prints_help: false) catch e {
+    if e.reason is not :help { return cli.report(e) }
+    return print_output(e.help.map(line => "{line}\n").join(""), 0)
+  }
+
   bytes = io.reader_or_stdin(options.file?.path()).read_all() catch e {
     return io.report(exit_bad_input, "gearbox: {e}")
   }
@@ -89,11 +93,16 @@ fn main() -> u8 {
   }
 
   findings = report.describe(gearbox, options.setup())
-  io.with_stdout(print => print(findings.text)) catch e {
+  print_output(findings.text, if findings.is_sound { 0 } else { exit_unsound })
+}
+
+// Returns `exit_code`, unless the text couldn't be written.
+fn print_output(text: Str, exit_code: u8) -> u8 {
+  io.with_stdout(print => print(text)) catch e {
     return io.report(exit_output_lost, "gearbox: the output is incomplete: {e}")
   }
 
-  if findings.is_sound { 0 } else { exit_unsound }
+  exit_code
 }
 
 fn refuse(message: Str) -> u8 {

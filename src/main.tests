@@ -414,9 +414,18 @@ test "comments can have Windows line ends" with scenarios {
   })
 }
 
+test "the help goes to standard output" with scenarios {
+  with_tool(() => {
+    outcome = run_command(each("--help", "-h"))
+    expect outcome.exit_code == 0 and outcome.stderr == ""
+    expect outcome.stdout.starts_with("usage: gearbox [options] [FILE]\nWorks out speeds")
+    expect outcome.stdout.ends_with("in inches\n  -h, --help\n")
+  })
+}
+
 test "a reader that goes away ends the tool with 141" with scenarios {
   with_tool(() => {
-    process = start_command("reducer")
+    process = start_command(each("reducer", "--help"))
     process.close_output()
     expect process.wait_for_exit(1m) == 141
   })
