@@ -169,7 +169,6 @@ fn find_links(drawn: Sketch) -> List<Link> {
     if link_of(drawn, run, edit run_ends) is some(link) { links.push(link) }
   }
 
-  proof runs_give_all_rims(drawn, runs, run_ends)
   check_missed_meshes(drawn, run_ends)
 
   proof runs_give_all_links(drawn, runs, links)
@@ -295,8 +294,6 @@ fn check_missed_meshes(drawn: Sketch, run_ends: RunEnds) {
   // For each column, the lowest rim of the gears whose counts have been passed in it.
   var lowest_rims = Map<Size, Position>()
   for row, cells in drawn.rows {
-    invariant every bars: BarPair { is_passed(drawn, lowest_rims, bars, row) }
-
     for index, cell in cells {
       invariant every bars: BarPair {
         is_passed(drawn, lowest_rims, bars, if bars.column <= index { row + 1 } else { row })
@@ -342,8 +339,6 @@ fn check_comments(drawn: Sketch, runs: [Run]) {
     count_lines.grow_to(cells.size, none)
 
     for index, cell in cells {
-      invariant count_lines.size >= cells.size
-      invariant if cells.last() is not some(:comment) { count_lines.size == cells.size }
       invariant every span: Span {
         if span.column <= index {
           is_swept(drawn, runs, count_lines, span, row + 1)

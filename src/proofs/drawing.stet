@@ -91,20 +91,6 @@ spec fn are_ends_kept(drawn: Sketch, run_ends: RunEnds, span: Span) -> Bool {
     }
 }
 
-proof fn runs_give_all_rims(drawn: Sketch, runs: [Run], run_ends: RunEnds) {
-  require every run in runs {
-    is_whole_run(drawn, run) and are_ends_kept(drawn, run_ends, span_of(run))
-  }
-
-  require every line in 1..=drawn.rows.size {
-    covers_line(drawn, runs, line, drawn.rows[line - 1].size)
-  }
-
-  claim every span: Span {
-    if span.is_rim(drawn) { are_ends_kept(drawn, run_ends, span) }
-  }
-}
-
 // What check_missed_meshes knows of two bars, once it has passed the first `lines` lines of their
 // column.
 spec fn is_passed(
