@@ -1,7 +1,12 @@
 # Notes
 
 ## Open questions
-None.
+- **Should an indented comment count as a blank line?** A comment on a line of its own, whose `#` is
+  to the right of two bars, leaves blank paper in their column. So the gears don't touch, with no
+  warning, as the rule for comments says. A line with only a comment could cover its whole width.
+- **Should other line separators be refused in a comment?** Only a carriage return is. A form feed,
+  U+0085 or U+2028 is part of the comment, with all that follows it, though some editors show a new
+  line there.
 
 ## Rules that must always hold
 1. Every ratio is the exact fraction that the tooth counts give, however long the train.
@@ -20,15 +25,17 @@ None.
 - Every shaft needs a name, so that an accidental gap in one is noticed. The names and shafts on a
   line pair up from left to right, and no other name or shaft may come between a pair.
 - A bar that runs into a shaft or a parenthesis, or misses another gear by one column, is refused.
-  So are two tooth counts with no line between them. Of two bars that miss each other by more, the end
-  of the upper gear's is pointed to, even if a third gear stands between the two.
+  So are two tooth counts with no line between them.
+- If two gears' bars miss each other by more columns, the end of the upper one is pointed to. That
+  holds even if a third gear stands between the two, but not if either bar joins that gear.
 - Only one mistake is shown. A comment that may hide a mesh comes before any mistake in a bar or a
-  chain, which it may have caused. If several comments are in that column, the top one is pointed to.
-- A comment may stand between two gears only if they mesh with each other or are chained directly, or
-  if something else parts them. Being connected through other gears doesn't count.
+  chain, which it may have caused. Of several comments in that column, the top one is pointed to.
+- In the rule for comments, two gears are connected if they mesh or are chained directly. Being
+  connected through other gears doesn't count.
 - A tab before a `#` counts as one column.
 - A carriage return in a comment is ignored if only white space follows it on its line.
-- A bar that runs into a name is refused, unless what's just past the name is blank or bare shaft.
+- A bar that runs into a name is refused, unless what's just past the name is blank, bare shaft or
+  a comment that hides no mesh.
 - A count needs no bar. One wheel may mesh on one side and carry a chain on the other, and a chain
   that meets a count on its way takes in that sprocket.
 - A loop that locks is reported, and exits with 1, even if the motor doesn't reach it. A shaft that

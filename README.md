@@ -127,10 +127,10 @@ It's proved that:
 - **Connections.** If a drawing is accepted, two gears are connected just when an unbroken column of
   marks joins their counts, as the mesh or chain that those marks show. Every other `|` is part of
   one gear's own bar, no `:` or `x` mark is left over, and no name is written across a mesh.
-- **No mesh is lost.** If a drawing is accepted, and a column has only bars, names and at least one
-  comment between two counts, those two gears are connected in another column. If two counts share a
-  column, and each gear has a bar toward the other that joins nothing, a line between them is clear
-  of both bars.
+- **Comments and near misses.** In an accepted drawing, if a column has only bars, names and at least
+  one comment between two counts, those gears are connected in another column. If two counts share a
+  column, and each gear has a bar toward the other that joins nothing, some line between them is
+  clear of both bars.
 - **Speeds.** The speeds and directions satisfy every mesh and chain exactly, and the gears allow no
   others. A part that's connected to the motor is never called not driven.
 - **Locks.** A part that's called locked can't turn at all, and all the other parts can, driven or
@@ -155,6 +155,8 @@ These are only tested:
 - Which drawings are refused. A separate, plain reader has to agree on every one-character slip in a
   drawing that has each kind of mark, and on several slips in generated ones. Letters outside ASCII,
   and which mistake is named, are tested by examples.
+- That a carriage return in a comment hides nothing. One drawing is tried with every mix of line ends
+  and comments.
 - The names of parts and gears in the report, the layout of its tables, the tooth size in their
   heading, and the wording of a lock or a misfit, including the numbers in it. These are tested by
   examples.
