@@ -1,12 +1,7 @@
 # Notes
 
 ## Open questions
-- **Should an indented comment count as a blank line?** A comment on a line of its own, whose `#` is
-  to the right of two bars, leaves blank paper in their column. So the gears don't touch, with no
-  warning, as the rule for comments says. A line with only a comment could cover its whole width.
-- **Should other line separators be refused in a comment?** Only a carriage return is. A form feed,
-  U+0085 or U+2028 is part of the comment, with all that follows it, though some editors show a new
-  line there.
+None.
 
 ## Rules that must always hold
 1. Every ratio is the exact fraction that the tooth counts give, however long the train.
@@ -18,6 +13,9 @@
 7. Shafts that are set at the printed spacing let their gears mesh.
 8. A comment never silently parts two gears that my bars would otherwise join.
 9. Two gears in one column whose bars reach each other either mesh or are pointed out.
+10. If nothing is reported not to fit, then with lines at the printed spacings, and at least the least
+    spacings apart, no gear runs into another gear or shaft.
+11. A gearbox that can be built is never said not to fit.
 
 ## Other rules
 - Names ignore case, so `Motor` is the motor, and `a` and `A` can't both be shafts. A name starts
@@ -44,6 +42,12 @@
   options say.
 - Speeds are still printed for a gearbox that doesn't fit. Each mesh is compared with the first one
   between its two lines, and gets a report if they differ.
+- A `:` that passes a shaft, as in `--:--`, is a character of that shaft, so a gear can face it. One
+  that stands alone isn't, and nor is a name. A count's leading zeros are among its columns.
+- Of needs that tie, the leftmost is the one whose two things first share a column, wherever the
+  gear's count begins.
+- A crossed chain makes a count a sprocket, as a plain one does.
+- Where meshes between two lines need different spacings, a route through them takes the smallest.
 - A decimal has at most four places. If that isn't exact, the fraction is printed too, and the
   decimal is marked "about", or left out if it rounds to 0. A tie rounds to the even digit.
 - A number in an option is above 0, and has at most 5,000 digits.
@@ -52,6 +56,10 @@
 - A blank line, or blank paper, between two bars means that the gears don't touch, with no warning.
 - One loop for each conflict is enough, even if some gears that jam go unnamed.
 - One line is one axis, even for shafts that aren't connected.
-- Shafts needn't lie in one plane. For now, triangles of spacings and clearances aren't checked.
+- Shafts needn't lie in one plane. Each pair of lines is checked alone, so a layout that suits them
+  all isn't promised.
+- Sprockets and chains aren't measured.
 - For now, one tooth size serves all gears, and a chain gets no spacing.
 - A name with a combining accent is refused.
+- An indented comment leaves blank paper to its left.
+- A form feed, U+0085 or U+2028 in a comment is part of the comment, with all that follows it.
