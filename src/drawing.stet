@@ -140,6 +140,7 @@ pub fn read(text: Str) -> Gearbox {
   claim if succeeds {
     sketch.read(text) returns drawn
       and result.parts == drawn.parts
+      and result.axes == drawn.axes
       and are_drawn(drawn, result.links)
       and no_comment_parts_gears(drawn, result.links)
       and (every bars: BarPair { not bars.is_missed_mesh(drawn) })
@@ -149,7 +150,7 @@ pub fn read(text: Str) -> Gearbox {
   drawn = sketch.read(text)
   links = find_links(drawn)
   motor = drawn.find_shaft("motor") else fail NoMotor {}
-  Gearbox { parts: drawn.parts, links, motor }
+  Gearbox { parts: drawn.parts, links, motor, axes: drawn.axes }
 }
 
 fn find_links(drawn: Sketch) -> List<Link> {

@@ -1,4 +1,4 @@
-// What a drawing describes: the parts that turn, and the links between their gears.
+// What a drawing describes: the parts that turn, the links between their gears, and where they lie.
 import ./fraction { Fraction, Positive }
 
 // A place in the drawing, counted from 1 as an editor does.
@@ -22,7 +22,16 @@ pub table Coupling | reverses: Bool {
 // Two gears that have to turn together. Either one can drive the other.
 pub data Link { coupling: Coupling, from: Gear, to: Gear }
 
-pub data Gearbox { parts: List<Part>, links: List<Link>, motor: Size }
+// The columns from `first` to `last` of a shaft, which hold one tooth count or else none. `shaft`
+// is the shaft's own part, even where its gear is free.
+pub data Stretch { first: Int, last: Int, shaft: Size, gear: Gear? } where first <= last
+
+// The shafts on one line of the drawing, from left to right.
+pub data Axis { stretches: List<Stretch> }
+  where every at in 1..stretches.size { stretches[at - 1].last < stretches[at].first }
+
+// Each line of the drawing has an axis, which is empty if the line has no shaft.
+pub data Gearbox { parts: List<Part>, links: List<Link>, motor: Size, axes: List<Axis> }
   where motor < parts.size,
     links.all(link => link.from.part < parts.size and link.to.part < parts.size)
 

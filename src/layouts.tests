@@ -1,5 +1,5 @@
 // Draws generated gearboxes for tests, and says what each drawing should be read as.
-import ./gearbox { Coupling, FreeGroup, Gear, Gearbox, Link, Part, Position }
+import ./gearbox { Axis, Coupling, FreeGroup, Gear, Gearbox, Link, Part, Position, Stretch }
 
 // A layout has four lines of shafts, and each of its columns has a slot on each of them.
 const axis_count = 4
@@ -31,6 +31,7 @@ type Canvas {
   lines: List<List<u8>>,
   parts: List<Part> = [],
   motor: Size = 0,
+  stretches: List<List<Stretch>>,
   last_paren: Size? = none,  // what closes the shaft's last gear so far, if that's free
 }
 
@@ -38,6 +39,7 @@ pub fn draw(layout: Layout) -> (Text, Gearbox) {
   width = column_width * (layout.columns.size + 1) + name_room
   var canvas = Canvas {
     lines: List.filled(axis_count * lines_per_axis + 1, List.filled(width, u8(' '))),
+    stretches: List.filled(axis_count * lines_per_axis + 1, List<Stretch>()),
   }
 
   starts = layout.columns.map(column => count_starts(column))
@@ -58,7 +60,8 @@ pub fn draw(layout: Layout) -> (Text, Gearbox) {
   }
 
   text = canvas.lines.map(line => line.utf8_lossy()).join("\n")
-  (text, Gearbox { parts: canvas.parts, links, motor: canvas.motor })
+  axes = canvas.stretches.map(stretches => Axis { stretches })
+  (text, Gearbox { parts: canvas.parts, links, motor: canvas.motor, axes })
 }
 
 // A wheel's link goes to the next wheel down. Only a chain can pass a shaft on the way.
@@ -104,6 +107,8 @@ fn Canvas.draw_axis(edit self, layout: Layout, starts: [List<Size>], axis: Size)
       some(wheel) => @mount(wheel, Gear { part: shaft_part, teeth: wheel.teeth, position }, name)
       none => none
     })
+
+    if gears[index] is some(gear) { @cut_stretch(gear) }
   }
 
   @end_shaft(line, column_width * (layout.columns.size + 1), shaft, name)
@@ -116,12 +121,32 @@ fn Canvas.begin_shaft(edit self, line: Size, at: Size, shaft: Shaft, name: Str) 
   @put(line, at, label.pad_end(@lines[line].size - at, if shaft.is_thick { '=' } else { '-' }))
   @parts.push(:shaft(name))
   @last_paren = none
+  first = at + label.size + 1
+  @stretches[line].push(Stretch {
+    first,
+    last: @lines[line].size,
+    shaft: @parts.size - 1,
+    gear: none,
+  })
+
   @parts.size - 1
 }
 
 fn Canvas.end_shaft(edit self, line: Size, at: Size, shaft: Shaft, name: Str) {
   label: Text = if shaft.is_named_at_right { " {name}" } else { "" }
   @put(line, at, label.pad_end(@lines[line].size - at))
+  @stretches[line][@stretches[line].size - 1].last = at
+}
+
+// Cuts the line's last stretch in three, at a gear's count.
+fn Canvas.cut_stretch(edit self, gear: Gear) {
+  edit stretches = @stretches[gear.position.line - 1]
+  bare = stretches.pop() else panic("a gear is on a shaft")
+  first = gear.position.column
+  last = first + "{gear.teeth}".size - 1
+  stretches.push(Stretch { ..bare, last: first - 1 })
+  stretches.push(Stretch { ..bare, first, last, gear })
+  stretches.push(Stretch { ..bare, first: last + 1 })
 }
 
 // Draws a tooth count, and moves its gear from the shaft to a free group if it spins freely.

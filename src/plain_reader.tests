@@ -1,7 +1,7 @@
 // A slow model of reading an ASCII drawing, written from README.md and NOTES.md. It shares no code
 // with sketch and drawing, and has to stay that way, or one slip would change both.
 import ./fraction { Positive }
-import ./gearbox { Coupling, FreeGroup, Gear, Gearbox, Link, Part, Position }
+import ./gearbox { Axis, Coupling, FreeGroup, Gear, Gearbox, Link, Part, Position, Stretch }
 
 data Word { text: Text, position: Position }
 
@@ -13,6 +13,7 @@ type Page {
   gears: Map<Position, Gear> = Map(),
   parts: List<Part> = [],
   shafts: Map<Text, Size> = Map(),
+  axes: List<Axis> = [],
 }
 
 data Refused {}
@@ -34,7 +35,7 @@ pub fn read_plainly(text: Str) -> Gearbox? {
     links = page.links()
     page.check_comments(links)
     page.check_own_bars()
-    Gearbox { parts: page.parts, links, motor }
+    Gearbox { parts: page.parts, links, motor, axes: page.axes }
   } catch Refused(_) {
     none
   }
@@ -70,10 +71,12 @@ fn Page.read_line(edit self, line: Str, number: Int) {
   }
 
   refuse_if(order.bytes.chunks(2).any(pair => pair != "N-".bytes and pair != "-N".bytes))
-  for index, name in names { @read_shaft(name, shafts[index]) }
+  var stretches = List<Stretch>()
+  for index, name in names { stretches.append(@read_shaft(name, shafts[index])) }
+  @axes.push(Axis { stretches })
 }
 
-fn Page.read_shaft(edit self, name: Str, shaft: Word) {
+fn Page.read_shaft(edit self, name: Str, shaft: Word) -> List<Stretch> {
   refuse_if(@shafts.has(name.lower_ascii()))
   shaft_part = @parts.size
   @shafts[name.lower_ascii()] = shaft_part
@@ -95,6 +98,15 @@ fn Page.read_shaft(edit self, name: Str, shaft: Word) {
     if is_free { @parts.push(:free(FreeGroup { shaft: name, gears })) }
     at += piece.size + 1
   }
+
+  var stretches = List<Stretch>(), next = shaft.position
+  for run in shaft.text.bytes.chunks_by(byte => byte.is_digit()) {
+    last = next.column + run.size - 1
+    stretches.push(Stretch { first: next.column, last, shaft: shaft_part, gear: @gears.get(next) })
+    next.column = last + 1
+  }
+
+  stretches
 }
 
 fn Page.read_counts(edit self, piece: Str, start: Position, part: Size) -> List<Gear> {

@@ -14,5 +14,5 @@ pub fn link(coupling: Coupling, from: (Size, Positive), to: (Size, Positive)) ->
 
 pub fn gearbox_of(part_count: Size, links: [Link], motor: Size = 0) -> Gearbox {
   parts = List.filled_by(part_count, part => Part.shaft("s{part}"))
-  Gearbox { parts, links: copy links, motor }
+  Gearbox { parts, links: copy links, motor, axes: [] }
 }

@@ -2,7 +2,7 @@
 // left for the module drawing.
 import unicode
 import ./fraction { Positive }
-import ./gearbox { FreeGroup, Gear, Part, Position }
+import ./gearbox { Axis, FreeGroup, Gear, Part, Position, Stretch }
 import ./mistakes { Mistake, Problem }
 
 // What one character of the drawing is. Each digit of a tooth count is its gear.
@@ -11,6 +11,7 @@ pub type Cell = blank | comment | name | shaft | gear(Size) | bar | dots | cross
 pub type Sketch {
   pub readonly parts: List<Part> = [],
   pub readonly gears: List<Gear> = [],
+  pub readonly axes: List<Axis> = [],
   pub readonly rows: List<List<Cell>> = [],  // A row that has a comment ends at its #.
   shafts_by_name: Map<Text, Size> = Map(),
 }
@@ -70,7 +71,9 @@ fn Sketch.add_line(edit self, line: Str) {
   }
 
   check_pairs(names, shafts)
-  for index, shaft in shafts { @add_shaft(names[index], shaft) }
+  var stretches = List<Stretch>()
+  for index, shaft in shafts { @add_shaft(names[index], shaft, edit stretches) }
+  @axes.push(Axis { stretches })
 }
 
 // An editor may show a carriage return as the end of a line, and what follows it as more drawing.
@@ -93,7 +96,7 @@ fn check_pairs(names: [Word], shafts: [Word]) {
   }
 }
 
-fn Sketch.add_shaft(edit self, name: Word, shaft: Word) {
+fn Sketch.add_shaft(edit self, name: Word, shaft: Word, edit stretches: List<Stretch>) {
   if @find_shaft(name.text()) is not none { fail name.mistake(:repeated_name) }
   shaft_part = @parts.size
   @parts.push(:shaft(name.text()))
@@ -123,6 +126,18 @@ fn Sketch.add_shaft(edit self, name: Word, shaft: Word) {
       ':' => :dots
       else => :shaft
     })
+
+    if at > 0 and char.is_digit() == shaft.chars[at - 1].is_digit() {
+      stretches[stretches.size - 1].last = position.column
+    } else {
+      gear = if char.is_digit() { @gears.last() } else { none }
+      stretches.push(Stretch {
+        first: position.column,
+        last: position.column,
+        shaft: shaft_part,
+        gear,
+      })
+    }
   }
 
   if opened_at is some(at) { fail shaft.mistake(:unpaired_paren, at) }

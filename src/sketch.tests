@@ -75,6 +75,19 @@ test "each digit of a count is its gear" {
   expect sketch.cell(Position { line: 1, column: 9 }) == :blank
 }
 
+test "a shaft's stretches cover its counts, parentheses and passing chains, and nothing else" {
+  sketch = read("a 012-:-(8) : | -- b # --\n\nc -")
+  stretches = sketch.axes.map(axis => {
+    axis.stretches.map(
+      stretch => (stretch.first, stretch.last, stretch.shaft, stretch.gear?.teeth else 0)
+    )
+  })
+
+  expect stretches.size == 3 and stretches[1].is_empty() and stretches[2] == [(3, 3, 3, 0)]
+  expect stretches[0]
+    == [(3, 5, 0, 12), (6, 9, 0, 0), (10, 10, 0, 8), (11, 11, 0, 0), (17, 18, 2, 0)]
+}
+
 test "a mistake in a line is pointed out" {
   expect summary("a\t--12--") == "tab 1:2"
   expect summary("a --12T--") == "unknown_mark 1:7"
