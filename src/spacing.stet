@@ -15,6 +15,14 @@ pub fn ToothSize.unit(self) -> Str {
   }
 }
 
+// The module, in the tooth size's unit.
+pub fn ToothSize.diameter_per_tooth(self) -> Fraction {
+  match self {
+    :metric(millimeters) => millimeters
+    :diametral(pitch) => pitch.inverse()
+  }
+}
+
 // The distance between the centers of two meshing gears, in the tooth size's unit.
 pub fn center_distance(mesh: Link, size: ToothSize) -> Fraction {
   // It's the sum of the two gears' radii.
@@ -24,11 +32,7 @@ pub fn center_distance(mesh: Link, size: ToothSize) -> Fraction {
     :diametral(pitch) => result.equals(total * pitch.bottom(), 2 * pitch.top())
   }
 
-  diameter_per_tooth = match size {
-    :metric(millimeters) => millimeters
-    :diametral(pitch) => pitch.inverse()
-  }
-
+  diameter_per_tooth = size.diameter_per_tooth()
   teeth = Integer.from_int(mesh.from.teeth).add_int(mesh.to.teeth)
   half_teeth = Fraction.of(teeth, Integer.from_int(2))
   distance = half_teeth.times(diameter_per_tooth)
