@@ -17,19 +17,23 @@ const exit_output_lost: u8 = 3
 // Works out speeds, directions and spacings in a gearbox that's drawn in text, and finds locks.
 data Options {
   file: cli.FileOrDash?,  // the drawing, or standard input if it's left out
-  rpm: Amount?,           // the motor's speed, in turns a minute
-  ccw: Bool,              // the motor turns counterclockwise
-  metric: Amount?,        // the gears' module, for spacings in millimeters (1 if it's left out)
-  dp: Amount?,            // the gears' diametral pitch, for spacings in inches
+  rpm: Amount?,  // the motor's speed, in turns a minute
+  ccw: Bool,  // the motor turns counterclockwise
+  metric: Amount?,  // the gears' module, for spacings in millimeters (1 if it's left out)
+  dp: Amount?,  // the gears' diametral pitch, for spacings in inches
+  shaft: Amount?,  // every shaft's diameter, in the spacings' unit (no thickness if it's left out)
+  clearances: Bool,  // list the least spacings between shafts that don't mesh
 } where metric is none or dp is none, "give --module or --dp, and not both"
 
 Options is cli.Cli {
-  file as "FILE", rpm as "--rpm N", metric as "--module N", dp as "--dp N"
+  file as "FILE", rpm as "--rpm N", metric as "--module N", dp as "--dp N", shaft as "--shaft N"
 }
 
 spec fn follows(setup: Setup, options: Options) -> Bool {
   setup.is_counterclockwise == options.ccw
     and setup.rpm == options.rpm?.value
+    and setup.shaft_diameter == options.shaft?.value
+    and setup.shows_clearances == options.clearances
     and match (setup.tooth_size, options.metric, options.dp) {
       (:metric(size), none, none) => size.equals(1, 1)
       (:metric(size), some(given), none) | (:diametral(size), none, some(given)) =>
@@ -44,7 +48,13 @@ fn Options.setup(self) -> Setup {
     none => :metric(@metric?.value else Fraction(1))
   }
 
-  Setup { rpm: @rpm?.value, is_counterclockwise: @ccw, tooth_size }
+  Setup {
+    rpm: @rpm?.value,
+    is_counterclockwise: @ccw,
+    tooth_size,
+    shaft_diameter: @shaft?.value,
+    shows_clearances: @clearances,
+  }
 }
 
 fn main() -> u8 {

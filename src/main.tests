@@ -414,12 +414,123 @@ test "comments can have Windows line ends" with scenarios {
   })
 }
 
+test "--clearances lists the lines that have a need and no mesh" with scenarios {
+  input = """
+    motor  --12-------
+             |
+    middle --84---12--
+                  |
+    wheel        -36--
+
+    """
+  stdout = """
+    Shaft   Direction         Ratio  Speed
+    motor   clockwise         1:1    1
+    middle  counterclockwise  7:1    1/7
+    wheel   clockwise         21:1   1/21
+
+    Gear                  Connection   Gear                  Shaft spacing (module 1)
+    12T on motor [1,10]   meshes with  84T on middle [3,10]  48 mm
+    12T on middle [3,15]  meshes with  36T on wheel [5,15]   24 mm
+
+    Gear                 Must clear  Least spacing
+    36T on wheel [5,15]  motor       19 mm
+
+    """
+  with_tool(() => {
+    expect run_command("--clearances", input: input) == CommandResult { stdout }
+  })
+}
+
+test "a sprocket counts only as shaft, which --shaft gives a thickness" with scenarios {
+  input = """
+    motor  --12-------
+             |
+    middle --36---15--
+                  :
+    wheel  -------60--
+
+    """
+  stdout = """
+    Shaft   Direction         Ratio  Speed
+    motor   clockwise         1:1    1
+    middle  counterclockwise  3:1    1/3
+    wheel   counterclockwise  12:1   1/12
+
+    Gear                  Connection     Gear                  Shaft spacing (24 DP)
+    12T on motor [1,10]   meshes with    36T on middle [3,10]  1 in
+    15T on middle [3,15]  is chained to  60T on wheel [5,15]   depends on the chain
+
+    Gear                  Must clear  Least spacing
+    12T on motor [1,10]   wheel       5/12 in (about 0.4167)
+    36T on middle [3,10]  wheel       11/12 in (about 0.9167)
+
+    """
+  with_tool(() => {
+    expect run_command("--dp 24 --shaft 0.25 --clearances", input: input)
+      == CommandResult { stdout }
+  })
+}
+
+test "with no least spacings, there's no table of them" with scenarios {
+  input = """
+    motor --12---(24)--
+            |     |
+    wheel --36----60---
+
+    """
+  stdout = """
+    Shaft                     Direction         Ratio        Speed
+    motor                     clockwise         1:1          1
+    free 24T on motor [1,15]  clockwise         6:5 (1.2:1)  5/6
+    wheel                     counterclockwise  3:1          1/3
+
+    Gear                      Connection   Gear                 Shaft spacing (module 1)
+    12T on motor [1,9]        meshes with  36T on wheel [3,9]   24 mm
+    free 24T on motor [1,15]  meshes with  60T on wheel [3,15]  42 mm
+
+    DOESN'T FIT: two meshes need different spacings between the same two lines.
+      24 mm, where 12T on motor [1,9] meshes with 36T on wheel [3,9]
+      42 mm, where free 24T on motor [1,15] meshes with 60T on wheel [3,15]
+
+    """
+  with_tool(() => {
+    expect run_command("--clearances", input: input) == CommandResult { exit_code: 1, stdout }
+  })
+}
+
+test "with no connections, the least spacings come after the speeds" with scenarios {
+  stdout = """
+    Shaft  Direction   Ratio  Speed
+    motor  clockwise   1:1    1
+    spare  not driven
+
+    Gear                Must clear          Least spacing
+    12T on motor [1,9]  30T on spare [3,9]  18.4 mm
+
+    """
+  with_tool(() => {
+    expect run_command("--clearances --module 0.8", input: "motor --12--\n\nspare --30--")
+      == CommandResult { stdout }
+  })
+}
+
+test "a shaft's diameter is a number above 0" with scenarios {
+  with_tool(() => {
+    outcome = run_command(
+      "--shaft {each("0", "-1", "x")}",
+      input: "motor --12--\n        |\nwheel --36--\n",
+    )
+    expect outcome.exit_code == 2 and outcome.stdout == "" and outcome.stderr.contains("above 0")
+  })
+}
+
 test "the help goes to standard output" with scenarios {
   with_tool(() => {
     outcome = run_command(each("--help", "-h"))
     expect outcome.exit_code == 0 and outcome.stderr == ""
     expect outcome.stdout.starts_with("usage: gearbox [options] [FILE]\nWorks out speeds")
-    expect outcome.stdout.ends_with("in inches\n  -h, --help\n")
+    expect outcome.stdout.ends_with("that don't mesh\n  -h, --help\n")
   })
 }
 

@@ -1,13 +1,25 @@
 // Words the results for people.
 import unicode
 import ./amount
+import ./clearance
+import ./distance { Distance, Ruler }
 import ./fraction { Fraction }
 import ./gearbox { Gear, Gearbox, Link, Position }
 import ./motion { Lock, Motion, Movement, Route }
+import ./needs { Need, Survey }
 import ./spacing { Misfit, ToothSize }
 
-// What a drawing doesn't say about its motor and gears.
-pub data Setup { rpm: Fraction?, is_counterclockwise: Bool, tooth_size: ToothSize }
+// What a drawing doesn't say about its motor, gears and shafts, and what to report.
+pub data Setup {
+  rpm: Fraction?,
+  is_counterclockwise: Bool,
+  tooth_size: ToothSize,
+  shaft_diameter: Fraction? = none,
+  shows_clearances: Bool = false,
+}
+
+// All that's worked out about a gearbox, before it's put into words.
+data Findings { solved: Motion, misfits: List<Misfit>, least_spacings: List<Need> }
 
 pub data Report { text: Text, is_sound: Bool }
 
@@ -57,33 +69,49 @@ pub fn describe(gearbox: Gearbox, setup: Setup) -> Report {
       every b in gearbox.links { not spacing.clash(a, b) }
     })
 
-  claim result.text
-    == sections_of(gearbox, motion.solve(gearbox), spacing.find_misfits(gearbox.links), setup)
-      .join("\n")
+  claim result.text == sections_of(gearbox, examine(gearbox, setup), setup).join("\n")
 
-  solved = motion.solve(gearbox)
-  misfits = spacing.find_misfits(gearbox.links)
+  found = examine(gearbox, setup)
   Report {
-    text: sections_of(gearbox, solved, misfits, setup).join("\n"),
-    is_sound: solved.locks.is_empty() and misfits.is_empty(),
+    text: sections_of(gearbox, found, setup).join("\n"),
+    is_sound: found.solved.locks.is_empty() and found.misfits.is_empty(),
   }
 }
 
-fn sections_of(gearbox: Gearbox, solved: Motion, misfits: [Misfit], setup: Setup) -> List<Text> {
+fn examine(gearbox: Gearbox, setup: Setup) -> Findings {
+  claim result.solved == motion.solve(gearbox)
+  claim result.misfits == spacing.find_misfits(gearbox.links)
+
+  ruler = setup.ruler()
+  survey = Survey(gearbox, ruler)
+  Findings {
+    solved: motion.solve(gearbox),
+    misfits: spacing.find_misfits(gearbox.links),
+    least_spacings: if setup.shows_clearances { clearance.least_spacings(survey) } else { [] },
+  }
+}
+
+fn Setup.ruler(self) -> Ruler { Ruler(@tooth_size, @shaft_diameter) }
+
+fn sections_of(gearbox: Gearbox, found: Findings, setup: Setup) -> List<Text> {
   // The report begins with the speeds, and leaves out no link, lock or misfit.
-  claim result.first() == unicode.format_table(speed_rows(gearbox, solved, setup), [])
+  claim result.first() == unicode.format_table(speed_rows(gearbox, found.solved, setup), [])
   claim gearbox.links.is_empty()
     or result.has(unicode.format_table(link_rows(gearbox, setup.tooth_size), []))
-  claim every lock in solved.locks { result.has(lock_text(gearbox, lock)) }
-  claim every misfit in misfits { result.has(misfit_text(gearbox, misfit, setup.tooth_size)) }
+  claim every lock in found.solved.locks { result.has(lock_text(gearbox, lock)) }
+  claim every misfit in found.misfits { result.has(misfit_text(gearbox, misfit, setup.tooth_size)) }
 
-  var sections: List<Text> = [unicode.format_table(speed_rows(gearbox, solved, setup), [])]
+  var sections: List<Text> = [unicode.format_table(speed_rows(gearbox, found.solved, setup), [])]
   if not gearbox.links.is_empty() {
     sections.push(unicode.format_table(link_rows(gearbox, setup.tooth_size), []))
   }
 
-  sections.append(solved.locks.map(lock => lock_text(gearbox, lock)))
-  sections.append(misfits.map(misfit => misfit_text(gearbox, misfit, setup.tooth_size)))
+  if not found.least_spacings.is_empty() {
+    sections.push(unicode.format_table(clearance_rows(gearbox, found.least_spacings, setup), []))
+  }
+
+  sections.append(found.solved.locks.map(lock => lock_text(gearbox, lock)))
+  sections.append(found.misfits.map(misfit => misfit_text(gearbox, misfit, setup.tooth_size)))
   sections
 }
 
@@ -187,6 +215,24 @@ fn link_cells(gearbox: Gearbox, link: Link) -> List<Text> {
 
 fn link_text(gearbox: Gearbox, link: Link) -> Text { link_cells(gearbox, link).join(" ") }
 
+fn clearance_rows(gearbox: Gearbox, least_spacings: [Need], setup: Setup) -> List<List<Text>> {
+  ruler = setup.ruler()
+  var rows: List<List<Text>> = [["Gear", "Must clear", "Least spacing"]]
+  for need in least_spacings {
+    rows.push([
+      gear_name(gearbox, need.gear),
+      obstacle_name(gearbox, need),
+      distance_text(need.distance, ruler, setup.tooth_size),
+    ])
+  }
+
+  rows
+}
+
+fn distance_text(distance: Distance, ruler: Ruler, size: ToothSize) -> Text {
+  amount.with_unit(ruler.length(distance), " {size.unit()}")
+}
+
 fn lock_text(gearbox: Gearbox, lock: Lock) -> Text {
   meeting = part_name(gearbox, lock.meeting)
   "LOCKED: a loop demands two different speeds from {meeting}.\n"
@@ -224,6 +270,13 @@ fn gear_name(gearbox: Gearbox, gear: Gear) -> Text {
   match gearbox.parts[gear.part] {
     :shaft(name) => "{gear.teeth}T on {name} {position_text(gear.position)}"
     :free(group) => "free {gear.teeth}T on {group.shaft} {position_text(gear.position)}"
+  }
+}
+
+fn obstacle_name(gearbox: Gearbox, need: Need) -> Text {
+  match need.obstacle {
+    :shaft(part) => part_name(gearbox, part)
+    :gear(gear) => gear_name(gearbox, gear)
   }
 }
 

@@ -91,7 +91,8 @@ pub fn find_misfits(links: [Link]) -> List<Misfit> {
   misfits
 }
 
-fn lines_of(link: Link) -> (Int, Int) {
+// The upper line comes first.
+pub fn lines_of(link: Link) -> (Int, Int) {
   from = link.from.position.line
   to = link.to.position.line
   (min(from, to), max(from, to))
