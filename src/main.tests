@@ -369,7 +369,7 @@ test "bars that miss each other by two columns are pointed out" with scenarios {
   with_tool(() => expect_refusal(input, "line 2, column 14: {message}"))
 }
 
-test "gears don't touch if a line between them is clear of both bars" with scenarios {
+test "gears don't mesh if a line between them is clear of both bars" with scenarios {
   input = """
     motor --12---120--
             |    |
@@ -386,9 +386,12 @@ test "gears don't touch if a line between them is clear of both bars" with scena
     Gear                Connection   Gear                Shaft spacing (module 1)
     12T on motor [1,9]  meshes with  36T on wheel [5,9]  24 mm
 
+    DOESN'T FIT: 120T on motor [1,14] hits 120T on wheel [5,14].
+      They need 122 mm, but the meshes allow at most 24 mm.
+
     """
   with_tool(() => {
-    expect run_command("", input: input) == CommandResult { stdout }
+    expect run_command("", input: input) == CommandResult { exit_code: 1, stdout }
   })
 }
 
@@ -522,6 +525,156 @@ test "a shaft's diameter is a number above 0" with scenarios {
       input: "motor --12--\n        |\nwheel --36--\n",
     )
     expect outcome.exit_code == 2 and outcome.stdout == "" and outcome.stderr.contains("above 0")
+  })
+}
+
+test "a gear that runs through a shaft is reported, and exits with 1" with scenarios {
+  input = """
+    motor  --12-------
+             |
+    middle --84---12--
+                  |
+    wheel  -------36--
+
+    """
+  stdout = """
+    Shaft   Direction         Ratio  Speed
+    motor   clockwise         1:1    1
+    middle  counterclockwise  7:1    1/7
+    wheel   clockwise         21:1   1/21
+
+    Gear                  Connection   Gear                  Shaft spacing (module 1)
+    12T on motor [1,10]   meshes with  84T on middle [3,10]  48 mm
+    12T on middle [3,15]  meshes with  36T on wheel [5,15]   24 mm
+
+    DOESN'T FIT: 84T on middle [3,10] hits wheel.
+      They need 43 mm, but the meshes allow at most 24 mm.
+
+    """
+  with_tool(() => {
+    expect run_command("", input: input) == CommandResult { exit_code: 1, stdout }
+  })
+}
+
+test "a hit comes after the least spacings, and exactly enough room is enough" with scenarios {
+  input = """
+    motor  --14--------------
+             |
+    first  --50---16---------
+                  |
+    second -------48---20----
+                       |
+    wheel  ------------40----
+
+    """
+  stdout = """
+    Shaft   Direction         Ratio                    Speed
+    motor   clockwise         1:1                      1
+    first   counterclockwise  25:7 (about 3.5714:1)    7/25
+    second  clockwise         75:7 (about 10.7143:1)   7/75
+    wheel   counterclockwise  150:7 (about 21.4286:1)  7/150
+
+    Gear                  Connection   Gear                  Shaft spacing (20 DP)
+    14T on motor [1,10]   meshes with  50T on first [3,10]   1.6 in
+    16T on first [3,15]   meshes with  48T on second [5,15]  1.6 in
+    20T on second [5,20]  meshes with  40T on wheel [7,20]   1.5 in
+
+    Gear                  Must clear  Least spacing
+    48T on second [5,15]  motor       1.55 in
+    40T on wheel [7,20]   motor       1.35 in
+    50T on first [3,10]   wheel       1.6 in
+
+    DOESN'T FIT: 48T on second [5,15] hits wheel.
+      They need 1.55 in, but the meshes allow at most 1.5 in.
+
+    """
+  with_tool(() => {
+    expect run_command("--dp 20 --shaft 0.6 --clearances", input: input)
+      == CommandResult { exit_code: 1, stdout }
+  })
+}
+
+test "a free gear takes up room" with scenarios {
+  input = """
+    motor  --12--------
+             |
+    middle --48---12---
+                  |
+    wheel  -(24)--60---
+
+    """
+  stdout = """
+    Shaft                     Direction         Ratio  Speed
+    motor                     clockwise         1:1    1
+    middle                    counterclockwise  4:1    1/4
+    wheel                     clockwise         20:1   1/20
+    free 24T on wheel [5,10]  not driven
+
+    Gear                  Connection   Gear                  Shaft spacing (module 1)
+    12T on motor [1,10]   meshes with  48T on middle [3,10]  30 mm
+    12T on middle [3,15]  meshes with  60T on wheel [5,15]   36 mm
+
+    DOESN'T FIT: 48T on middle [3,10] hits free 24T on wheel [5,10].
+      They need 38 mm, but the meshes allow at most 36 mm.
+
+    """
+  with_tool(() => {
+    expect run_command("", input: input) == CommandResult { exit_code: 1, stdout }
+  })
+}
+
+test "spacings that can't make a triangle are a hit" with scenarios {
+  input = """
+    motor --10---------170--
+            |          |
+    idler --10---10--  |
+                 |     |
+    wheel  ------10---(10)--
+
+    """
+  stdout = """
+    Shaft                     Direction         Ratio  Speed
+    motor                     clockwise         1:1    1
+    idler                     counterclockwise  1:1    1
+    wheel                     clockwise         1:1    1
+    free 10T on wheel [5,20]  counterclockwise  1:17   17
+
+    Gear                  Connection   Gear                      Shaft spacing (module 1)
+    10T on motor [1,9]    meshes with  10T on idler [3,9]        10 mm
+    170T on motor [1,20]  meshes with  free 10T on wheel [5,20]  90 mm
+    10T on idler [3,14]   meshes with  10T on wheel [5,14]       10 mm
+
+    DOESN'T FIT: 170T on motor [1,20] hits free 10T on wheel [5,20].
+      They need 90 mm, but the meshes allow at most 20 mm.
+
+    """
+  with_tool(() => {
+    expect run_command("", input: input) == CommandResult { exit_code: 1, stdout }
+  })
+}
+
+test "hits come after locks and misfits, but not between the lines of a misfit" with scenarios {
+  input = """
+    motor -12-13-(99)-
+           |  |
+    a     -36-36--8---
+                  |
+    b     -(60)---8---
+    """
+  hits = """
+      24.5 mm, where 13T on motor [1,11] meshes with 36T on a [3,11]
+
+    DOESN'T FIT: free 99T on motor [1,15] hits 8T on b [5,15].
+      They need 55.5 mm, but the meshes allow at most 32 mm.
+
+    DOESN'T FIT: 36T on a [3,8] hits free 60T on b [5,9].
+      They need 50 mm, but the meshes allow at most 8 mm.
+
+    """
+  with_tool(() => {
+    outcome = run_command(each("", "--clearances"), input: input)
+    expect outcome.exit_code == 1 and outcome.stdout.ends_with(hits)
+    expect outcome.stdout.contains("LOCKED") and outcome.stdout.count(" hits ") == 2
   })
 }
 

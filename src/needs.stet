@@ -52,6 +52,16 @@ pub fn Survey.largest_need(self, upper: Int, lower: Int) -> Need? {
   largest
 }
 
+// The most that a line's gears can need, against a shaft or a gear that's no larger. So no need is
+// more than the reach of both its lines.
+pub fn Survey.reach(self, line: Int) -> Distance? {
+  gears = @gearbox.axes[line - 1].stretches.filter_map(stretch => @gear_on(stretch))
+  radius = tip_radius(try gears.max_by(gear => gear.teeth))
+  to_gear = Distance { half_modules: 2 * radius }
+  to_shaft = Distance { half_modules: radius, has_shaft: true }
+  if @ruler.is_longer(to_shaft, to_gear) { to_shaft } else { to_gear }
+}
+
 fn Survey.is_larger(self, need: Need, other: Need?) -> Bool {
   known = other else return true
   @ruler.is_longer(need.distance, known.distance)

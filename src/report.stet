@@ -1,7 +1,7 @@
 // Words the results for people.
 import unicode
 import ./amount
-import ./clearance
+import ./clearance { Hit }
 import ./distance { Distance, Ruler }
 import ./fraction { Fraction }
 import ./gearbox { Gear, Gearbox, Link, Position }
@@ -19,7 +19,7 @@ pub data Setup {
 }
 
 // All that's worked out about a gearbox, before it's put into words.
-data Findings { solved: Motion, misfits: List<Misfit>, least_spacings: List<Need> }
+data Findings { solved: Motion, misfits: List<Misfit>, hits: List<Hit>, least_spacings: List<Need> }
 
 pub data Report { text: Text, is_sound: Bool }
 
@@ -63,18 +63,21 @@ spec fn shows_movement(cells: [Text], movement: Movement, setup: Setup) -> Bool 
 }
 
 pub fn describe(gearbox: Gearbox, setup: Setup) -> Report {
-  // A gearbox is sound just when nothing in it is locked, and no two of its meshes clash.
+  // A gearbox is sound just when nothing in it is locked, no two of its meshes clash, and no gear
+  // hits anything.
   claim result.is_sound
-    == (not motion.solve(gearbox).movements.has(:locked) and every a in gearbox.links {
-      every b in gearbox.links { not spacing.clash(a, b) }
-    })
+    == (not motion.solve(gearbox).movements.has(:locked)
+      and every a in gearbox.links {
+        every b in gearbox.links { not spacing.clash(a, b) }
+      }
+      and examine(gearbox, setup).hits.is_empty())
 
   claim result.text == sections_of(gearbox, examine(gearbox, setup), setup).join("\n")
 
   found = examine(gearbox, setup)
   Report {
     text: sections_of(gearbox, found, setup).join("\n"),
-    is_sound: found.solved.locks.is_empty() and found.misfits.is_empty(),
+    is_sound: found.solved.locks.is_empty() and found.misfits.is_empty() and found.hits.is_empty(),
   }
 }
 
@@ -84,9 +87,11 @@ fn examine(gearbox: Gearbox, setup: Setup) -> Findings {
 
   ruler = setup.ruler()
   survey = Survey(gearbox, ruler)
+  misfits = spacing.find_misfits(gearbox.links)
   Findings {
     solved: motion.solve(gearbox),
-    misfits: spacing.find_misfits(gearbox.links),
+    misfits,
+    hits: clearance.find_hits(survey, misfits),
     least_spacings: if setup.shows_clearances { clearance.least_spacings(survey) } else { [] },
   }
 }
@@ -112,6 +117,8 @@ fn sections_of(gearbox: Gearbox, found: Findings, setup: Setup) -> List<Text> {
 
   sections.append(found.solved.locks.map(lock => lock_text(gearbox, lock)))
   sections.append(found.misfits.map(misfit => misfit_text(gearbox, misfit, setup.tooth_size)))
+  ruler = setup.ruler()
+  sections.append(found.hits.map(hit => hit_text(gearbox, hit, ruler, setup.tooth_size)))
   sections
 }
 
@@ -254,6 +261,13 @@ fn misfit_text(gearbox: Gearbox, misfit: Misfit, size: ToothSize) -> Text {
   }
 
   text
+}
+
+fn hit_text(gearbox: Gearbox, hit: Hit, ruler: Ruler, size: ToothSize) -> Text {
+  needed = distance_text(hit.need.distance, ruler, size)
+  allowed = distance_text(hit.room, ruler, size)
+  "DOESN'T FIT: {gear_name(gearbox, hit.need.gear)} hits {obstacle_name(gearbox, hit.need)}.\n"
+    + "  They need {needed}, but the meshes allow at most {allowed}.\n"
 }
 
 fn part_name(gearbox: Gearbox, part: Size) -> Text {

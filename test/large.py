@@ -2,13 +2,15 @@
 """Runs the built program, $PROGRAM, on gearboxes far larger than anyone would draw by hand."""
 import os
 import random
+import re
 import subprocess
 from fractions import Fraction
 
 
-def run(lines):
+def run(lines, *options):
     result = subprocess.run(
-        [os.environ["PROGRAM"]], input="\n".join(lines), capture_output=True, text=True, timeout=60
+        [os.environ["PROGRAM"], *options],
+        input="\n".join(lines), capture_output=True, text=True, timeout=60,
     )
     assert result.stderr == "", result.stderr
     return result.returncode, result.stdout
@@ -32,16 +34,62 @@ def long_train(stages, is_looped=False):
     return lines, speeds
 
 
+def hits_in_train(lines):
+    """Returns the need and the room of each hit, in a train whose shafts each have two counts."""
+    counts = [[int(count) for count in re.findall(r"(?<=-)\d+", line)] for line in lines[::2]]
+    hits = []
+    for upper, above in enumerate(counts):
+        room = 0
+        for lower in range(upper + 1, len(counts)):
+            below, meshing = counts[lower], (lower - 1) % 2
+            room += counts[lower - 1][meshing] + below[meshing]
+            if room > 2 * (99 + 2):
+                break
+            needs = [a + b + 4 for a, b in zip(above, below)]
+            if lower == upper + 1:
+                needs[meshing] -= 4
+            if max(needs) > room:
+                hits.append((max(needs) / 2, room / 2))
+    return hits
+
+
 def test_long_train():
     lines, speeds = long_train(2000)
     code, output = run(lines)
     rows = output.split("\n\n")[0].splitlines()[1:]
-    assert code == 0 and len(rows) == len(speeds)
+    hits = re.findall(r"need (\S+) mm, but the meshes allow at most (\S+) mm", output)
+    assert [(float(need), float(room)) for need, room in hits] == hits_in_train(lines)
+    assert code == 1 and output.count("DOESN'T FIT") == len(hits) and "LOCKED" not in output
+    assert len(rows) == len(speeds)
     for row, speed in zip(rows, speeds):
         cells = row.split()
         assert cells[1] == ("clockwise" if speed > 0 else "counterclockwise"), row
         assert cells[2] == f"{speed.denominator}:{abs(speed.numerator)}", row
         assert cells[-1] == str(abs(speed)), row
+
+
+def idlers(count):
+    return ["motor   -20-"] + [f"         |\n{f's{shaft}':8}-20-" for shaft in range(1, count)]
+
+
+def test_long_train_that_fits():
+    # Trying every pair of lines would take far longer than the time limit.
+    code, output = run(idlers(100_000), "--shaft", "5")
+    assert code == 0 and output.count("meshes with") == 99_999
+
+
+def test_one_huge_gear():
+    lines = idlers(100_000)
+    lines[0] += "9999999-"
+    lines[-1] += "--"
+    code, output = run(lines)
+    assert code == 1 and output.count("DOESN'T FIT") == 1
+    assert output.endswith("They need 5000000.5 mm, but the meshes allow at most 1999980 mm.\n")
+
+
+def test_many_least_spacings():
+    code, output = run(idlers(500), "--clearances")
+    assert code == 0 and output.count("  22 mm\n") == 499 * 498 // 2
 
 
 def test_long_loop():
@@ -68,6 +116,9 @@ def test_many_comments():
 
 
 test_long_train()
+test_long_train_that_fits()
+test_one_huge_gear()
+test_many_least_spacings()
 test_long_loop()
 test_many_locks()
 test_many_comments()
