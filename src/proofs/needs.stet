@@ -1,0 +1,37 @@
+// The terms and lemmas that the proofs in needs.stet use.
+part of needs
+
+// Nothing on the two stretches needs more than `largest`.
+spec fn covers(
+  links: [Link],
+  ruler: Ruler,
+  largest: Need?,
+  above: Stretch,
+  below: Stretch,
+) -> Bool {
+  every need: Need {
+    if asks_for(links, above, below, need) {
+      largest is some(most) and ruler.marks(need.distance) <= ruler.marks(most.distance)
+    }
+  }
+}
+
+proof fn stretches_are_apart(axis: Axis) {
+  claim every b in 0..axis.stretches.size {
+    every a in 0..b { axis.stretches[a].last < axis.stretches[b].first }
+  }
+}
+
+// So a search from each line, as far as its reach, comes to every need that isn't met.
+pub proof fn need_is_within_reach(
+  gearbox: Gearbox,
+  ruler: Ruler,
+  need: Need,
+  upper: Distance?,
+  lower: Distance?,
+) {
+  require is_need(gearbox, need)
+  require is_reach(gearbox, ruler, need.upper, upper), is_reach(gearbox, ruler, need.lower, lower)
+  claim (upper is some(reach) and ruler.marks(need.distance) <= ruler.marks(reach))
+    or (lower is some(reach) and ruler.marks(need.distance) <= ruler.marks(reach))
+}

@@ -1,0 +1,127 @@
+// The terms and lemmas that the proofs in room.stet use.
+part of room
+
+spec fn spacing_at(spacings: Map<Int, Map<Int, i128>>, from: Int, to: Int) -> i128? {
+  (try spacings.get(from)).get(to)
+}
+
+spec fn has_only_legs(links: [Link], spacings: Map<Int, Map<Int, i128>>) -> Bool {
+  every from: Int {
+    every to: Int {
+      if spacing_at(spacings, from, to) is some(spacing) {
+        is_leg(links, Leg { from, to, spacing })
+      }
+    }
+  }
+}
+
+spec fn has_all_legs(links: [Link], spacings: Map<Int, Map<Int, i128>>) -> Bool {
+  every leg: Leg {
+    if is_leg(links, leg) {
+      spacing_at(spacings, leg.from, leg.to) is some(least) and least <= leg.spacing
+    }
+  }
+}
+
+// Each room so far is the length of a real route.
+spec fn are_reached(
+  links: [Link],
+  rooms: Map<Int, i128>,
+  start: Int,
+  reach: Distance,
+  ruler: Ruler,
+) -> Bool {
+  rooms.get(start) == 0 and every line, room in rooms {
+    room >= 0
+      and has_route(links, start, line, room)
+      and (line == start or is_within(room, reach, ruler))
+  }
+}
+
+// No mesh from this line would bring another any nearer, within the reach.
+spec fn is_followed(
+  spacings: Map<Int, Map<Int, i128>>,
+  rooms: Map<Int, i128>,
+  line: Int,
+  room: Int,
+  reach: Distance,
+  ruler: Ruler,
+) -> Bool {
+  every to: Int {
+    if spacing_at(spacings, line, to) is some(spacing) and is_within(room + spacing, reach, ruler) {
+      rooms.get(to) is some(known) and known <= room + spacing
+    }
+  }
+}
+
+// Rooms have only shrunk, and the queue has gained just those that did.
+spec fn has_improved(
+  old_rooms: Map<Int, i128>,
+  old_queue: [Stop],
+  rooms: Map<Int, i128>,
+  queue: [Stop],
+) -> Bool {
+  (every line, was in old_rooms { rooms.get(line) is some(room) and room <= was })
+    and (every line, room in rooms {
+      old_rooms.get(line) == room or queue.has(Stop { line, room })
+    })
+    and (every stop in old_queue { queue.has(stop) })
+    and every stop in queue {
+      old_queue.has(stop) or (rooms.get(stop.line) is some(room) and room <= stop.room)
+    }
+}
+
+proof fn route_goes_on(links: [Link], start: Int, length: Int, leg: Leg) {
+  require has_route(links, start, leg.from, length), is_leg(links, leg)
+  claim has_route(links, start, leg.to, length + leg.spacing)
+
+  prove every route: Route {
+    if is_route(links, route, start, leg.from) and route.length() == length {
+      has_route(links, start, leg.to, length + leg.spacing)
+    }
+  } by {
+    longer = Route { legs: route.legs + [leg] }
+    prove is_route(links, longer, start, leg.to) and longer.length() == length + leg.spacing
+  }
+}
+
+proof fn routes_are_followed(
+  links: [Link],
+  spacings: Map<Int, Map<Int, i128>>,
+  rooms: Map<Int, i128>,
+  route: Route,
+  start: Int,
+  end: Int,
+  reach: Distance,
+  ruler: Ruler,
+) {
+  require has_all_legs(links, spacings), rooms.get(start) == 0
+  require every line, room in rooms { is_followed(spacings, rooms, line, room, reach, ruler) }
+  require is_route(links, route, start, end), is_within(route.length(), reach, ruler)
+  claim rooms.get(end) is some(room) and room <= route.length()
+  decreases route.legs.size
+
+  if route.legs.last() is some(leg) {
+    shorter = Route { legs: route.legs[..route.legs.size - 1] }
+    prove is_leg(links, leg) and route.length() == shorter.length() + leg.spacing
+    routes_are_followed(links, spacings, rooms, shorter, start, leg.from, reach, ruler)
+  }
+}
+
+// The room between two lines is the same from either.
+pub proof fn route_goes_back(links: [Link], route: Route, start: Int, end: Int) {
+  require is_route(links, route, start, end)
+  claim has_route(links, end, start, route.length())
+  decreases route.legs.size
+
+  if route.legs.first() is some(leg) {
+    rest = Route { legs: route.legs[1..] }
+    prove is_leg(links, leg) and route.length() == rest.length() + leg.spacing
+    route_goes_back(links, rest, leg.to, end)
+    route_goes_on(links, end, rest.length(), Leg {
+      from: leg.to,
+      to: leg.from,
+      spacing: leg.spacing,
+    })
+  }
+}
