@@ -1,44 +1,144 @@
 // Which lines have to be kept apart, and where the meshes don't allow that.
-import ./distance { Distance }
-import ./needs { Need, Survey }
-import ./room { Routes }
+part proofs/clearance
+
+import ./distance { Distance, Ruler }
+import ./gearbox { Gearbox, Link }
+import ./needs { Need, Survey, is_largest_need, is_need }
+import ./room { Route, Routes, is_room, is_route, is_within, room_is_mutual, route_goes_back }
 import ./spacing { Misfit }
 
 // Two lines that need more than the room that they have.
 pub data Hit { need: Need, room: Distance }
 
+// Some route of meshes holds the need's two lines nearer than it asks.
+pub spec fn is_unmet(gearbox: Gearbox, ruler: Ruler, need: Need) -> Bool {
+  is_need(gearbox, need) and any route: Route {
+    is_route(gearbox.links, route, need.upper, need.lower)
+      and is_within(route.length(), need.distance, ruler)
+  }
+}
+
+spec fn spans(link: Link, need: Need) -> Bool {
+  need.is_between(link.from.position.line, link.to.position.line)
+    or need.is_between(link.to.position.line, link.from.position.line)
+}
+
+spec fn has_misfit(misfits: [Misfit], need: Need) -> Bool {
+  any misfit in misfits { spans(misfit.second, need) }
+}
+
+spec fn has_mesh(links: [Link], need: Need) -> Bool {
+  any link in links { link.coupling == :mesh and spans(link, need) }
+}
+
+spec fn is_real_hit(gearbox: Gearbox, ruler: Ruler, misfits: [Misfit], hit: Hit) -> Bool {
+  is_largest_need(gearbox, ruler, hit.need)
+    and is_room(gearbox.links, hit.need.upper, hit.need.lower, hit.room.half_modules)
+    and not hit.room.has_shaft
+    and ruler.marks(hit.need.distance) > ruler.marks(hit.room)
+    and not has_misfit(misfits, hit.need)
+}
+
+// No hit is made up, and none is missed.
+pub spec fn are_hits(gearbox: Gearbox, ruler: Ruler, misfits: [Misfit], hits: [Hit]) -> Bool {
+  (every hit in hits { is_real_hit(gearbox, ruler, misfits, hit) }) and every need: Need {
+    if is_unmet(gearbox, ruler, need) and not has_misfit(misfits, need) {
+      any hit in hits { hit.need.is_between(need.upper, need.lower) }
+    }
+  }
+}
+
+// Just the pairs of lines that have a need and no mesh are listed, each with its largest need.
+pub spec fn are_least_spacings(gearbox: Gearbox, ruler: Ruler, listed: [Need]) -> Bool {
+  (every need in listed {
+    is_largest_need(gearbox, ruler, need) and not has_mesh(gearbox.links, need)
+  })
+    and every need: Need {
+      if is_need(gearbox, need) and not has_mesh(gearbox.links, need) {
+        any row in listed { row.is_between(need.upper, need.lower) }
+      }
+    }
+}
+
 // Returns the hits by upper line and then lower line, apart from the lines that have a misfit. It
 // looks only within each line's reach, since a long train has too many pairs of lines to try.
 pub fn find_hits(survey: Survey, misfits: [Misfit]) -> List<Hit> {
+  claim are_hits(survey.gearbox, survey.ruler, misfits, result)
+
   routes = Routes(survey.gearbox.links)
   clashing = Set.of(misfits.map(misfit => spacing.lines_of(misfit.second)))
 
   // A pair may be reached from both of its lines.
   var hits = Map<(Int, Int), Hit>()
   for start in 1..survey.gearbox.axes.size + 1 {
+    invariant are_kept(survey.gearbox, survey.ruler, misfits, hits)
+    invariant every done in 1..start {
+      is_searched(survey.gearbox, survey.ruler, misfits, hits, done)
+    }
+
     reach = survey.reach(start) else continue
-    for line, half_modules in routes.rooms_from(start, reach, survey.ruler) {
+    rooms = routes.rooms_from(start, reach, survey.ruler)
+    spec earlier = hits
+    for line, room in rooms {
+      invariant are_kept(survey.gearbox, survey.ruler, misfits, hits)
+      invariant every lines, _ in earlier { hits.has(lines) }
+      invariant every need: Need {
+        other = if need.upper == start { need.lower } else { need.upper }
+        if (need.upper == start or need.lower == start)
+            and rooms.has(other)
+            and not _rest.has(other)
+            and is_unmet(survey.gearbox, survey.ruler, need)
+            and not has_misfit(misfits, need) {
+          hits.has((need.upper, need.lower))
+        }
+      }
+
       (upper, lower) = (min(start, line), max(start, line))
       if upper == lower or clashing.has((upper, lower)) { continue }
-      need = survey.largest_need(upper, lower) else continue
-      room = Distance { half_modules }
-      if survey.ruler.is_longer(need.distance, room) { hits[(upper, lower)] = Hit { need, room } }
+      proof room_is_mutual(survey.gearbox.links, start, line, room)
+      if find_hit(survey, upper, lower, room) is some(hit) { hits[(upper, lower)] = hit }
+    }
+
+    proof search_finds_needs(survey.gearbox, survey.ruler, start, reach, rooms)
+  }
+
+  proof needs_are_within_reach(survey.gearbox, survey.ruler, misfits, hits)
+  hits.values().sorted_by(hit => (hit.need.upper, hit.need.lower))
+}
+
+fn find_hit(survey: Survey, upper: Int, lower: Int, half_modules: i128) -> Hit? {
+  proved require upper < lower, is_room(survey.gearbox.links, upper, lower, half_modules)
+  claim if result is some(hit) {
+    hit.need.is_between(upper, lower) and is_real_hit(survey.gearbox, survey.ruler, [], hit)
+  }
+
+  claim every need: Need {
+    if need.is_between(upper, lower) and is_unmet(survey.gearbox, survey.ruler, need) {
+      result is not none
     }
   }
 
-  hits.values().sorted_by(hit => (hit.need.upper, hit.need.lower))
+  need = try survey.largest_need(upper, lower)
+  room = Distance { half_modules }
+  if survey.ruler.is_longer(need.distance, room) { Hit { need, room } } else { none }
 }
 
 // The needs of the lines that no mesh holds apart directly, by upper line and then lower line.
 pub fn least_spacings(survey: Survey) -> List<Need> {
+  claim are_least_spacings(survey.gearbox, survey.ruler, result)
+
   meshes = survey.gearbox.links.filter(link => link.coupling == :mesh)
   meshed = Set.of(meshes.map(mesh => spacing.lines_of(mesh)))
   axes = survey.gearbox.axes
 
   var found = List<Need>()
   for upper in 1..axes.size {
+    invariant are_listed(survey.gearbox, survey.ruler, found, upper, 0)
+
     if axes[upper - 1].stretches.is_empty() { continue }
     for lower in upper + 1..axes.size + 1 {
+      invariant are_listed(survey.gearbox, survey.ruler, found, upper, lower)
+
       need = survey.largest_need(upper, lower) else continue
       if not meshed.has((upper, lower)) { found.push(need) }
     }

@@ -161,21 +161,28 @@ pub fn Survey.largest_need(self, upper: Int, lower: Int) -> Need? {
   largest
 }
 
-pub spec fn is_reach(gearbox: Gearbox, ruler: Ruler, line: Int, reach: Distance?) -> Bool {
-  1 <= line <= gearbox.axes.size and every stretch in gearbox.axes[line - 1].stretches {
-    if stretch.gear is some(gear) and not is_sprocket(gearbox.links, gear) {
-      radius = (gear.teeth + 2) * ruler.half_module.value()
-      reach is some(distance)
-        and 2 * radius <= ruler.marks(distance)
-        and radius + ruler.shaft_radius.value() <= ruler.marks(distance)
-    }
+// It's one of the need's two lines, and has a gear as large as the need's largest.
+pub spec fn answers_for(gearbox: Gearbox, need: Need, line: Int) -> Bool {
+  teeth = match need.obstacle {
+    :gear(other) => max(need.gear.teeth, other.teeth)
+    :shaft(_) => need.gear.teeth
   }
+
+  (line == need.upper or line == need.lower)
+    and 1 <= line <= gearbox.axes.size
+    and any stretch in gearbox.axes[line - 1].stretches {
+      stretch.gear is some(gear) and gear.teeth == teeth and not is_sprocket(gearbox.links, gear)
+    }
 }
 
 // The most that a line's gears can need, against a shaft or a gear that's no larger. So no need is
 // more than the reach of both its lines.
 pub fn Survey.reach(self, line: Int) -> Distance? {
-  claim is_reach(@gearbox, @ruler, line, result)
+  claim every need: Need {
+    if is_need(@gearbox, need) and answers_for(@gearbox, need, line) {
+      result is some(reach) and @ruler.marks(need.distance) <= @ruler.marks(reach)
+    }
+  }
 
   gears = @gearbox.axes[line - 1].stretches.filter_map(stretch => @gear_on(stretch))
   radius = tip_radius(try gears.max_by(gear => gear.teeth))

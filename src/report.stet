@@ -62,15 +62,17 @@ spec fn shows_movement(cells: [Text], movement: Movement, setup: Setup) -> Bool 
   }
 }
 
+// No two meshes clash, and no two lines need more than their room.
+spec fn fits(gearbox: Gearbox, ruler: Ruler) -> Bool {
+  (every a in gearbox.links {
+    every b in gearbox.links { not spacing.clash(a, b) }
+  }) and every need: Need { not clearance.is_unmet(gearbox, ruler, need) }
+}
+
 pub fn describe(gearbox: Gearbox, setup: Setup) -> Report {
-  // A gearbox is sound just when nothing in it is locked, no two of its meshes clash, and no gear
-  // hits anything.
+  // A gearbox is sound just when nothing in it is locked, and it fits.
   claim result.is_sound
-    == (not motion.solve(gearbox).movements.has(:locked)
-      and every a in gearbox.links {
-        every b in gearbox.links { not spacing.clash(a, b) }
-      }
-      and examine(gearbox, setup).hits.is_empty())
+    == (not motion.solve(gearbox).movements.has(:locked) and fits(gearbox, setup.ruler()))
 
   claim result.text == sections_of(gearbox, examine(gearbox, setup), setup).join("\n")
 
@@ -84,25 +86,49 @@ pub fn describe(gearbox: Gearbox, setup: Setup) -> Report {
 fn examine(gearbox: Gearbox, setup: Setup) -> Findings {
   claim result.solved == motion.solve(gearbox)
   claim result.misfits == spacing.find_misfits(gearbox.links)
+  claim clearance.are_hits(gearbox, setup.ruler(), result.misfits, result.hits)
+  claim (result.misfits.is_empty() and result.hits.is_empty()) == fits(gearbox, setup.ruler())
+  claim if setup.shows_clearances {
+    clearance.are_least_spacings(gearbox, setup.ruler(), result.least_spacings)
+  } else {
+    result.least_spacings.is_empty()
+  }
 
   ruler = setup.ruler()
   survey = Survey(gearbox, ruler)
   misfits = spacing.find_misfits(gearbox.links)
+  hits = clearance.find_hits(survey, misfits)
+  prove if misfits.first() is some(misfit) {
+    spacing.clash(misfit.first, misfit.second) and not fits(gearbox, ruler)
+  }
+
+  prove if hits.first() is some(hit) { clearance.is_unmet(gearbox, ruler, hit.need) }
+
   Findings {
     solved: motion.solve(gearbox),
     misfits,
-    hits: clearance.find_hits(survey, misfits),
+    hits,
     least_spacings: if setup.shows_clearances { clearance.least_spacings(survey) } else { [] },
   }
 }
 
-fn Setup.ruler(self) -> Ruler { Ruler(@tooth_size, @shaft_diameter) }
+fn Setup.ruler(self) -> Ruler {
+  claim result == Ruler(@tooth_size, @shaft_diameter)
+
+  Ruler(@tooth_size, @shaft_diameter)
+}
 
 fn sections_of(gearbox: Gearbox, found: Findings, setup: Setup) -> List<Text> {
-  // The report begins with the speeds, and leaves out no link, lock or misfit.
+  // The report begins with the speeds, and leaves out no link, least spacing, lock, misfit or hit.
   claim result.first() == unicode.format_table(speed_rows(gearbox, found.solved, setup), [])
   claim gearbox.links.is_empty()
     or result.has(unicode.format_table(link_rows(gearbox, setup.tooth_size), []))
+  claim found.least_spacings.is_empty()
+    or result.has(unicode.format_table(clearance_rows(gearbox, found.least_spacings, setup), []))
+  claim every hit in found.hits {
+    result.has(hit_text(gearbox, hit, setup.ruler(), setup.tooth_size))
+  }
+
   claim every lock in found.solved.locks { result.has(lock_text(gearbox, lock)) }
   claim every misfit in found.misfits { result.has(misfit_text(gearbox, misfit, setup.tooth_size)) }
 
@@ -223,6 +249,12 @@ fn link_cells(gearbox: Gearbox, link: Link) -> List<Text> {
 fn link_text(gearbox: Gearbox, link: Link) -> Text { link_cells(gearbox, link).join(" ") }
 
 fn clearance_rows(gearbox: Gearbox, least_spacings: [Need], setup: Setup) -> List<List<Text>> {
+  // Below the headings, each need has a row that ends with its own distance.
+  claim result.size == least_spacings.size + 1
+  claim every at, need in least_spacings {
+    result[at + 1].last() == distance_text(need.distance, setup.ruler(), setup.tooth_size)
+  }
+
   ruler = setup.ruler()
   var rows: List<List<Text>> = [["Gear", "Must clear", "Least spacing"]]
   for need in least_spacings {
@@ -237,6 +269,12 @@ fn clearance_rows(gearbox: Gearbox, least_spacings: [Need], setup: Setup) -> Lis
 }
 
 fn distance_text(distance: Distance, ruler: Ruler, size: ToothSize) -> Text {
+  claim amount.states(
+    result,
+    ruler.length(distance),
+    if size is :metric(_) { " mm" } else { " in" },
+  )
+
   amount.with_unit(ruler.length(distance), " {size.unit()}")
 }
 

@@ -23,15 +23,7 @@ proof fn stretches_are_apart(axis: Axis) {
 }
 
 // So a search from each line, as far as its reach, comes to every need that isn't met.
-pub proof fn need_is_within_reach(
-  gearbox: Gearbox,
-  ruler: Ruler,
-  need: Need,
-  upper: Distance?,
-  lower: Distance?,
-) {
+pub proof fn a_line_answers(gearbox: Gearbox, need: Need) {
   require is_need(gearbox, need)
-  require is_reach(gearbox, ruler, need.upper, upper), is_reach(gearbox, ruler, need.lower, lower)
-  claim (upper is some(reach) and ruler.marks(need.distance) <= ruler.marks(reach))
-    or (lower is some(reach) and ruler.marks(need.distance) <= ruler.marks(reach))
+  claim answers_for(gearbox, need, need.upper) or answers_for(gearbox, need, need.lower)
 }

@@ -108,7 +108,6 @@ proof fn routes_are_followed(
   }
 }
 
-// The room between two lines is the same from either.
 pub proof fn route_goes_back(links: [Link], route: Route, start: Int, end: Int) {
   require is_route(links, route, start, end)
   claim has_route(links, end, start, route.length())
@@ -123,5 +122,22 @@ pub proof fn route_goes_back(links: [Link], route: Route, start: Int, end: Int) 
       to: leg.from,
       spacing: leg.spacing,
     })
+  }
+}
+
+pub proof fn room_is_mutual(links: [Link], start: Int, end: Int, room: Int) {
+  require is_room(links, start, end, room)
+  claim is_room(links, end, start, room)
+
+  prove every route: Route {
+    if is_route(links, route, start, end) { has_route(links, end, start, route.length()) }
+  } by {
+    route_goes_back(links, route, start, end)
+  }
+
+  prove every route: Route {
+    if is_route(links, route, end, start) { room <= route.length() }
+  } by {
+    route_goes_back(links, route, end, start)
   }
 }
