@@ -146,3 +146,89 @@ pub fn least_spacings(survey: Survey) -> List<Need> {
 
   found
 }
+
+// How far apart someone sets each two lines, in a ruler's marks. Rounding a real build's distances
+// up to whole marks keeps all that's asked of it below.
+pub spec data Build { distances: List<List<Int>> }
+
+spec fn Build.has(self, line: Int) -> Bool { 0 <= line < @distances.size }
+
+spec fn Build.between(self, a: Int, b: Int) -> Int {
+  row = @distances.get(a) else return 0
+  row.get(b) else 0
+}
+
+// What's true of any real lines, whether or not they lie in one plane.
+spec fn Build.is_possible(self) -> Bool {
+  every a in 0..@distances.size {
+    @between(a, a) == 0 and every b in 0..@distances.size {
+      every c in 0..@distances.size { @between(a, c) <= @between(a, b) + @between(b, c) }
+    }
+  }
+}
+
+// The two lines of each mesh are set at its spacing.
+spec fn Build.lets_gears_mesh(self, links: [Link], ruler: Ruler) -> Bool {
+  every link in links {
+    (from, to) = (link.from.position.line, link.to.position.line)
+    apart = (link.from.teeth + link.to.teeth) * ruler.half_module.value()
+    if link.coupling == :mesh {
+      @has(from) and @has(to) and @between(from, to) == apart and @between(to, from) == apart
+    }
+  }
+}
+
+spec fn Build.meets(self, need: Need, ruler: Ruler) -> Bool {
+  @between(need.upper, need.lower) >= ruler.marks(need.distance)
+}
+
+// No gear runs into another gear or a shaft.
+spec fn Build.is_clear(self, gearbox: Gearbox, ruler: Ruler) -> Bool {
+  every need: Need {
+    if is_need(gearbox, need) { @meets(need, ruler) }
+  }
+}
+
+// A gearbox that can be built is never said not to fit.
+pub proof fn what_can_be_built_fits(gearbox: Gearbox, ruler: Ruler, hits: [Hit], build: Build) {
+  require are_hits(gearbox, ruler, spacing.find_misfits(gearbox.links), hits)
+  require build.is_possible(), build.lets_gears_mesh(gearbox.links, ruler)
+  require build.is_clear(gearbox, ruler)
+  claim spacing.find_misfits(gearbox.links).is_empty() and hits.is_empty()
+
+  if spacing.find_misfits(gearbox.links).first() is some(misfit) {
+    prove spacing.clash(misfit.first, misfit.second)
+    prove gearbox.links.has(misfit.first) and gearbox.links.has(misfit.second)
+  }
+
+  if hits.first() is some(hit) {
+    prove every route: Route {
+      if is_route(gearbox.links, route, hit.need.upper, hit.need.lower) {
+        build.between(hit.need.upper, hit.need.lower) <= route.length() * ruler.half_module.value()
+      }
+    } by {
+      route_bounds_build(gearbox.links, ruler, build, route, hit.need.upper, hit.need.lower)
+    }
+  }
+}
+
+// If nothing is said not to fit, then whoever keeps to the spacings and the least spacings that
+// they were given has no gear run into anything.
+pub proof fn what_fits_is_clear(gearbox: Gearbox, ruler: Ruler, listed: [Need], build: Build) {
+  require are_hits(gearbox, ruler, [], []), are_least_spacings(gearbox, ruler, listed)
+  require build.lets_gears_mesh(gearbox.links, ruler)
+  require every need in listed { build.meets(need, ruler) }
+  claim build.is_clear(gearbox, ruler)
+
+  prove every need: Need {
+    every link in gearbox.links {
+      if is_need(gearbox, need) and link.coupling == :mesh and spans(link, need) {
+        build.meets(need, ruler)
+      }
+    }
+  } by {
+    leg = room.Leg { from: need.upper, to: need.lower, spacing: link.from.teeth + link.to.teeth }
+    prove is_route(gearbox.links, Route { legs: [leg] }, need.upper, need.lower)
+    prove not is_unmet(gearbox, ruler, need)
+  }
+}

@@ -99,3 +99,25 @@ spec fn are_listed(gearbox: Gearbox, ruler: Ruler, listed: [Need], upper: Int, l
       }
     }
 }
+
+// Two lines are never farther apart than a route of meshes between them is long.
+proof fn route_bounds_build(
+  links: [Link],
+  ruler: Ruler,
+  build: Build,
+  route: Route,
+  start: Int,
+  end: Int,
+) {
+  require build.is_possible(), build.lets_gears_mesh(links, ruler)
+  require is_route(links, route, start, end)
+  claim build.between(start, end) <= route.length() * ruler.half_module.value()
+  decreases route.legs.size
+
+  if route.legs.last() is some(leg) {
+    shorter = Route { legs: route.legs[..route.legs.size - 1] }
+    prove room.is_leg(links, leg) and route.length() == shorter.length() + leg.spacing
+    prove room.is_leg(links, route.legs[0]) and build.has(start)
+    route_bounds_build(links, ruler, build, shorter, start, leg.from)
+  }
+}
