@@ -71,7 +71,6 @@ pub fn find_hits(survey: Survey, misfits: [Misfit]) -> List<Hit> {
   // A pair may be reached from both of its lines.
   var hits = Map<(Int, Int), Hit>()
   for start in 1..survey.gearbox.axes.size + 1 {
-    invariant are_kept(survey.gearbox, survey.ruler, misfits, hits)
     invariant every done in 1..start {
       is_searched(survey.gearbox, survey.ruler, misfits, hits, done)
     }
@@ -95,6 +94,8 @@ pub fn find_hits(survey: Survey, misfits: [Misfit]) -> List<Hit> {
 
       (upper, lower) = (min(start, line), max(start, line))
       if upper == lower or clashing.has((upper, lower)) { continue }
+
+      // The search may have started from the lower line.
       proof room_is_mutual(survey.gearbox.links, start, line, room)
       if find_hit(survey, upper, lower, room) is some(hit) { hits[(upper, lower)] = hit }
     }
@@ -195,11 +196,6 @@ pub proof fn what_can_be_built_fits(gearbox: Gearbox, ruler: Ruler, hits: [Hit],
   require build.is_possible(), build.lets_gears_mesh(gearbox.links, ruler)
   require build.is_clear(gearbox, ruler)
   claim spacing.find_misfits(gearbox.links).is_empty() and hits.is_empty()
-
-  if spacing.find_misfits(gearbox.links).first() is some(misfit) {
-    prove spacing.clash(misfit.first, misfit.second)
-    prove gearbox.links.has(misfit.first) and gearbox.links.has(misfit.second)
-  }
 
   if hits.first() is some(hit) {
     prove every route: Route {

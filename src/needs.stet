@@ -136,12 +136,13 @@ pub fn Survey.largest_need(self, upper: Int, lower: Int) -> Need? {
 
   above = @gearbox.axes[upper - 1].stretches
   below = @gearbox.axes[lower - 1].stretches
+
+  // So a stretch that ends first shares no column with the other line's later ones.
   proof stretches_are_apart(@gearbox.axes[upper - 1])
   proof stretches_are_apart(@gearbox.axes[lower - 1])
 
   var largest: Need? = none, top = 0, bottom = 0
   while top < above.size and bottom < below.size {
-    invariant 0 <= top <= above.size and 0 <= bottom <= below.size
     invariant if largest is some(need) { need.is_between(upper, lower) and is_need(@gearbox, need) }
     invariant every a in 0..above.size {
       every b in 0..below.size {

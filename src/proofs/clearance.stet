@@ -83,6 +83,7 @@ proof fn needs_are_within_reach(
       hits.has((need.upper, need.lower))
     }
   } by {
+    // The search from the line with the larger gear found it.
     needs.a_line_answers(gearbox, need)
   }
 }
@@ -116,8 +117,6 @@ proof fn route_bounds_build(
 
   if route.legs.last() is some(leg) {
     shorter = Route { legs: route.legs[..route.legs.size - 1] }
-    prove room.is_leg(links, leg) and route.length() == shorter.length() + leg.spacing
-    prove room.is_leg(links, route.legs[0]) and build.has(start)
     route_bounds_build(links, ruler, build, shorter, start, leg.from)
   }
 }

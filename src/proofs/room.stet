@@ -115,7 +115,6 @@ pub proof fn route_goes_back(links: [Link], route: Route, start: Int, end: Int) 
 
   if route.legs.first() is some(leg) {
     rest = Route { legs: route.legs[1..] }
-    prove is_leg(links, leg) and route.length() == rest.length() + leg.spacing
     route_goes_back(links, rest, leg.to, end)
     route_goes_on(links, end, rest.length(), Leg {
       from: leg.to,
@@ -135,6 +134,7 @@ pub proof fn room_is_mutual(links: [Link], start: Int, end: Int, room: Int) {
     route_goes_back(links, route, start, end)
   }
 
+  // A shorter route back would give a shorter one there.
   prove every route: Route {
     if is_route(links, route, end, start) { room <= route.length() }
   } by {
