@@ -1,7 +1,8 @@
 # gearbox
 
 Reads a side view of a gearbox that's drawn in text. It prints every shaft's direction and exact
-ratio, the spacing that each pair of gears needs, and any loop that would lock solid.
+ratio, the spacing that each pair of gears needs, any loop that would lock solid, and any gear that
+would hit something.
 
 Build it with `stet release -o out/gearbox`. This is examples/reducer.txt:
 
@@ -43,6 +44,8 @@ and column. Directions are all seen from the same end of the gearbox.
 | `--ccw` | The motor turns counterclockwise. |
 | `--module N` | The gears' metric module, for spacings in millimeters. It's 1 unless you give it. |
 | `--dp N` | The gears' diametral pitch, for spacings in inches. |
+| `--shaft N` | Every shaft's diameter, in the spacings' unit. Without it, shafts have no thickness. |
+| `--clearances` | Also lists the least spacings between lines that don't mesh. It never changes the exit code. |
 
 The exit code is 0 if nothing is wrong, 1 if something locks or doesn't fit, 2 if the drawing or
 an option can't be read, and 3 if the report or the help couldn't be written. If the reader of the
@@ -102,6 +105,45 @@ LOCKED: a loop demands two different speeds from wheel.
 If two meshes between the same two lines need different spacings, it says `DOESN'T FIT` and names
 them.
 
+## Clearances
+
+Every report checks that the gears have room. Here the 84T would run through the wheel's shaft:
+
+```
+motor  --12-------
+         |
+middle --84---12--
+              |
+wheel  -------36--
+```
+
+```
+DOESN'T FIT: 84T on middle [3,10] hits wheel.
+  They need 43 mm, but the meshes allow at most 24 mm.
+```
+
+- **Sizes.** A gear's tip radius is (teeth + 2) / 2 modules, and with `--dp N` a module is 1/N inch.
+  Free and unconnected gears take up room too. A count that carries a chain and meshes with nothing
+  is a sprocket, and counts only as shaft.
+- **Needs.** A gear faces whatever is drawn in any column of its count, on every other line. Facing
+  any character of a shaft, it needs its tip radius and half the shaft's diameter. Two gears also
+  need both tip radii, or just their spacing if they mesh with each other. Only the largest need
+  between two lines counts. A tie goes to the leftmost column, then to two gears, then to the upper
+  gear.
+- **Room.** Two lines can be no farther apart than the smallest sum of spacings along a route of
+  meshes between them. Chains set no distance, and with no route there's no limit.
+- **Hits.** A need that's more than the room is a hit, and exactly enough room is enough. Two lines
+  whose meshes need different spacings get only that report.
+
+If a shaft stops before a gear's columns, draw it that way, and the gear needn't clear it. With the
+wheel's shaft drawn as `-36--`, the gearbox above fits. `--clearances` then says how tightly it can be
+folded, with a row for each two lines that have a need and no mesh directly between them:
+
+```
+Gear                 Must clear  Least spacing
+36T on wheel [5,15]  motor       19 mm
+```
+
 ## Limits
 
 - **A gap means that gears don't touch.** If there's a blank line, or blank paper, between two bars,
@@ -110,11 +152,13 @@ them.
   connection of every loop frees the gearbox. Freeing a different gear may bring up another loop.
 - **One line is one axis,** even for shafts that aren't connected. Draw separate gearboxes on separate
   lines, or their spacings will be compared.
-- **Shafts needn't lie in one plane.** Nothing checks that three spacings can make a triangle, or that
-  a large gear clears other shafts. Spacings of 10, 10 and 90 mm among three shafts exit with 0,
-  though nobody could build that.
+- **Each pair of lines is checked alone,** and shafts needn't lie in one plane. So a layout that suits
+  all the pairs at once isn't promised.
+- **Sprockets and chains aren't measured.** Check yourself that they clear what's around them.
 - **All gears have one tooth size,** which `--module` or `--dp` sets.
 - **A chain gets no spacing,** since that depends on its length.
+- **An indented comment leaves blank paper to its left,** which parts any bars there.
+- **Other line separators are part of a comment.** A form feed, U+0085 or U+2028 doesn't end one.
 - **A name can't have a combining accent.** Write `ñ` as one character, and not as `n` and a tilde.
 
 ## What's proved and what's tested
@@ -139,27 +183,37 @@ It's proved that:
   different speeds. Without the last connection of every reported loop, everything can turn.
 - **Spacings.** A mesh's spacing is the sum of its gears' pitch radii. Of any two meshes between the
   same two lines that need different spacings, at least one is reported, and no misfit is made up.
+- **Clearances.** Each hit has the largest need between its two lines and just the room that they
+  have, which is less. Any two lines that need more than their room get a hit, unless they're
+  reported for different spacings, and then they get none. `--clearances` lists just the pairs of
+  lines that have a need and no mesh, each with its largest need.
+- **Building it.** If the lines can be set so that every mesh has its spacing and no gear runs into a
+  gear or shaft that it faces, nothing is said not to fit. If nothing is said not to fit, no gear runs
+  into one while the lines are at their spacings, and at least their least spacings apart. Both take
+  a gear's size from the rules above, and leave out sprockets and chains.
 - **The numbers shown.** Each part's row has its direction, with or without `--ccw`, its ratio with
-  the motor's turns first, and its speed or rpm. Each mesh's row has its spacing, in the right unit.
-  A decimal is exact, or else it's marked "about" and is the nearest one of four places. The numbers
-  in options are read exactly.
+  the motor's turns first, and its speed or rpm. Each mesh's row has its spacing, and each row of
+  `--clearances` its distance, in the right unit. A decimal is exact, or else it's marked "about"
+  and is the nearest one of four places. The numbers in options are read exactly.
 - **The outcome.** An accepted drawing gets a report with a row for every part and connection, and a
-  section for every lock and misfit that was found. If that can't be written, the exit code is 3.
-  Otherwise it's 1 if anything is locked or doesn't fit, and 0 if not. A refused drawing exits with
-  2, and prints no report.
+  section for every lock, misfit and hit that was found. If that can't be written, the exit code
+  is 3. Otherwise it's 1 if anything is locked or doesn't fit, and 0 if not. A refused drawing exits
+  with 2, and prints no report.
 
 These are only tested:
 
-- Finding the shafts, names, counts, marks and comments on each line, which gears are free, and which
-  shaft is the motor. Generated drawings have to be read back exactly.
+- Finding the shafts, names, counts, marks and comments on each line, which columns they cover, which
+  gears are free, and which shaft is the motor. Generated drawings have to be read back exactly.
+- Which need wins a tie, and that hits and least spacings come in order, one for each pair of lines.
+  A plain model that tries every column and route has to agree on generated gearboxes.
 - Which drawings are refused. A separate, plain reader has to agree on every one-character slip in a
   drawing that has each kind of mark, and on several slips in generated ones. Letters outside ASCII,
   and which mistake is named, are tested by examples.
 - That a carriage return in a comment hides nothing. One drawing is tried with every mix of line ends
   and comments.
 - The names of parts and gears in the report, the layout of its tables, the tooth size in their
-  heading, and the wording of a lock or a misfit, including the numbers in it. These are tested by
-  examples.
+  heading, and the wording of a lock, a misfit or a hit, including the numbers in it. These, and the
+  order of the sections, are tested by examples.
 - That fractions are in lowest terms. A train of 2,000 stages is compared with Python's fractions.
 - Reading the file and the command line, and the exit code when that fails.
 - That `--help` prints the help, and exits with 3 if the disk is full.
