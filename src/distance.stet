@@ -1,29 +1,33 @@
-// Exact distances between lines, which may depend on both the tooth size and the shafts' diameter.
+// Exact distances between lines, which depend on the tooth size, the shafts' diameter and the
+// slack.
 import big { Integer }
 import ./fraction { Fraction }
 import ./spacing { ToothSize }
 
-// A number of half modules, and perhaps a shaft's radius too. In half modules, a gear's pitch
-// radius is its tooth count.
-pub data Distance { half_modules: i128, has_shaft: Bool = false }
+// A number of half modules, the slack of so many meshes, and perhaps a shaft's radius too. In half
+// modules, a gear's pitch radius is its tooth count.
+pub data Distance { half_modules: i128, slacks: Int = 0, has_shaft: Bool = false }
 
 // Its marks are fine enough for each of these to be a whole number of them. `unit` is a millimeter
 // or an inch.
 pub type Ruler {
   pub readonly half_module: Integer,
   pub readonly shaft_radius: Integer,
+  pub readonly slack: Integer,
   pub readonly unit: Integer,
 }
-  claim @half_module.value() > 0, @shaft_radius.value() >= 0, @unit.value() > 0
+  claim @half_module.value() > 0, @shaft_radius.value() >= 0, @slack.value() >= 0
+  claim @unit.value() > 0
 
 // How many of the ruler's marks a distance spans.
 pub spec fn Ruler.marks(self, distance: Distance) -> Int {
   distance.half_modules * @half_module.value()
+    + distance.slacks * @slack.value()
     + if distance.has_shaft { @shaft_radius.value() } else { 0 }
 }
 
 // Without a diameter, shafts have no thickness.
-pub fn Ruler.new(size: ToothSize, shaft_diameter: Fraction?) -> Ruler {
+pub fn Ruler.new(size: ToothSize, shaft_diameter: Fraction?, slack: Fraction? = none) -> Ruler {
   claim match size {
     :metric(millimeters) => millimeters.equals(2 * result.half_module.value(), result.unit.value())
     :diametral(pitch) => pitch.equals(result.unit.value(), 2 * result.half_module.value())
@@ -34,23 +38,35 @@ pub fn Ruler.new(size: ToothSize, shaft_diameter: Fraction?) -> Ruler {
     none => result.shaft_radius.value() == 0
   }
 
-  per_tooth = size.diameter_per_tooth()
-  over = shaft_diameter?.numerator else Integer.from_int(0)
-  under = shaft_diameter?.denominator else Integer.from_int(1)
-  if per_tooth.is_negative() or over.negative { panic("the numbers in options are above 0") }
-
-  Ruler {
-    half_module: per_tooth.numerator.mul(under),
-    shaft_radius: over.mul(per_tooth.denominator),
-    unit: per_tooth.denominator.mul(under).mul_int(2),
+  claim match slack {
+    some(length) => length.equals(result.slack.value(), result.unit.value())
+    none => result.slack.value() == 0
   }
+
+  (tooth_over, tooth_under) = terms_of(size.diameter_per_tooth())
+  (shaft_over, shaft_under) = terms_of(shaft_diameter)
+  (slack_over, slack_under) = terms_of(slack)
+  Ruler {
+    half_module: tooth_over.mul(shaft_under).mul(slack_under),
+    shaft_radius: tooth_under.mul(shaft_over).mul(slack_under),
+    slack: tooth_under.mul(shaft_under).mul(slack_over).mul_int(2),
+    unit: tooth_under.mul(shaft_under).mul(slack_under).mul_int(2),
+  }
+}
+
+// A length's numerator and denominator. One that isn't given is 0.
+fn terms_of(length: Fraction?) -> (Integer, Integer) {
+  given = length else return (Integer.from_int(0), Integer.from_int(1))
+  if given.is_negative() { panic("the numbers in options are above 0") }
+  (given.numerator, given.denominator)
 }
 
 pub fn Ruler.is_longer(self, a: Distance, b: Distance) -> Bool {
   claim result == (@marks(a) > @marks(b))
 
   // Most comparisons need no big numbers.
-  if a.has_shaft == b.has_shaft or @shaft_radius.is_zero() {
+  if (a.has_shaft == b.has_shaft or @shaft_radius.is_zero())
+      and (a.slacks == b.slacks or @slack.is_zero()) {
     return a.half_modules > b.half_modules
   }
 
@@ -67,6 +83,7 @@ pub fn Ruler.length(self, distance: Distance) -> Fraction {
 fn Ruler.count_marks(self, distance: Distance) -> Integer {
   claim result.value() == @marks(distance)
 
-  marks = Integer.from_i128(distance.half_modules).mul(@half_module)
+  var marks = Integer.from_i128(distance.half_modules).mul(@half_module)
+  if not @slack.is_zero() { marks = marks.add(@slack.mul_int(distance.slacks)) }
   if distance.has_shaft { marks.add(@shaft_radius) } else { marks }
 }
