@@ -14,7 +14,7 @@ pub data Hit { need: Need, room: Distance }
 pub spec fn is_unmet(gearbox: Gearbox, ruler: Ruler, need: Need) -> Bool {
   is_need(gearbox, need) and any route: Route {
     is_route(gearbox.links, route, need.upper, need.lower)
-      and is_within(route.length(), need.distance, ruler)
+      and is_within(route.length(ruler), need.distance, ruler)
   }
 }
 
@@ -33,8 +33,7 @@ spec fn has_mesh(links: [Link], need: Need) -> Bool {
 
 spec fn is_real_hit(gearbox: Gearbox, ruler: Ruler, misfits: [Misfit], hit: Hit) -> Bool {
   is_largest_need(gearbox, ruler, hit.need)
-    and is_room(gearbox.links, hit.need.upper, hit.need.lower, hit.room.half_modules)
-    and not hit.room.has_shaft
+    and is_room(gearbox.links, ruler, hit.need.upper, hit.need.lower, hit.room)
     and ruler.marks(hit.need.distance) > ruler.marks(hit.room)
     and not has_misfit(misfits, hit.need)
 }
@@ -96,7 +95,7 @@ pub fn find_hits(survey: Survey, misfits: [Misfit]) -> List<Hit> {
       if upper == lower or clashing.has((upper, lower)) { continue }
 
       // The search may have started from the lower line.
-      proof room_is_mutual(survey.gearbox.links, start, line, room)
+      proof room_is_mutual(survey.gearbox.links, survey.ruler, start, line, room)
       if find_hit(survey, upper, lower, room) is some(hit) { hits[(upper, lower)] = hit }
     }
 
@@ -107,8 +106,8 @@ pub fn find_hits(survey: Survey, misfits: [Misfit]) -> List<Hit> {
   hits.values().sorted_by(hit => (hit.need.upper, hit.need.lower))
 }
 
-fn find_hit(survey: Survey, upper: Int, lower: Int, half_modules: i128) -> Hit? {
-  proved require upper < lower, is_room(survey.gearbox.links, upper, lower, half_modules)
+fn find_hit(survey: Survey, upper: Int, lower: Int, room: Distance) -> Hit? {
+  proved require upper < lower, is_room(survey.gearbox.links, survey.ruler, upper, lower, room)
   claim if result is some(hit) {
     hit.need.is_between(upper, lower) and is_real_hit(survey.gearbox, survey.ruler, [], hit)
   }
@@ -120,7 +119,6 @@ fn find_hit(survey: Survey, upper: Int, lower: Int, half_modules: i128) -> Hit? 
   }
 
   need = try survey.largest_need(upper, lower)
-  room = Distance { half_modules }
   if survey.ruler.is_longer(need.distance, room) { Hit { need, room } } else { none }
 }
 
@@ -168,11 +166,11 @@ spec fn Build.is_possible(self) -> Bool {
   }
 }
 
-// The two lines of each mesh are set at its spacing.
+// The two lines of each mesh are set at its spacing, slack included.
 spec fn Build.lets_gears_mesh(self, links: [Link], ruler: Ruler) -> Bool {
   every link in links {
     (from, to) = (link.from.position.line, link.to.position.line)
-    apart = (link.from.teeth + link.to.teeth) * ruler.half_module.value()
+    apart = ruler.mesh_marks(link.from.teeth + link.to.teeth)
     if link.coupling == :mesh {
       @has(from) and @has(to) and @between(from, to) == apart and @between(to, from) == apart
     }
@@ -200,7 +198,7 @@ pub proof fn what_can_be_built_fits(gearbox: Gearbox, ruler: Ruler, hits: [Hit],
   if hits.first() is some(hit) {
     prove every route: Route {
       if is_route(gearbox.links, route, hit.need.upper, hit.need.lower) {
-        build.between(hit.need.upper, hit.need.lower) <= route.length() * ruler.half_module.value()
+        build.between(hit.need.upper, hit.need.lower) <= route.length(ruler)
       }
     } by {
       route_bounds_build(gearbox.links, ruler, build, route, hit.need.upper, hit.need.lower)

@@ -25,11 +25,11 @@ fn meshes_between(gearbox: Gearbox, upper: Int, lower: Int) -> List<Link> {
   })
 }
 
-fn spacing_of(mesh: Link) -> Int { 2 * (mesh.from.teeth + mesh.to.teeth) }
+fn spacing_of(mesh: Link, slack: Int) -> Int { 2 * (mesh.from.teeth + mesh.to.teeth) + slack }
 
 fn tip_of(gear: Gear) -> Int { 2 * (gear.teeth + 2) }
 
-fn plain_need(gearbox: Gearbox, upper: Int, lower: Int, half_shaft: Int) -> Plain? {
+fn plain_need(gearbox: Gearbox, upper: Int, lower: Int, half_shaft: Int, slack: Int) -> Plain? {
   var all = List<Plain>()
   for column in 1..=width {
     above = stretch_at(gearbox, upper, column) else continue
@@ -37,7 +37,7 @@ fn plain_need(gearbox: Gearbox, upper: Int, lower: Int, half_shaft: Int) -> Plai
     if sized_gear(gearbox, above) is some(gear) and sized_gear(gearbox, below) is some(other) {
       mesh = Link { coupling: :mesh, from: gear, to: other }
       quarters = if gearbox.links.has(mesh) {
-        spacing_of(mesh)
+        spacing_of(mesh, slack)
       } else {
         tip_of(gear) + tip_of(other)
       }
@@ -56,11 +56,12 @@ fn plain_need(gearbox: Gearbox, upper: Int, lower: Int, half_shaft: Int) -> Plai
 }
 
 // The rooms by Floyd and Warshall's method, for each two lines that have a route.
-fn plain_rooms(gearbox: Gearbox) -> Map<(Int, Int), Int> {
+fn plain_rooms(gearbox: Gearbox, slack: Int) -> Map<(Int, Int), Int> {
   var rooms = Map<(Int, Int), Int>()
   for a in 1..=line_count {
     for b in 1..=line_count {
-      direct = meshes_between(gearbox, min(a, b), max(a, b)).map(spacing_of).min() else continue
+      meshes = meshes_between(gearbox, min(a, b), max(a, b))
+      direct = meshes.map(mesh => spacing_of(mesh, slack)).min() else continue
       rooms[(a, b)] = direct
     }
   }
@@ -123,6 +124,14 @@ fn random_gearbox(edit rng: random.Rng) -> Gearbox {
   Gearbox { parts, links, motor: 0, axes }
 }
 
+fn ruler_of(half_shaft: Int, slack: Int) -> Ruler {
+  Ruler(
+    :metric(Fraction(1)),
+    if half_shaft > 0 { Fraction(half_shaft, 2) } else { none },
+    if slack > 0 { Fraction(slack, 4) } else { none },
+  )
+}
+
 fn quarters_of(ruler: Ruler, distance: Distance) -> Int {
   "{ruler.length(distance).times(Fraction(4))}".to_int() else panic("it's a whole number")
 }
@@ -132,20 +141,20 @@ fn plainly(ruler: Ruler, need: Need) -> Plain {
   Plain { upper, lower, gear, obstacle, quarters: quarters_of(ruler, distance) }
 }
 
-fn expect_plain_clearances(gearbox: Gearbox, half_shaft: Int) {
-  rooms = plain_rooms(gearbox)
+fn expect_plain_clearances(gearbox: Gearbox, half_shaft: Int, slack: Int) {
+  rooms = plain_rooms(gearbox, slack)
   var rows = List<Plain>(), hits = List<(Plain, Int)>()
   for upper in 1..=line_count {
     for lower in upper + 1..=line_count {
-      need = plain_need(gearbox, upper, lower, half_shaft) else continue
-      spacings = Set.of(meshes_between(gearbox, upper, lower).map(spacing_of))
+      need = plain_need(gearbox, upper, lower, half_shaft, slack) else continue
+      spacings = Set.of(meshes_between(gearbox, upper, lower).map(mesh => spacing_of(mesh, slack)))
       if spacings.size == 0 { rows.push(need) }
       room = rooms.get((upper, lower)) else continue
       if need.quarters > room and spacings.size <= 1 { hits.push((need, room)) }
     }
   }
 
-  ruler = Ruler(:metric(Fraction(1)), if half_shaft > 0 { Fraction(half_shaft, 2) } else { none })
+  ruler = ruler_of(half_shaft, slack)
   survey = Survey(gearbox, ruler)
   found = find_hits(survey, spacing.find_misfits(gearbox.links))
   expect found.map(hit => (plainly(ruler, hit.need), quarters_of(ruler, hit.room))) == hits
@@ -155,6 +164,21 @@ fn expect_plain_clearances(gearbox: Gearbox, half_shaft: Int) {
 test "hits and least spacings are those of the plain model" (seed: u64) {
   var rng = random.new(seed)
   for half_shaft in [0, 1, 6, 8, 11, 12, 20, 99] {
-    expect_plain_clearances(random_gearbox(edit rng), half_shaft)
+    gearbox = random_gearbox(edit rng)
+    expect_plain_clearances(gearbox, half_shaft, 0)
+    expect_plain_clearances(gearbox, half_shaft, 1 + rng.below(12))
   }
+}
+
+fn lines_that_hit(gearbox: Gearbox, ruler: Ruler) -> Set<(Int, Int)> {
+  hits = find_hits(Survey(gearbox, ruler), spacing.find_misfits(gearbox.links))
+  Set.of(hits.map(hit => (hit.need.upper, hit.need.lower)))
+}
+
+test "slack never makes two lines hit that had room without it" (seed: u64) {
+  var rng = random.new(seed)
+  gearbox = random_gearbox(edit rng)
+  half_shaft = rng.below(13)
+  tight = lines_that_hit(gearbox, ruler_of(half_shaft, 0))
+  expect tight.has_all(lines_that_hit(gearbox, ruler_of(half_shaft, 1 + rng.below(12))))
 }

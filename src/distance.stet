@@ -8,6 +8,11 @@ import ./spacing { ToothSize }
 // modules, a gear's pitch radius is its tooth count.
 pub data Distance { half_modules: i128, slacks: Int = 0, has_shaft: Bool = false }
 
+// The distance with one more mesh, whose gears have this many teeth between them.
+pub fn Distance.plus_mesh(self, teeth: i128) -> Distance {
+  Distance { ..self, half_modules: @half_modules + teeth, slacks: @slacks + 1 }
+}
+
 // Its marks are fine enough for each of these to be a whole number of them. `unit` is a millimeter
 // or an inch.
 pub type Ruler {
@@ -24,6 +29,11 @@ pub spec fn Ruler.marks(self, distance: Distance) -> Int {
   distance.half_modules * @half_module.value()
     + distance.slacks * @slack.value()
     + if distance.has_shaft { @shaft_radius.value() } else { 0 }
+}
+
+// A mesh's spacing is its gears' pitch radii, and the slack.
+pub spec fn Ruler.mesh_marks(self, teeth: Int) -> Int {
+  teeth * @half_module.value() + @slack.value()
 }
 
 // Without a diameter, shafts have no thickness.

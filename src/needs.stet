@@ -30,18 +30,21 @@ spec fn has_gear(links: [Link], stretch: Stretch, gear: Gear) -> Bool {
 
 spec fn share_a_column(a: Stretch, b: Stretch) -> Bool { a.first <= b.last and b.first <= a.last }
 
-// A gear's tip radius is its teeth and 2 more, in half modules. Only gears that mesh may overlap.
+// A gear's tip radius is its teeth and 2 more, in half modules. Only gears that mesh may overlap,
+// and only they get the slack.
 spec fn asks_for(links: [Link], above: Stretch, below: Stretch, need: Need) -> Bool {
   gear = need.gear
   match need.obstacle {
     :gear(other) => has_gear(links, above, gear)
       and has_gear(links, below, other)
       and not need.distance.has_shaft
-      and need.distance.half_modules
-        == gear.teeth
-          + other.teeth
-          + if meshes_with(links, gear, other) or meshes_with(links, other, gear) { 0 } else { 4 }
+      and if meshes_with(links, gear, other) or meshes_with(links, other, gear) {
+        need.distance.half_modules == gear.teeth + other.teeth and need.distance.slacks == 1
+      } else {
+        need.distance.half_modules == gear.teeth + other.teeth + 4 and need.distance.slacks == 0
+      }
     :shaft(shaft) => need.distance.has_shaft
+      and need.distance.slacks == 0
       and need.distance.half_modules == gear.teeth + 2
       and ((has_gear(links, above, gear) and shaft == below.shaft)
         or (has_gear(links, below, gear) and shaft == above.shaft))
@@ -176,7 +179,7 @@ pub spec fn answers_for(gearbox: Gearbox, need: Need, line: Int) -> Bool {
     }
 }
 
-// The most that a line's gears can need, against a shaft or a gear that's no larger. So no need is
+// At least what a line's gears can need, against a shaft or a gear that's no larger. So no need is
 // more than the reach of both its lines.
 pub fn Survey.reach(self, line: Int) -> Distance? {
   claim every need: Need {
@@ -187,7 +190,7 @@ pub fn Survey.reach(self, line: Int) -> Distance? {
 
   gears = @gearbox.axes[line - 1].stretches.filter_map(stretch => @gear_on(stretch))
   radius = tip_radius(try gears.max_by(gear => gear.teeth))
-  to_gear = Distance { half_modules: 2 * radius }
+  to_gear = Distance { half_modules: 2 * radius, slacks: 1 }
   to_shaft = Distance { half_modules: radius, has_shaft: true }
   if @ruler.is_longer(to_shaft, to_gear) { to_shaft } else { to_gear }
 }
@@ -229,7 +232,7 @@ fn Survey.gear_on(self, stretch: Stretch) -> Gear? {
 
 fn Survey.between(self, a: Gear, b: Gear) -> Distance {
   if @meshes.has((a, b)) or @meshes.has((b, a)) {
-    Distance { half_modules: i128(a.teeth) + b.teeth }
+    Distance { half_modules: i128(a.teeth) + b.teeth, slacks: 1 }
   } else {
     Distance { half_modules: tip_radius(a) + tip_radius(b) }
   }

@@ -1,15 +1,19 @@
-// How far apart the meshes let two lines be. All spacings here are in half modules.
+// How far apart the meshes let two lines be.
 part proofs/room
 
 import ./distance { Distance, Ruler }
 import ./gearbox { Link }
 
-// One mesh of a route, which goes from line to line.
+// One mesh of a route, which goes from line to line. `spacing` is in half modules, without the
+// slack.
 pub data Leg { from: Int, to: Int, spacing: i128 }
 
 pub spec data Route { legs: List<Leg> }
 
-pub spec fn Route.length(self) -> Int { @legs.sum(leg => leg.spacing) }
+// In the ruler's marks, with the slack of each mesh.
+pub spec fn Route.length(self, ruler: Ruler) -> Int {
+  @legs.sum(leg => ruler.mesh_marks(leg.spacing))
+}
 
 // The link is a mesh between the leg's two lines, either way round, and has the leg's spacing.
 pub spec fn carries(link: Link, leg: Leg) -> Bool {
@@ -32,21 +36,21 @@ pub spec fn is_route(links: [Link], route: Route, start: Int, end: Int) -> Bool 
     and every at in 1..legs.size { legs[at - 1].to == legs[at].from }
 }
 
-pub spec fn has_route(links: [Link], start: Int, end: Int, length: Int) -> Bool {
+pub spec fn has_route(links: [Link], ruler: Ruler, start: Int, end: Int, length: Int) -> Bool {
   any route: Route {
-    is_route(links, route, start, end) and route.length() == length
+    is_route(links, route, start, end) and route.length(ruler) == length
   }
 }
 
 // Some route between the two lines has this length, and none is shorter.
-pub spec fn is_room(links: [Link], start: Int, end: Int, room: Int) -> Bool {
-  has_route(links, start, end, room) and every route: Route {
-    if is_route(links, route, start, end) { room <= route.length() }
+pub spec fn is_room(links: [Link], ruler: Ruler, start: Int, end: Int, room: Distance) -> Bool {
+  has_route(links, ruler, start, end, ruler.marks(room)) and every route: Route {
+    if is_route(links, route, start, end) { ruler.marks(room) <= route.length(ruler) }
   }
 }
 
 pub spec fn is_within(length: Int, reach: Distance, ruler: Ruler) -> Bool {
-  length * ruler.half_module.value() < ruler.marks(reach)
+  length < ruler.marks(reach)
 }
 
 // For each line, the smallest spacing of its meshes with each other line.
@@ -54,7 +58,7 @@ pub type Routes { pub readonly links: [Link], spacings: Map<Int, Map<Int, i128>>
   claim has_only_legs(@links, @spacings), has_all_legs(@links, @spacings)
 
 // A line that a search has come to, by meshes whose spacings add up to `room`.
-data Stop { line: Int, room: i128 }
+data Stop { line: Int, room: Distance }
 
 pub fn Routes.new(links: [Link]) -> Routes {
   claim result.links == links
@@ -92,24 +96,24 @@ fn add_leg(edit spacings: Map<Int, Map<Int, i128>>, leg: Leg) {
 
 // The room between `start` and each line that the meshes hold nearer to it than `reach`. This is
 // Dijkstra's search. Stopping at `reach` keeps it short, however long the train.
-pub fn Routes.rooms_from(self, start: Int, reach: Distance, ruler: Ruler) -> Map<Int, i128> {
-  claim every line, room in result { is_room(@links, start, line, room) }
+pub fn Routes.rooms_from(self, start: Int, reach: Distance, ruler: Ruler) -> Map<Int, Distance> {
+  claim every line, room in result { is_room(@links, ruler, start, line, room) }
   claim every line: Int {
     every route: Route {
-      if is_route(@links, route, start, line) and is_within(route.length(), reach, ruler) {
+      if is_route(@links, route, start, line) and is_within(route.length(ruler), reach, ruler) {
         result.has(line)
       }
     }
   }
 
-  var rooms = Map<Int, i128>(), queue = Heap<Stop>()
+  var rooms = Map<Int, Distance>(), queue = Heap<Stop>()
   prove is_route(@links, Route { legs: [] }, start, start)
-  rooms[start] = 0
-  queue.push(Stop { line: start, room: 0 }, is_nearer)
-  while queue.pop(is_nearer) is some(stop) {
+  rooms[start] = Distance { half_modules: 0 }
+  queue.push(Stop { line: start, room: rooms[start] }, (a, b) => is_nearer(a, b, ruler))
+  while queue.pop((a, b) => is_nearer(a, b, ruler)) is some(stop) {
     invariant are_reached(@links, rooms, start, reach, ruler)
     invariant every queued in queue.items() {
-      rooms.get(queued.line) is some(room) and room <= queued.room
+      rooms.get(queued.line) is some(room) and ruler.marks(room) <= ruler.marks(queued.room)
     }
 
     invariant every line, room in rooms {
@@ -123,7 +127,8 @@ pub fn Routes.rooms_from(self, start: Int, reach: Distance, ruler: Ruler) -> Map
         or is_followed(@spacings, rooms, line, room, reach, ruler)
     }
 
-    if stop.room > rooms[stop.line] { continue }  // A shorter route was found since.
+    // A shorter route was found since.
+    if ruler.is_longer(stop.room, rooms[stop.line]) { continue }
     spec earlier = rooms
     @follow(start, stop, reach, ruler, edit rooms, edit queue)
     prove every line, room in earlier {
@@ -135,8 +140,8 @@ pub fn Routes.rooms_from(self, start: Int, reach: Distance, ruler: Ruler) -> Map
 
   prove every line: Int {
     every route: Route {
-      if is_route(@links, route, start, line) and is_within(route.length(), reach, ruler) {
-        rooms.get(line) is some(room) and room <= route.length()
+      if is_route(@links, route, start, line) and is_within(route.length(ruler), reach, ruler) {
+        rooms.get(line) is some(room) and ruler.marks(room) <= route.length(ruler)
       }
     }
   } by {
@@ -153,31 +158,38 @@ fn Routes.follow(
   stop: Stop,
   reach: Distance,
   ruler: Ruler,
-  edit rooms: Map<Int, i128>,
+  edit rooms: Map<Int, Distance>,
   edit queue: Heap<Stop>,
 ) {
-  proved require are_reached(@links, rooms, start, reach, ruler), rooms.get(stop.line) == stop.room
+  proved require are_reached(@links, rooms, start, reach, ruler)
+  proved require rooms.get(stop.line) is some(room) and ruler.marks(room) == ruler.marks(stop.room)
   claim are_reached(@links, rooms, start, reach, ruler)
   claim is_followed(@spacings, rooms, stop.line, stop.room, reach, ruler)
-  claim has_improved(old rooms, (old queue).items(), rooms, queue.items())
+  claim has_improved(old rooms, (old queue).items(), rooms, queue.items(), ruler)
 
   spacings = @spacings.get(stop.line) else return
   for line, spacing in spacings {
     invariant are_reached(@links, rooms, start, reach, ruler)
-    invariant has_improved(old rooms, (old queue).items(), rooms, queue.items())
+    invariant has_improved(old rooms, (old queue).items(), rooms, queue.items(), ruler)
     invariant every done, step in spacings {
-      if not _rest.has(done) and is_within(stop.room + step, reach, ruler) {
-        rooms.get(done) is some(known) and known <= stop.room + step
+      length = ruler.marks(stop.room) + ruler.mesh_marks(step)
+      if not _rest.has(done) and is_within(length, reach, ruler) {
+        rooms.get(done) is some(known) and ruler.marks(known) <= length
       }
     }
 
-    room = stop.room + spacing
-    if rooms.get(line) is some(known) and known <= room { continue }
-    if not ruler.is_longer(reach, Distance { half_modules: room }) { continue }
-    proof route_goes_on(@links, start, stop.room, Leg { from: stop.line, to: line, spacing })
+    room = stop.room.plus_mesh(spacing)
+    if rooms.get(line) is some(known) and not ruler.is_longer(known, room) { continue }
+    if not ruler.is_longer(reach, room) { continue }
+    proof route_goes_on(@links, ruler, start, ruler.marks(stop.room), Leg {
+      from: stop.line,
+      to: line,
+      spacing,
+    })
+
     rooms[line] = room
-    queue.push(Stop { line, room }, is_nearer)
+    queue.push(Stop { line, room }, (a, b) => is_nearer(a, b, ruler))
   }
 }
 
-fn is_nearer(a: Stop, b: Stop) -> Bool { a.room < b.room }
+fn is_nearer(a: Stop, b: Stop, ruler: Ruler) -> Bool { ruler.is_longer(b.room, a.room) }

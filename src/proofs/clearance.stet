@@ -35,7 +35,7 @@ proof fn search_finds_needs(
   ruler: Ruler,
   start: Int,
   reach: Distance,
-  rooms: Map<Int, i128>,
+  rooms: Map<Int, Distance>,
 ) {
   require every need: Need {
     if is_need(gearbox, need) and needs.answers_for(gearbox, need, start) {
@@ -45,7 +45,8 @@ proof fn search_finds_needs(
 
   require every line: Int {
     every route: Route {
-      if is_route(gearbox.links, route, start, line) and is_within(route.length(), reach, ruler) {
+      if is_route(gearbox.links, route, start, line)
+          and is_within(route.length(ruler), reach, ruler) {
         rooms.has(line)
       }
     }
@@ -59,11 +60,11 @@ proof fn search_finds_needs(
     prove every route: Route {
       if need.upper != start
           and is_route(gearbox.links, route, need.upper, need.lower)
-          and is_within(route.length(), need.distance, ruler) {
+          and is_within(route.length(ruler), need.distance, ruler) {
         rooms.has(need.upper)
       }
     } by {
-      route_goes_back(gearbox.links, route, need.upper, need.lower)
+      route_goes_back(gearbox.links, ruler, route, need.upper, need.lower)
     }
   }
 }
@@ -112,7 +113,7 @@ proof fn route_bounds_build(
 ) {
   require build.is_possible(), build.lets_gears_mesh(links, ruler)
   require is_route(links, route, start, end)
-  claim build.between(start, end) <= route.length() * ruler.half_module.value()
+  claim build.between(start, end) <= route.length(ruler)
   decreases route.legs.size
 
   if route.legs.last() is some(leg) {

@@ -26,97 +26,105 @@ spec fn has_all_legs(links: [Link], spacings: Map<Int, Map<Int, i128>>) -> Bool 
 // Each room so far is the length of a real route.
 spec fn are_reached(
   links: [Link],
-  rooms: Map<Int, i128>,
+  rooms: Map<Int, Distance>,
   start: Int,
   reach: Distance,
   ruler: Ruler,
 ) -> Bool {
-  rooms.get(start) == 0 and every line, room in rooms {
-    room >= 0
-      and has_route(links, start, line, room)
-      and (line == start or is_within(room, reach, ruler))
+  rooms.get(start) == Distance { half_modules: 0 } and every line, room in rooms {
+    ruler.marks(room) >= 0
+      and has_route(links, ruler, start, line, ruler.marks(room))
+      and (line == start or is_within(ruler.marks(room), reach, ruler))
   }
 }
 
 // No mesh from this line would bring another any nearer, within the reach.
 spec fn is_followed(
   spacings: Map<Int, Map<Int, i128>>,
-  rooms: Map<Int, i128>,
+  rooms: Map<Int, Distance>,
   line: Int,
-  room: Int,
+  room: Distance,
   reach: Distance,
   ruler: Ruler,
 ) -> Bool {
   every to: Int {
-    if spacing_at(spacings, line, to) is some(spacing) and is_within(room + spacing, reach, ruler) {
-      rooms.get(to) is some(known) and known <= room + spacing
+    if spacing_at(spacings, line, to) is some(spacing)
+        and is_within(ruler.marks(room) + ruler.mesh_marks(spacing), reach, ruler) {
+      rooms.get(to) is some(known)
+        and ruler.marks(known) <= ruler.marks(room) + ruler.mesh_marks(spacing)
     }
   }
 }
 
 // Rooms have only shrunk, and the queue has gained just those that did.
 spec fn has_improved(
-  old_rooms: Map<Int, i128>,
+  old_rooms: Map<Int, Distance>,
   old_queue: [Stop],
-  rooms: Map<Int, i128>,
+  rooms: Map<Int, Distance>,
   queue: [Stop],
+  ruler: Ruler,
 ) -> Bool {
-  (every line, was in old_rooms { rooms.get(line) is some(room) and room <= was })
+  (every line, was in old_rooms {
+    rooms.get(line) is some(room) and ruler.marks(room) <= ruler.marks(was)
+  })
     and (every line, room in rooms {
       old_rooms.get(line) == room or queue.has(Stop { line, room })
     })
     and (every stop in old_queue { queue.has(stop) })
     and every stop in queue {
-      old_queue.has(stop) or (rooms.get(stop.line) is some(room) and room <= stop.room)
+      old_queue.has(stop)
+        or (rooms.get(stop.line) is some(room) and ruler.marks(room) <= ruler.marks(stop.room))
     }
 }
 
-proof fn route_goes_on(links: [Link], start: Int, length: Int, leg: Leg) {
-  require has_route(links, start, leg.from, length), is_leg(links, leg)
-  claim has_route(links, start, leg.to, length + leg.spacing)
+proof fn route_goes_on(links: [Link], ruler: Ruler, start: Int, length: Int, leg: Leg) {
+  require has_route(links, ruler, start, leg.from, length), is_leg(links, leg)
+  claim has_route(links, ruler, start, leg.to, length + ruler.mesh_marks(leg.spacing))
 
   prove every route: Route {
-    if is_route(links, route, start, leg.from) and route.length() == length {
-      has_route(links, start, leg.to, length + leg.spacing)
+    if is_route(links, route, start, leg.from) and route.length(ruler) == length {
+      has_route(links, ruler, start, leg.to, length + ruler.mesh_marks(leg.spacing))
     }
   } by {
     longer = Route { legs: route.legs + [leg] }
-    prove is_route(links, longer, start, leg.to) and longer.length() == length + leg.spacing
+    prove is_route(links, longer, start, leg.to)
+      and longer.length(ruler) == length + ruler.mesh_marks(leg.spacing)
   }
 }
 
 proof fn routes_are_followed(
   links: [Link],
   spacings: Map<Int, Map<Int, i128>>,
-  rooms: Map<Int, i128>,
+  rooms: Map<Int, Distance>,
   route: Route,
   start: Int,
   end: Int,
   reach: Distance,
   ruler: Ruler,
 ) {
-  require has_all_legs(links, spacings), rooms.get(start) == 0
+  require has_all_legs(links, spacings), rooms.get(start) == Distance { half_modules: 0 }
   require every line, room in rooms { is_followed(spacings, rooms, line, room, reach, ruler) }
-  require is_route(links, route, start, end), is_within(route.length(), reach, ruler)
-  claim rooms.get(end) is some(room) and room <= route.length()
+  require is_route(links, route, start, end), is_within(route.length(ruler), reach, ruler)
+  claim rooms.get(end) is some(room) and ruler.marks(room) <= route.length(ruler)
   decreases route.legs.size
 
   if route.legs.last() is some(leg) {
     shorter = Route { legs: route.legs[..route.legs.size - 1] }
-    prove is_leg(links, leg) and route.length() == shorter.length() + leg.spacing
+    prove is_leg(links, leg)
+      and route.length(ruler) == shorter.length(ruler) + ruler.mesh_marks(leg.spacing)
     routes_are_followed(links, spacings, rooms, shorter, start, leg.from, reach, ruler)
   }
 }
 
-pub proof fn route_goes_back(links: [Link], route: Route, start: Int, end: Int) {
+pub proof fn route_goes_back(links: [Link], ruler: Ruler, route: Route, start: Int, end: Int) {
   require is_route(links, route, start, end)
-  claim has_route(links, end, start, route.length())
+  claim has_route(links, ruler, end, start, route.length(ruler))
   decreases route.legs.size
 
   if route.legs.first() is some(leg) {
     rest = Route { legs: route.legs[1..] }
-    route_goes_back(links, rest, leg.to, end)
-    route_goes_on(links, end, rest.length(), Leg {
+    route_goes_back(links, ruler, rest, leg.to, end)
+    route_goes_on(links, ruler, end, rest.length(ruler), Leg {
       from: leg.to,
       to: leg.from,
       spacing: leg.spacing,
@@ -124,20 +132,22 @@ pub proof fn route_goes_back(links: [Link], route: Route, start: Int, end: Int) 
   }
 }
 
-pub proof fn room_is_mutual(links: [Link], start: Int, end: Int, room: Int) {
-  require is_room(links, start, end, room)
-  claim is_room(links, end, start, room)
+pub proof fn room_is_mutual(links: [Link], ruler: Ruler, start: Int, end: Int, room: Distance) {
+  require is_room(links, ruler, start, end, room)
+  claim is_room(links, ruler, end, start, room)
 
   prove every route: Route {
-    if is_route(links, route, start, end) { has_route(links, end, start, route.length()) }
+    if is_route(links, route, start, end) {
+      has_route(links, ruler, end, start, route.length(ruler))
+    }
   } by {
-    route_goes_back(links, route, start, end)
+    route_goes_back(links, ruler, route, start, end)
   }
 
   // A shorter route back would give a shorter one there.
   prove every route: Route {
-    if is_route(links, route, end, start) { room <= route.length() }
+    if is_route(links, route, end, start) { ruler.marks(room) <= route.length(ruler) }
   } by {
-    route_goes_back(links, route, end, start)
+    route_goes_back(links, ruler, route, end, start)
   }
 }
