@@ -53,6 +53,14 @@ fn divide_exactly(number: Integer, factor: Integer) -> Integer {
   division.quotient
 }
 
+pub fn Fraction.plus(self, other: Fraction) -> Fraction {
+  require @is_negative() == other.is_negative()  // So the sum isn't zero.
+  claim result.equals(@top() * other.bottom() + other.top() * @bottom(), @bottom() * other.bottom())
+
+  top = @numerator.mul(other.denominator).add(other.numerator.mul(@denominator))
+  Fraction.of(top, @denominator.mul(other.denominator))
+}
+
 pub fn Fraction.times(self, other: Fraction) -> Fraction {
   claim result.equals(@top() * other.top(), @bottom() * other.bottom())
 

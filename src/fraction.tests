@@ -6,6 +6,13 @@ expect "{Fraction(-36, 12)}" == "-3"
 expect "{Fraction(-10, 4).abs()}" == "5/2"
 expect "{Fraction(-10, 4).inverse()}" == "-2/5"
 
+test "a sum is in lowest terms" (a: Bottom, b: Bottom, c: Bottom, d: Bottom) {
+  sum = Fraction(a, b).plus(Fraction(c, d))
+  factor = (a * d + c * b).gcd(b * d)
+  expect sum.numerator.to_int() == (a * d + c * b) / factor
+  expect sum.denominator.to_int() == b * d / factor
+}
+
 test "a product is in lowest terms" (a: Top, b: Bottom, c: Top, d: Bottom) {
   product = Fraction(a, b).times(Fraction(c, d))
   factor = (a * c).abs().gcd(b * d)

@@ -22,17 +22,24 @@ data Options {
   metric: Amount?,  // the gears' module, for spacings in millimeters (1 if it's left out)
   dp: Amount?,  // the gears' diametral pitch, for spacings in inches
   shaft: Amount?,  // every shaft's diameter, in the spacings' unit (no thickness if it's left out)
+  slack: Amount?,  // a length to add to every mesh's spacing, in the spacings' unit
   clearances: Bool,  // list the least spacings between shafts that don't mesh
 } where metric is none or dp is none, "give --module or --dp, and not both"
 
 Options is cli.Cli {
-  file as "FILE", rpm as "--rpm N", metric as "--module N", dp as "--dp N", shaft as "--shaft N"
+  file as "FILE",
+  rpm as "--rpm N",
+  metric as "--module N",
+  dp as "--dp N",
+  shaft as "--shaft N",
+  slack as "--slack N"
 }
 
 spec fn follows(setup: Setup, options: Options) -> Bool {
   setup.is_counterclockwise == options.ccw
     and setup.rpm == options.rpm?.value
     and setup.shaft_diameter == options.shaft?.value
+    and setup.slack == options.slack?.value
     and setup.shows_clearances == options.clearances
     and match (setup.tooth_size, options.metric, options.dp) {
       (:metric(size), none, none) => size.equals(1, 1)
@@ -53,6 +60,7 @@ fn Options.setup(self) -> Setup {
     is_counterclockwise: @ccw,
     tooth_size,
     shaft_diameter: @shaft?.value,
+    slack: @slack?.value,
     shows_clearances: @clearances,
   }
 }

@@ -678,11 +678,224 @@ test "hits come after locks and misfits, but not between the lines of a misfit" 
   })
 }
 
+test "--slack is added to a mesh's spacing, and is given in the heading" with scenarios {
+  input = """
+    motor --12--
+            |
+    wheel --36--
+
+    """
+  stdout = """
+    Shaft  Direction         Ratio  Speed
+    motor  clockwise         1:1    1
+    wheel  counterclockwise  3:1    1/3
+
+    Gear                Connection   Gear                Shaft spacing (module 1, slack 0.2 mm)
+    12T on motor [1,9]  meshes with  36T on wheel [3,9]  24.2 mm
+
+    """
+  with_tool(() => {
+    expect run_command("--slack 0.2", input: input) == CommandResult { stdout }
+  })
+}
+
+test "a spacing with slack is an exact sum, in inches with --dp" with scenarios {
+  input = """
+    motor --14--
+            |
+    wheel --60--
+
+    """
+  stdout = """
+    Shaft  Direction         Ratio                  Speed
+    motor  clockwise         1:1                    6000 rpm
+    wheel  counterclockwise  30:7 (about 4.2857:1)  1400 rpm
+
+    Gear                Connection   Gear                Shaft spacing (24 DP, slack 0.003 in)
+    14T on motor [1,9]  meshes with  60T on wheel [3,9]  2317/1500 in (about 1.5447)
+
+    """
+  with_tool(() => {
+    expect run_command("--dp 24 --slack 0.003 --rpm 6000", input: input) == CommandResult { stdout }
+  })
+}
+
+test "free gears get the slack too, and a chain doesn't" with scenarios {
+  input = """
+    motor   --12--
+              |
+    cluster --40-----28-----14--
+                     |      |
+    output  --------(36)---(50)--------16--
+                                       :
+    wheel                           ---22--
+
+    """
+  stdout = """
+    Shaft                      Direction         Ratio                     Speed
+    motor                      clockwise         1:1                       1
+    cluster                    counterclockwise  10:3 (about 3.3333:1)     3/10
+    output                     not driven
+    free 36T on output [5,18]  clockwise         30:7 (about 4.2857:1)     7/30
+    free 50T on output [5,25]  clockwise         250:21 (about 11.9048:1)  21/250
+    wheel                      not driven
+
+    Gear                   Connection     Gear                       Shaft spacing (20 DP, slack 0.003 in)
+    12T on motor [1,11]    meshes with    40T on cluster [3,11]      1.303 in
+    28T on cluster [3,18]  meshes with    free 36T on output [5,18]  1.603 in
+    14T on cluster [3,25]  meshes with    free 50T on output [5,25]  1.603 in
+    16T on output [5,36]   is chained to  22T on wheel [7,36]        depends on the chain
+
+    """
+  with_tool(() => {
+    expect run_command("--dp 20 --slack 0.003", input: input) == CommandResult { stdout }
+  })
+}
+
+test "slack doesn't scale with the tooth size, and least spacings get none" with scenarios {
+  input = """
+    motor --20--
+            |
+    idler --30--
+            |
+    wheel --40--
+
+    """
+  stdout = """
+    Shaft  Direction         Ratio        Speed
+    motor  clockwise         1:1          1
+    idler  counterclockwise  3:2 (1.5:1)  2/3
+    wheel  clockwise         2:1          1/2
+
+    Gear                Connection   Gear                Shaft spacing (module 2, slack 0.25 mm)
+    20T on motor [1,9]  meshes with  30T on idler [3,9]  50.25 mm
+    30T on idler [3,9]  meshes with  40T on wheel [5,9]  70.25 mm
+
+    Gear                Must clear          Least spacing
+    20T on motor [1,9]  40T on wheel [5,9]  64 mm
+
+    """
+  with_tool(() => {
+    expect run_command("--module 2 --slack 0.25 --clearances", input: input)
+      == CommandResult { stdout }
+  })
+}
+
+test "meshes that need different spacings are shown with their slack" with scenarios {
+  input = """
+    motor --12----24---
+            |     |
+    wheel --36---(30)--
+
+    """
+  stdout = """
+    Shaft                     Direction         Ratio         Speed
+    motor                     clockwise         1:1           1
+    wheel                     counterclockwise  3:1           1/3
+    free 30T on wheel [3,15]  counterclockwise  5:4 (1.25:1)  4/5
+
+    Gear                 Connection   Gear                      Shaft spacing (module 1, slack 0.1 mm)
+    12T on motor [1,9]   meshes with  36T on wheel [3,9]        24.1 mm
+    24T on motor [1,15]  meshes with  free 30T on wheel [3,15]  27.1 mm
+
+    DOESN'T FIT: two meshes need different spacings between the same two lines.
+      24.1 mm, where 12T on motor [1,9] meshes with 36T on wheel [3,9]
+      27.1 mm, where 24T on motor [1,15] meshes with free 30T on wheel [3,15]
+
+    """
+  with_tool(() => {
+    expect run_command("--slack 0.1", input: input) == CommandResult { exit_code: 1, stdout }
+  })
+}
+
+test "a slack with more than four places is a fraction in the heading" with scenarios {
+  input = """
+    motor --16--
+            |
+    wheel --48--
+
+    """
+  stdout = """
+    Shaft  Direction         Ratio  Speed
+    motor  clockwise         1:1    1
+    wheel  counterclockwise  3:1    1/3
+
+    Gear                Connection   Gear                Shaft spacing (32 DP, slack 1/800 in)
+    16T on motor [1,9]  meshes with  48T on wheel [3,9]  801/800 in (about 1.0012)
+
+    """
+  with_tool(() => {
+    expect run_command("--dp 32 --slack 0.00125", input: input) == CommandResult { stdout }
+  })
+}
+
+test "the heading gives the slack even if there are only chains" with scenarios {
+  input = """
+    motor --16--
+            :
+    wheel --48--
+
+    """
+  stdout = """
+    Shaft  Direction  Ratio  Speed
+    motor  clockwise  1:1    1
+    wheel  clockwise  3:1    1/3
+
+    Gear                Connection     Gear                Shaft spacing (module 1, slack 0.2 mm)
+    16T on motor [1,9]  is chained to  48T on wheel [3,9]  depends on the chain
+
+    """
+  with_tool(() => {
+    expect run_command("--slack 0.20", input: input) == CommandResult { stdout }
+  })
+}
+
+test "a slack is a number above 0" with scenarios {
+  with_tool(() => {
+    outcome = run_command(
+      "--slack {each("0", "-1", "x")}",
+      input: "motor --12--\n        |\nwheel --36--\n",
+    )
+    expect outcome.exit_code == 2 and outcome.stdout == "" and outcome.stderr.contains("above 0")
+  })
+}
+
+test "slack can give a gear the room that it lacked" with scenarios {
+  input = """
+    motor  --12-------
+             |
+    middle --47---12--
+                  |
+    wheel  -------36--
+    """
+  hit = "They need 24.5 mm, but the meshes allow at most 24.4 mm.\n"
+  with_tool(() => {
+    expect run_command("--slack 0.4", input: input).stdout.ends_with(hit)
+    expect run_command("--slack 0.5", input: input).exit_code == 0
+  })
+}
+
+test "in a triangle, one mesh needs its slack and the other two each allow theirs" with scenarios {
+  input = """
+    motor --10---------31--
+            |          |
+    idler --10---10--  |
+                 |     |
+    wheel  ------10---(10)--
+    """
+  hit = "They need 20.9 mm, but the meshes allow at most 20.8 mm.\n"
+  with_tool(() => {
+    expect run_command("--slack 0.4", input: input).stdout.ends_with(hit)
+    expect run_command("--slack 0.5", input: input).exit_code == 0
+  })
+}
+
 test "the help goes to standard output" with scenarios {
   with_tool(() => {
     outcome = run_command(each("--help", "-h"))
     expect outcome.exit_code == 0 and outcome.stderr == ""
     expect outcome.stdout.starts_with("usage: gearbox [options] [FILE]\nWorks out speeds")
+    expect outcome.stdout.contains("--slack N")
     expect outcome.stdout.ends_with("that don't mesh\n  -h, --help\n")
   })
 }

@@ -15,6 +15,7 @@ pub data Setup {
   is_counterclockwise: Bool,
   tooth_size: ToothSize,
   shaft_diameter: Fraction? = none,
+  slack: Fraction? = none,
   shows_clearances: Bool = false,
 }
 
@@ -113,16 +114,15 @@ fn examine(gearbox: Gearbox, setup: Setup) -> Findings {
 }
 
 fn Setup.ruler(self) -> Ruler {
-  claim result == Ruler(@tooth_size, @shaft_diameter)
+  claim result == Ruler(@tooth_size, @shaft_diameter, @slack)
 
-  Ruler(@tooth_size, @shaft_diameter)
+  Ruler(@tooth_size, @shaft_diameter, @slack)
 }
 
 fn sections_of(gearbox: Gearbox, found: Findings, setup: Setup) -> List<Text> {
   // The report begins with the speeds, and leaves out no link, least spacing, lock, misfit or hit.
   claim result.first() == unicode.format_table(speed_rows(gearbox, found.solved, setup), [])
-  claim gearbox.links.is_empty()
-    or result.has(unicode.format_table(link_rows(gearbox, setup.tooth_size), []))
+  claim gearbox.links.is_empty() or result.has(unicode.format_table(link_rows(gearbox, setup), []))
   claim found.least_spacings.is_empty()
     or result.has(unicode.format_table(clearance_rows(gearbox, found.least_spacings, setup), []))
   claim every hit in found.hits {
@@ -130,11 +130,11 @@ fn sections_of(gearbox: Gearbox, found: Findings, setup: Setup) -> List<Text> {
   }
 
   claim every lock in found.solved.locks { result.has(lock_text(gearbox, lock)) }
-  claim every misfit in found.misfits { result.has(misfit_text(gearbox, misfit, setup.tooth_size)) }
+  claim every misfit in found.misfits { result.has(misfit_text(gearbox, misfit, setup)) }
 
   var sections: List<Text> = [unicode.format_table(speed_rows(gearbox, found.solved, setup), [])]
   if not gearbox.links.is_empty() {
-    sections.push(unicode.format_table(link_rows(gearbox, setup.tooth_size), []))
+    sections.push(unicode.format_table(link_rows(gearbox, setup), []))
   }
 
   if not found.least_spacings.is_empty() {
@@ -142,7 +142,7 @@ fn sections_of(gearbox: Gearbox, found: Findings, setup: Setup) -> List<Text> {
   }
 
   sections.append(found.solved.locks.map(lock => lock_text(gearbox, lock)))
-  sections.append(found.misfits.map(misfit => misfit_text(gearbox, misfit, setup.tooth_size)))
+  sections.append(found.misfits.map(misfit => misfit_text(gearbox, misfit, setup)))
   ruler = setup.ruler()
   sections.append(found.hits.map(hit => hit_text(gearbox, hit, ruler, setup.tooth_size)))
   sections
@@ -206,32 +206,38 @@ fn speed_text(speed: Fraction, motor_rpm: Fraction?) -> Text {
   amount.with_unit(speed.abs().times(rpm), " rpm")
 }
 
-fn link_rows(gearbox: Gearbox, size: ToothSize) -> List<List<Text>> {
+fn link_rows(gearbox: Gearbox, setup: Setup) -> List<List<Text>> {
   // Below the headings, each link has a row that ends with its own spacing.
   claim result.size == gearbox.links.size + 1
-  claim every at, link in gearbox.links { result[at + 1].last() == spacing_text(link, size) }
+  claim every at, link in gearbox.links { result[at + 1].last() == spacing_text(link, setup) }
 
-  size_text = match size {
-    :metric(value) => "module {amount.exact_text(value)}"
-    :diametral(value) => "{amount.exact_text(value)} DP"
-  }
-
-  var rows: List<List<Text>> = [["Gear", "Connection", "Gear", "Shaft spacing ({size_text})"]]
+  var rows: List<List<Text>> = [["Gear", "Connection", "Gear", spacing_heading(setup)]]
   for link in gearbox.links {
-    rows.push(link_cells(gearbox, link) + [spacing_text(link, size)])
+    rows.push(link_cells(gearbox, link) + [spacing_text(link, setup)])
   }
 
   rows
 }
 
-fn spacing_text(link: Link, size: ToothSize) -> Text {
-  claim if link.coupling == :mesh {
-    unit = if size is :metric(_) { " mm" } else { " in" }
-    amount.states(result, spacing.center_distance(link, size), unit)
+fn spacing_heading(setup: Setup) -> Text {
+  size_text = match setup.tooth_size {
+    :metric(value) => "module {amount.exact_text(value)}"
+    :diametral(value) => "{amount.exact_text(value)} DP"
   }
 
+  slack = setup.slack else return "Shaft spacing ({size_text})"
+  "Shaft spacing ({size_text}, slack {amount.exact_text(slack)} {setup.tooth_size.unit()})"
+}
+
+fn spacing_text(link: Link, setup: Setup) -> Text {
+  claim if link.coupling == :mesh {
+    unit = if setup.tooth_size is :metric(_) { " mm" } else { " in" }
+    amount.states(result, spacing.with_slack(link, setup.tooth_size, setup.slack), unit)
+  }
+
+  size = setup.tooth_size
   match link.coupling {
-    :mesh => amount.with_unit(spacing.center_distance(link, size), " {size.unit()}")
+    :mesh => amount.with_unit(spacing.with_slack(link, size, setup.slack), " {size.unit()}")
     :chain | :crossed_chain => "depends on the chain"
   }
 }
@@ -292,10 +298,10 @@ fn route_text(gearbox: Gearbox, route: Route) -> Text {
   text
 }
 
-fn misfit_text(gearbox: Gearbox, misfit: Misfit, size: ToothSize) -> Text {
+fn misfit_text(gearbox: Gearbox, misfit: Misfit, setup: Setup) -> Text {
   var text = "DOESN'T FIT: two meshes need different spacings between the same two lines.\n"
   for link in [misfit.first, misfit.second] {
-    text.add("  {spacing_text(link, size)}, where {link_text(gearbox, link)}\n")
+    text.add("  {spacing_text(link, setup)}, where {link_text(gearbox, link)}\n")
   }
 
   text

@@ -40,6 +40,21 @@ pub fn center_distance(mesh: Link, size: ToothSize) -> Fraction {
   distance
 }
 
+// How far apart to set a mesh's shafts. `slack` is in the tooth size's unit too.
+pub fn with_slack(mesh: Link, size: ToothSize, slack: Fraction?) -> Fraction {
+  spec tight = center_distance(mesh, size)
+  claim match slack {
+    none => result == tight
+    some(extra) => result.equals(
+      tight.top() * extra.bottom() + extra.top() * tight.bottom(),
+      tight.bottom() * extra.bottom(),
+    )
+  }
+
+  distance = center_distance(mesh, size)
+  distance.plus(slack else return distance)
+}
+
 // Two meshes that need different spacings between the same two lines of the drawing.
 pub data Misfit { first: Link, second: Link }
 
