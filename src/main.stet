@@ -72,6 +72,9 @@ fn main() -> u8 {
       and any cli.read<Options>(_, _, _, _, _) returned options { follows(setup, options) }
   }
 
+  // No spacing is printed at which two gears would be out of each other's reach.
+  claim before report.describe(gearbox, setup) { report.teeth_reach(gearbox, setup.ruler()) }
+
   // Unless the output is lost, that report is all that's printed, and it sets the exit code.
   claim every report.describe(_, _) returned findings {
     if io.with_stdout failed _ {
@@ -86,8 +89,14 @@ fn main() -> u8 {
   claim Console.line never called
   claim if io.with_stdout failed _ { result == 3 }
 
-  // A drawing that can be read always gets a report, and one that is refused prints nothing.
-  claim after drawing.read(_) returned _ { report.describe called }
+  // A drawing that can be read gets a report, unless the slack would part its gears. A refusal
+  // prints nothing.
+  claim after drawing.read(_) returned gearbox {
+    report.describe called or any cli.read<Options>(_, _, _, _, _) returned options {
+      options.slack is not none and not report.teeth_reach(gearbox, options.setup().ruler())
+    }
+  }
+
   claim if drawing.read called and report.describe never called {
     result == 2 and io.printed() == []
   }
@@ -110,7 +119,10 @@ fn main() -> u8 {
     }
   }
 
-  findings = report.describe(gearbox, options.setup())
+  setup = options.setup()
+  if report.slack_refusal(gearbox, setup) is some(message) { return refuse(message) }
+
+  findings = report.describe(gearbox, setup)
   print_output(findings.text, if findings.is_sound { 0 } else { exit_unsound })
 }
 

@@ -860,6 +860,27 @@ test "a slack is a number above 0" with scenarios {
   })
 }
 
+fn too_slack(limit: Str) -> CommandResult {
+  refusal("--slack must be less than {limit}, or teeth of this size won't reach each other")
+}
+
+test "a slack that would pull gears out of mesh is refused" with scenarios {
+  with_tool(() => {
+    expect run_command("reducer --slack 1.9999").stdout.ends_with("  28.9999 mm\n")
+    expect run_command("reducer --slack 2") == too_slack("2 mm")
+    expect run_command("reducer --module 3 --slack 5").stdout.ends_with("  86 mm\n")
+    expect run_command("two-speed --module 0.5 --slack 1") == too_slack("1 mm")
+    expect run_command("reducer --dp 24 --slack 0.2") == too_slack("1/12 in (about 0.0833)")
+  })
+}
+
+test "no slack is too much for a drawing with no mesh" with scenarios {
+  with_tool(() => {
+    outcome = run_command("--slack 100", input: "motor --16--\n        :\nwheel --48--\n")
+    expect outcome.exit_code == 0 and outcome.stdout.contains("(module 1, slack 100 mm)\n")
+  })
+}
+
 test "slack can give a gear the room that it lacked" with scenarios {
   input = """
     motor  --12-------

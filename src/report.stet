@@ -70,6 +70,28 @@ spec fn fits(gearbox: Gearbox, ruler: Ruler) -> Bool {
   }) and every need: Need { not clearance.is_unmet(gearbox, ruler, need) }
 }
 
+// At each mesh's spacing, its gears' tips overlap. A tip radius is the teeth and 2 more half
+// modules.
+pub spec fn teeth_reach(gearbox: Gearbox, ruler: Ruler) -> Bool {
+  every link in gearbox.links {
+    tips = (link.from.teeth + 2 + link.to.teeth + 2) * ruler.half_module.value()
+    if link.coupling == :mesh { ruler.mesh_marks(link.from.teeth + link.to.teeth) < tips }
+  }
+}
+
+// Says why there can be no report, if the slack would pull gears out of mesh.
+pub fn slack_refusal(gearbox: Gearbox, setup: Setup) -> Text? {
+  claim (result is none) == teeth_reach(gearbox, setup.ruler())
+
+  ruler = setup.ruler()
+  overlap = Distance { half_modules: 4 }
+  if ruler.is_longer(overlap, Distance { half_modules: 0, slacks: 1 }) { return none }
+  if not gearbox.links.any(link => link.coupling == :mesh) { return none }
+
+  limit = distance_text(overlap, ruler, setup.tooth_size)
+  "--slack must be less than {limit}, or teeth of this size won't reach each other"
+}
+
 pub fn describe(gearbox: Gearbox, setup: Setup) -> Report {
   // A gearbox is sound just when nothing in it is locked, and it fits.
   claim result.is_sound
@@ -113,7 +135,7 @@ fn examine(gearbox: Gearbox, setup: Setup) -> Findings {
   }
 }
 
-fn Setup.ruler(self) -> Ruler {
+pub fn Setup.ruler(self) -> Ruler {
   claim result == Ruler(@tooth_size, @shaft_diameter, @slack)
 
   Ruler(@tooth_size, @shaft_diameter, @slack)
