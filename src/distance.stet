@@ -6,7 +6,7 @@ import ./spacing { ToothSize }
 
 // A number of half modules, the slack of so many meshes, and perhaps a shaft's radius too. In half
 // modules, a gear's pitch radius is its tooth count.
-pub data Distance { half_modules: i128, slacks: Int = 0, has_shaft: Bool = false }
+pub data Distance { half_modules: i128, slacks: u32 = 0, has_shaft: Bool = false }
 
 // The distance with one more mesh, whose gears have this many teeth between them.
 pub fn Distance.plus_mesh(self, teeth: i128) -> Distance {

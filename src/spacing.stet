@@ -51,8 +51,8 @@ pub fn with_slack(mesh: Link, size: ToothSize, slack: Fraction?) -> Fraction {
     )
   }
 
-  distance = center_distance(mesh, size)
-  distance.plus(slack else return distance)
+  extra = slack else return center_distance(mesh, size)
+  center_distance(mesh, size).plus(extra)
 }
 
 // Two meshes that need different spacings between the same two lines of the drawing.
