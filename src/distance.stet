@@ -26,6 +26,7 @@ pub type Ruler {
 
 // How many of the ruler's marks a distance spans.
 pub spec fn Ruler.marks(self, distance: Distance) -> Int {
+  opaque
   distance.half_modules * @half_module.value()
     + distance.slacks * @slack.value()
     + if distance.has_shaft { @shaft_radius.value() } else { 0 }
@@ -96,4 +97,15 @@ fn Ruler.count_marks(self, distance: Distance) -> Integer {
   var marks = Integer.from_i128(distance.half_modules).mul(@half_module)
   if not @slack.is_zero() { marks = marks.add(@slack.mul_int(distance.slacks)) }
   if distance.has_shaft { marks.add(@shaft_radius) } else { marks }
+}
+
+// Whatever the ruler, a distance is at least as long as one that has no more of anything.
+pub proof fn more_is_longer(ruler: Ruler, more: Distance) {
+  claim every less: Distance {
+    if less.half_modules <= more.half_modules
+        and less.slacks <= more.slacks
+        and less.has_shaft == more.has_shaft {
+      ruler.marks(less) <= ruler.marks(more)
+    }
+  }
 }

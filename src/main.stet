@@ -92,9 +92,11 @@ fn main() -> u8 {
   // A drawing that can be read gets a report, unless the slack would part its gears. A refusal
   // prints nothing.
   claim after drawing.read(_) returned gearbox {
-    report.describe called or any cli.read<Options>(_, _, _, _, _) returned options {
-      options.slack is not none and not report.teeth_reach(gearbox, options.setup().ruler())
-    }
+    report.describe called or report.slack_refusal(gearbox, _) returned some(_)
+  }
+
+  claim before report.slack_refusal(_, setup) {
+    any cli.read<Options>(_, _, _, _, _) returned options { follows(setup, options) }
   }
 
   claim if drawing.read called and report.describe never called {

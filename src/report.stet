@@ -82,6 +82,7 @@ pub spec fn teeth_reach(gearbox: Gearbox, ruler: Ruler) -> Bool {
 // Says why there can be no report, if the slack would pull gears out of mesh.
 pub fn slack_refusal(gearbox: Gearbox, setup: Setup) -> Text? {
   claim (result is none) == teeth_reach(gearbox, setup.ruler())
+  claim if setup.slack is none { result is none }
 
   ruler = setup.ruler()
   overlap = Distance { half_modules: 4 }

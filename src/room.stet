@@ -136,6 +136,12 @@ pub fn Routes.rooms_from(self, start: Int, reach: Distance, ruler: Ruler) -> Map
         is_followed(@spacings, rooms, line, room, reach, ruler)
       }
     }
+
+    prove every line, room in rooms {
+      queue.items().has(Stop { line, room })
+        or Stop { line, room } == stop
+        or (earlier.get(line) == room and is_followed(@spacings, earlier, line, room, reach, ruler))
+    }
   }
 
   prove every line: Int {
@@ -146,6 +152,12 @@ pub fn Routes.rooms_from(self, start: Int, reach: Distance, ruler: Ruler) -> Map
     }
   } by {
     routes_are_followed(@links, @spacings, rooms, route, start, line, reach, ruler)
+  }
+
+  prove every route: Route {
+    if is_route(@links, route, start, start) { route.length(ruler) >= 0 }
+  } by {
+    prove every leg in route.legs { ruler.mesh_marks(leg.spacing) >= 0 }
   }
 
   rooms

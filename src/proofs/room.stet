@@ -47,6 +47,7 @@ spec fn is_followed(
   reach: Distance,
   ruler: Ruler,
 ) -> Bool {
+  opaque
   every to: Int {
     if spacing_at(spacings, line, to) is some(spacing)
         and is_within(ruler.marks(room) + ruler.mesh_marks(spacing), reach, ruler) {
