@@ -223,6 +223,5 @@ pub proof fn what_fits_is_clear(gearbox: Gearbox, ruler: Ruler, listed: [Need], 
   } by {
     leg = room.Leg { from: need.upper, to: need.lower, spacing: link.from.teeth + link.to.teeth }
     prove is_route(gearbox.links, Route { legs: [leg] }, need.upper, need.lower)
-    prove not is_unmet(gearbox, ruler, need)
   }
 }

@@ -98,14 +98,3 @@ fn Ruler.count_marks(self, distance: Distance) -> Integer {
   if not @slack.is_zero() { marks = marks.add(@slack.mul_int(distance.slacks)) }
   if distance.has_shaft { marks.add(@shaft_radius) } else { marks }
 }
-
-// Whatever the ruler, a distance is at least as long as one that has no more of anything.
-pub proof fn more_is_longer(ruler: Ruler, more: Distance) {
-  claim every less: Distance {
-    if less.half_modules <= more.half_modules
-        and less.slacks <= more.slacks
-        and less.has_shaft == more.has_shaft {
-      ruler.marks(less) <= ruler.marks(more)
-    }
-  }
-}

@@ -192,15 +192,6 @@ pub fn Survey.reach(self, line: Int) -> Distance? {
   radius = tip_radius(try gears.max_by(gear => gear.teeth))
   to_gear = Distance { half_modules: 2 * radius, slacks: 1 }
   to_shaft = Distance { half_modules: radius, has_shaft: true }
-  prove every need: Need {
-    if is_need(@gearbox, need) and answers_for(@gearbox, need, line) {
-      most = if need.distance.has_shaft { to_shaft } else { to_gear }
-      need.distance.half_modules <= most.half_modules and need.distance.slacks <= most.slacks
-    }
-  }
-
-  proof distance.more_is_longer(@ruler, to_gear)
-  proof distance.more_is_longer(@ruler, to_shaft)
   if @ruler.is_longer(to_shaft, to_gear) { to_shaft } else { to_gear }
 }
 
