@@ -87,6 +87,21 @@ def test_one_huge_gear():
     assert output.endswith("They need 5000000.5 mm, but the meshes allow at most 1999980 mm.\n")
 
 
+def test_slack_adds_up_along_a_long_route():
+    lines = idlers(100_000)
+    lines[0] += "9999999-"
+    lines[-1] += "--"
+    code, output = run(lines, "--slack", "0.2")
+    assert code == 1 and output.count("  20.2 mm\n") == 99_999
+    assert output.endswith("They need 5000000.5 mm, but the meshes allow at most 2019979.8 mm.\n")
+
+
+def test_longest_slack():
+    slack = "." + "3" * 5000
+    code, output = run(idlers(100), "--slack", slack)
+    assert code == 0 and output.count(f"  20{'3' * 5000}/1{'0' * 5000} mm (about 20.3333)\n") == 99
+
+
 def test_many_least_spacings():
     code, output = run(idlers(500), "--clearances")
     assert code == 0 and output.count("  22 mm\n") == 499 * 498 // 2
@@ -118,6 +133,8 @@ def test_many_comments():
 test_long_train()
 test_long_train_that_fits()
 test_one_huge_gear()
+test_slack_adds_up_along_a_long_route()
+test_longest_slack()
 test_many_least_spacings()
 test_long_loop()
 test_many_locks()
