@@ -45,10 +45,11 @@ and column. Directions are all seen from the same end of the gearbox.
 | `--module N` | The gears' metric module, for spacings in millimeters. It's 1 unless you give it. |
 | `--dp N` | The gears' diametral pitch, for spacings in inches. |
 | `--shaft N` | Every shaft's diameter, in the spacings' unit. Without it, shafts have no thickness. |
+| `--slack N` | A length to add to every mesh's spacing, in the spacings' unit. See [Slack](#slack). |
 | `--clearances` | Also lists the least spacings between lines that don't mesh. It never changes the exit code. |
 
 The exit code is 0 if nothing is wrong, 1 if something locks or doesn't fit, 2 if the drawing or
-an option can't be read, and 3 if the report or the help couldn't be written. If the reader of the
+an option is refused, and 3 if the report or the help couldn't be written. If the reader of the
 output goes away, as with `| head`, it's 141.
 
 ## Drawing
@@ -144,6 +145,24 @@ Gear                 Must clear  Least spacing
 36T on wheel [5,15]  motor       19 mm
 ```
 
+## Slack
+
+Printed and laser-cut gears bind at their exact spacing. `--slack N` adds N millimeters, or inches
+with `--dp`, once to each mesh's spacing, whatever the tooth size. The heading gives it, so that
+nobody adds it a second time. `out/gearbox examples/reducer.txt --slack 0.2` ends:
+
+```
+Gear                  Connection   Gear                  Shaft spacing (module 1, slack 0.2 mm)
+12T on motor [3,12]   meshes with  36T on middle [7,12]  24.2 mm
+14T on middle [7,19]  meshes with  40T on wheel [11,19]  27.2 mm
+```
+
+Clearances are checked at these spacings, so slack can give a gear the room that it lacked. Chains
+and the least spacings of `--clearances` get no slack.
+
+With two modules of slack or more, such as 2 mm at module 1 or 1/12 in at 24 DP, the teeth wouldn't
+reach each other. That's refused, if the drawing has a mesh.
+
 ## Limits
 
 - **A gap means that gears don't touch.** If there's a blank line, or blank paper, between two bars,
@@ -155,6 +174,7 @@ Gear                 Must clear  Least spacing
 - **Each pair of lines is checked alone,** and shafts needn't lie in one plane. So a layout that suits
   all the pairs at once isn't promised.
 - **Sprockets and chains aren't measured.** Check yourself that they clear what's around them.
+- **A slack that's accepted may still be too much.** Gears run badly well before their tips part.
 - **All gears have one tooth size,** which `--module` or `--dp` sets.
 - **A chain gets no spacing,** since that depends on its length.
 - **An indented comment leaves blank paper to its left,** which parts any bars there.
@@ -181,8 +201,11 @@ It's proved that:
   not. Each locked train has a loop reported, and no other train does. Each loop is made of the
   drawing's connections, passes no part twice, and has two routes whose tooth counts give two
   different speeds. Without the last connection of every reported loop, everything can turn.
-- **Spacings.** A mesh's spacing is the sum of its gears' pitch radii. Of any two meshes between the
-  same two lines that need different spacings, at least one is reported, and no misfit is made up.
+- **Spacings.** A mesh's spacing is the sum of its gears' pitch radii, plus exactly the slack. Of any
+  two meshes between the same two lines that need different spacings, at least one is reported, and
+  no misfit is made up.
+- **Too much slack.** A slack is refused just when some mesh's gears would have no overlap at their
+  tips, so no such spacing is printed.
 - **Clearances.** Each hit has the largest need between its two lines and just the room that they
   have, which is less. Any two lines that need more than their room get a hit, unless they're
   reported for different spacings, and then they get none. `--clearances` lists just the pairs of
@@ -190,30 +213,33 @@ It's proved that:
 - **Building it.** If the lines can be set so that every mesh has its spacing and no gear runs into a
   gear or shaft that it faces, nothing is said not to fit. If nothing is said not to fit, no gear runs
   into one while the lines are at their spacings, and at least their least spacings apart. Both take
-  a gear's size from the rules above, and leave out sprockets and chains.
+  a gear's size from the rules above, count the slack in each spacing, and leave out sprockets and
+  chains.
 - **The numbers shown.** Each part's row has its direction, with or without `--ccw`, its ratio with
   the motor's turns first, and its speed or rpm. Each mesh's row has its spacing, and each row of
   `--clearances` its distance, in the right unit. A decimal is exact, or else it's marked "about"
   and is the nearest one of four places. The numbers in options are read exactly.
-- **The outcome.** An accepted drawing gets a report with a row for every part and connection, and a
-  section for every lock, misfit and hit that was found. If that can't be written, the exit code
-  is 3. Otherwise it's 1 if anything is locked or doesn't fit, and 0 if not. A refused drawing exits
-  with 2, and prints no report.
+- **The outcome.** Unless the slack is refused, an accepted drawing gets a report with a row for every
+  part and connection, and a section for every lock, misfit and hit that was found. If that can't be
+  written, the exit code is 3. Otherwise it's 1 if anything is locked or doesn't fit, and 0 if not.
+  A refused drawing, or too much slack, exits with 2 and prints no report.
 
 These are only tested:
 
 - Finding the shafts, names, counts, marks and comments on each line, which columns they cover, which
   gears are free, and which shaft is the motor. Generated drawings have to be read back exactly.
 - Which need wins a tie, and that hits and least spacings come in order, one for each pair of lines.
-  A plain model that tries every column and route has to agree on generated gearboxes.
+  A plain model that tries every column and route has to agree on generated gearboxes, with and
+  without slack.
+- That slack never causes a hit, on generated gearboxes.
 - Which drawings are refused. A separate, plain reader has to agree on every one-character slip in a
   drawing that has each kind of mark, and on several slips in generated ones. Letters outside ASCII,
   and which mistake is named, are tested by examples.
 - That a carriage return in a comment hides nothing. One drawing is tried with every mix of line ends
   and comments.
-- The names of parts and gears in the report, the layout of its tables, the tooth size in their
-  heading, and the wording of a lock, a misfit or a hit, including the numbers in it. These, and the
-  order of the sections, are tested by examples.
+- The names of parts and gears in the report, the layout of its tables, the tooth size and slack in
+  their heading, and the wording of a lock, a misfit, a hit or a refused slack, including the numbers
+  in it. These, and the order of the sections, are tested by examples.
 - That fractions are in lowest terms. A train of 2,000 stages is compared with Python's fractions.
 - Reading the file and the command line, and the exit code when that fails.
 - That `--help` prints the help, and exits with 3 if the disk is full.
