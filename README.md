@@ -191,30 +191,30 @@ It's proved that:
 - **Connections.** If a drawing is accepted, two gears are connected just when an unbroken column of
   marks joins their counts, as the mesh or chain that those marks show. Every other `|` is part of
   one gear's own bar, no `:` or `x` mark is left over, and no name is written across a mesh.
-- **Comments and near misses.** In an accepted drawing, if a column has only bars, names and at least
-  one comment between two counts, those gears are connected in another column. If two counts share a
-  column, and each gear has a bar toward the other that joins nothing, some line between them is
-  clear of both bars.
+- **Comments.** A drawing is refused if a comment may hide a mesh, by the rule under
+  [Drawing](#drawing).
+- **Near misses.** A drawing is refused if two gears' bars just miss, by the rule there too. That
+  covers only gears whose counts share a column. Other bars that miss may be read as a gap.
 - **Speeds.** The speeds and directions satisfy every mesh and chain exactly, and the gears allow no
   others. A part that's connected to the motor is never called not driven.
 - **Locks.** A part that's called locked can't turn at all, and all the other parts can, driven or
-  not. Each locked train has a loop reported, and no other train does. Each loop is made of the
-  drawing's connections, passes no part twice, and has two routes whose tooth counts give two
-  different speeds. Without the last connection of every reported loop, everything can turn.
-- **Spacings.** A mesh's spacing is the sum of its gears' pitch radii, plus exactly the slack. Of any
-  two meshes between the same two lines that need different spacings, at least one is reported, and
-  no misfit is made up.
-- **Too much slack.** A slack is refused just when some mesh's gears would have no overlap at their
-  tips, so no such spacing is printed.
-- **Clearances.** Each hit has the largest need between its two lines and just the room that they
-  have, which is less. Any two lines that need more than their room get a hit, unless they're
-  reported for different spacings, and then they get none. `--clearances` lists just the pairs of
-  lines that have a need and no mesh, each with its largest need.
-- **Building it.** If the lines can be set so that every mesh has its spacing and no gear runs into a
-  gear or shaft that it faces, nothing is said not to fit. If nothing is said not to fit, no gear runs
-  into one while the lines are at their spacings, and at least their least spacings apart. Both take
-  a gear's size from the rules above, count the slack in each spacing, and leave out sprockets and
-  chains.
+  not. Each locked train of connected parts has a loop reported, and no other train does.
+- **Loops.** Each reported loop is made of the drawing's connections, passes no part twice, and has
+  two routes whose tooth counts give two different speeds. Without the last connection of every
+  reported loop, everything can turn.
+- **Spacings.** A mesh's spacing is the sum of its gears' pitch radii, plus exactly the slack. If two
+  meshes between the same two lines need different spacings, that's a misfit, and at least one of them
+  is reported. No misfit is made up.
+- **Too much slack.** A slack is refused just when the teeth of some mesh would no longer overlap.
+  That gears run well with a smaller slack is neither proved nor tested.
+- **Clearances.** Two lines get a hit just when they need more than their room and have no misfit.
+  The hit has their largest need and their exact room. `--clearances` lists just the pairs of lines
+  that have a need and no mesh directly between them, each with its largest need.
+- **No false alarms.** If the lines can be set so that every mesh has its spacing and no gear runs
+  into a gear or shaft that it faces, the report doesn't say `DOESN'T FIT`.
+- **No collisions.** If the report doesn't say `DOESN'T FIT`, no gear runs into a gear or shaft that it
+  faces, provided that you keep to every spacing, and to the least spacings of `--clearances`. There
+  may be no layout that keeps to them all.
 - **The numbers shown.** Each part's row has its direction, with or without `--ccw`, its ratio with
   the motor's turns first, and its speed or rpm. Each mesh's row has its spacing, and each row of
   `--clearances` its distance, in the right unit. A decimal is exact, or else it's marked "about"
@@ -223,6 +223,9 @@ It's proved that:
   part and connection, and a section for every lock, misfit and hit that was found. If that can't be
   written, the exit code is 3. Otherwise it's 1 if anything is locked or doesn't fit, and 0 if not.
   A refused drawing, or too much slack, exits with 2 and prints no report.
+
+The proofs about what fits use the sizes under [Clearances](#clearances), and count the slack in each
+spacing. They leave out sprockets and chains, and shafts have no thickness unless you give `--shaft`.
 
 These are only tested:
 
@@ -237,9 +240,10 @@ These are only tested:
   and which mistake is named, are tested by examples.
 - That a carriage return in a comment hides nothing. One drawing is tried with every mix of line ends
   and comments.
-- The names of parts and gears in the report, the layout of its tables, the tooth size and slack in
-  their heading, and the wording of a lock, a misfit, a hit or a refused slack, including the numbers
-  in it. These, and the order of the sections, are tested by examples.
+- The report's words, by examples: which parts and gears a row names, whether it says that they mesh
+  or are chained, and the tooth size and slack in the heading.
+- The text of a lock, a misfit, a hit or a refused slack, including the numbers in it, by examples.
+- The layout of the tables and the order of the sections, by examples.
 - That fractions are in lowest terms. A train of 2,000 stages is compared with Python's fractions.
 - Reading the file and the command line, and the exit code when that fails.
 - That `--help` prints the help, and exits with 3 if the disk is full.
