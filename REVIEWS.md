@@ -85,3 +85,58 @@ The owner has settled the rest before. They're listed since they could still cos
    wheel --36----24--
    ```
 7. **If lines end in U+2028,** a comment on the first line hides the rest, and only the motor is shown.
+
+## 2027-01-09, a second look
+
+**No bug was found.**
+
+### What was tried
+- 10,000 generated drawings, each also upside down, mirrored, indented with `=` shafts, and with its
+  names on the right. 2,644 were refused and 1,150 locked. Each kept its exit code, speeds, spacings,
+  least spacings and the numbers in its hits.
+- The ticket's promise that nothing changes without `--slack`. On those drawings, the output was the
+  same as that of 91ce4b6, from before the ticket. 200,000 shafts took 0.69 s, and 0.67 s before.
+- 32,513 Unicode characters, each in a name. Each was refused, or gave the right row. No wide letter
+  or combining mark got through.
+- A back gear, shafts in line, three sprockets in a column, a title, a Markdown fence, `#25 chain`,
+  no-break spaces, long dashes, two byte-order marks, and lines that end in CR CR LF or LF CR.
+- Repeated options (the last one wins), two files, `--`, and files named `-`, `-a` or not in UTF-8.
+- A terminal, non-blocking pipes with a slow writer or reader, and a limit on the output's size.
+- A ratio of 12,187 digits, which agreed with Python's. A bar of a million lines, 100,000 free gears,
+  100,000 shafts end to end and a grid of 300 by 300 gears each took under a second. The slowest
+  input was 20,000 bare shafts with `--clearances`, at 2.4 s.
+
+### More gaps for the owner to decide
+Each follows README.md, but exits with 0 and no warning. The worst is first.
+
+8. **Two gears that mesh with one idler aren't checked against each other, if their counts share no
+   column.** These 60Ts need 62 mm, and their axes are 36 mm apart. Even `--clearances` says nothing.
+   With the wheel's fixed 60T and its bar one column to the left, it's a hit.
+   ```
+   motor --60-----12--
+            |     |
+   idler ---20-   |
+             |    |
+   wheel ----60--(60)--
+   ```
+   It can be built only if the idler is wide enough for the 60Ts to pass each other, and otherwise it
+   breaks rule 10 in NOTES.md. With no second route, `--clearances` asks for 31 mm between such gears,
+   and not 62. Should gears that mesh with the same gear face each other?
+9. **A bar that misses a count by two columns can hide a lock, even if the counts share a column.**
+   It happens if the other gear has no bar, and its shaft stops short of this one. Here the wheel is
+   shown at 3:1. With the bar one column to the left it's refused, and with two it locks.
+   ```
+   motor --12----120--
+           :       |
+   wheel --36---36
+   ```
+   A count needs no bar, so should rule 9 cover a bar that reaches the other count's line?
+10. **A name in Hebrew or Arabic can change which gear a bar seems to touch.** Take the three lines
+    `motor --12--`, a bar in column 9, and `NAME --36--48------20--`, where NAME is five Hebrew letters.
+    Unicode's rules for right-to-left text, as FriBidi applies them, put the 48 under the bar. The
+    report has the 12T mesh with the 36T, at 3:1. Wide letters are refused since they shift the
+    columns. Should these be too?
+11. **A gear may be too small for its own shaft.** Two meshing 12Ts pass with `--shaft 10`, though with
+    standard teeth they're only 9.5 mm across at the roots. Should that be said not to fit?
+12. **A file that's cut short inside its last count is still a drawing.** If `wheel --36--` is cut to
+    `wheel --3`, a 3:1 reduction is shown as 1:4. The table does name the gear as a 3T.
