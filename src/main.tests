@@ -874,6 +874,15 @@ test "a slack that would pull gears out of mesh is refused" with scenarios {
   })
 }
 
+test "a slack that's ten times what was meant is refused" with scenarios {
+  with_tool(() => {
+    outcome = run_command("--dp 48 --slack 0.03", input: "motor --12--\n        |\nwheel --36--\n")
+    limit = "1/96 in (about 0.0104)"
+    expect outcome
+      == refusal("--slack must be at most {limit}, or teeth of this size won't stay in mesh")
+  })
+}
+
 test "no slack is too much for a drawing with no mesh" with scenarios {
   with_tool(() => {
     outcome = run_command("--slack 100", input: "motor --16--\n        :\nwheel --48--\n")
