@@ -72,8 +72,8 @@ fn main() -> u8 {
       and any cli.read<Options>(_, _, _, _, _) returned options { follows(setup, options) }
   }
 
-  // No spacing is printed at which two gears would be out of each other's reach.
-  claim before report.describe(gearbox, setup) { report.teeth_reach(gearbox, setup.ruler()) }
+  // No spacing is printed that has more than half a module of slack.
+  claim before report.describe(gearbox, setup) { report.teeth_stay_in_mesh(gearbox, setup.ruler()) }
 
   // Unless the output is lost, that report is all that's printed, and it sets the exit code.
   claim every report.describe(_, _) returned findings {

@@ -70,18 +70,19 @@ spec fn fits(gearbox: Gearbox, ruler: Ruler) -> Bool {
   }) and every need: Need { not clearance.is_unmet(gearbox, ruler, need) }
 }
 
-// At each mesh's spacing, its gears' tips overlap. A tip radius is the teeth and 2 more half
-// modules.
-pub spec fn teeth_reach(gearbox: Gearbox, ruler: Ruler) -> Bool {
+// No mesh's spacing is more than half a module beyond its gears' pitch radii.
+pub spec fn teeth_stay_in_mesh(gearbox: Gearbox, ruler: Ruler) -> Bool {
   every link in gearbox.links {
-    tips = (link.from.teeth + 2 + link.to.teeth + 2) * ruler.half_module.value()
-    if link.coupling == :mesh { ruler.mesh_marks(link.from.teeth + link.to.teeth) < tips }
+    teeth = link.from.teeth + link.to.teeth
+    if link.coupling == :mesh {
+      ruler.mesh_marks(teeth) <= (teeth + 1) * ruler.half_module.value()
+    }
   }
 }
 
 // Says why there can be no report, if the slack would pull gears out of mesh.
 pub fn slack_refusal(gearbox: Gearbox, setup: Setup) -> Text? {
-  claim (result is none) == teeth_reach(gearbox, setup.ruler())
+  claim (result is none) == teeth_stay_in_mesh(gearbox, setup.ruler())
   claim if setup.slack is none { result is none }
 
   ruler = setup.ruler()
