@@ -1,11 +1,7 @@
 # Notes
 
 ## Open questions
-- **How much slack is too much?** The ticket for `--slack` sets no limit, but rule 7 does. With two
-  modules of slack or more, as in `--dp 24 --slack 0.2`, two gears' tips no longer overlap, so they
-  can't mesh. Such a slack is refused if the drawing has a mesh. Real gears run badly well before
-  that, at a point that depends on the shape of their teeth. Should there be a lower limit, or a
-  warning?
+None.
 
 ## Rules that must always hold
 1. Every ratio is the exact fraction that the tooth counts give, however long the train.
@@ -21,6 +17,7 @@
     spacings apart, no gear runs into another gear or shaft.
 11. A gearbox that can be built is never said not to fit.
 12. With `--slack N`, every mesh's printed spacing is exactly N more than without it.
+13. No printed spacing has more than half a module of slack.
 
 ## Other rules
 - Names ignore case, so `Motor` is the motor, and `a` and `A` can't both be shafts. A name starts
@@ -55,8 +52,8 @@
 - Where meshes between two lines need different spacings, a route through them takes the smallest.
 - Clearances go by the printed spacings, as rules 10 and 11 ask. So a route has the slack once for
   each of its meshes, and two gears that mesh need it too. No other need has any.
-- A slack that's too much for gears to mesh exits with 2, and prints no report. A mistake in the
-  drawing is shown first.
+- A slack of more than half a module exits with 2, and prints no report. A mistake in the drawing is
+  shown first.
 - A decimal has at most four places. If that isn't exact, the fraction is printed too, and the
   decimal is marked "about", or left out if it rounds to 0. A tie rounds to the even digit.
 - A number in an option is above 0, and has at most 5,000 digits.

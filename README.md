@@ -160,8 +160,8 @@ Gear                  Connection   Gear                  Shaft spacing (module 1
 Clearances are checked at these spacings, so slack can give a gear the room that it lacked. Chains
 and the least spacings of `--clearances` get no slack.
 
-With two modules of slack or more, such as 2 mm at module 1 or 1/12 in at 24 DP, the teeth wouldn't
-reach each other. That's refused, if the drawing has a mesh.
+The most slack that you can have is half a module, such as 0.5 mm at module 1 or 1/48 in at 24 DP.
+With more, the teeth wouldn't stay in mesh. That's refused, if the drawing has a mesh.
 
 ## Limits
 
@@ -174,7 +174,7 @@ reach each other. That's refused, if the drawing has a mesh.
 - **Each pair of lines is checked alone,** and shafts needn't lie in one plane. So a layout that suits
   all the pairs at once isn't promised.
 - **Sprockets and chains aren't measured.** Check yourself that they clear what's around them.
-- **A slack that's accepted may still be too much.** Gears run badly well before their tips part.
+- **A slack that's accepted may still be too much.** Small gears may want less than half a module.
 - **All gears have one tooth size,** which `--module` or `--dp` sets.
 - **A chain gets no spacing,** since that depends on its length.
 - **An indented comment leaves blank paper to its left,** which parts any bars there.
@@ -205,8 +205,8 @@ It's proved that:
 - **Spacings.** A mesh's spacing is the sum of its gears' pitch radii, plus exactly the slack. If two
   meshes between the same two lines need different spacings, that's a misfit, and at least one of them
   is reported. No misfit is made up.
-- **Too much slack.** A slack is refused just when the teeth of some mesh would no longer overlap.
-  That gears run well with a smaller slack is neither proved nor tested.
+- **Too much slack.** A slack is refused just when it's more than half a module and the drawing has
+  a mesh, so no printed spacing has more. That gears run well with less is neither proved nor tested.
 - **Clearances.** Two lines get a hit just when they need more than their room and have no misfit.
   The hit has their largest need and their exact room. `--clearances` lists just the pairs of lines
   that have a need and no mesh directly between them, each with its largest need.

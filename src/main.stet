@@ -89,8 +89,8 @@ fn main() -> u8 {
   claim Console.line never called
   claim if io.with_stdout failed _ { result == 3 }
 
-  // A drawing that can be read gets a report, unless the slack would part its gears. A refusal
-  // prints nothing.
+  // A drawing that can be read gets a report, unless there's too much slack. A refusal prints
+  // nothing.
   claim after drawing.read(_) returned gearbox {
     report.describe called or report.slack_refusal(gearbox, _) returned some(_)
   }

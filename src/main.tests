@@ -861,25 +861,25 @@ test "a slack is a number above 0" with scenarios {
 }
 
 fn too_slack(limit: Str) -> CommandResult {
-  refusal("--slack must be less than {limit}, or teeth of this size won't reach each other")
+  refusal("--slack must be at most {limit}, or teeth of this size won't stay in mesh")
 }
 
-test "a slack that would pull gears out of mesh is refused" with scenarios {
+test "a slack of more than half a module is refused, and exactly half passes" with scenarios {
   with_tool(() => {
-    expect run_command("reducer --slack 1.9999").stdout.ends_with("  28.9999 mm\n")
-    expect run_command("reducer --slack 2") == too_slack("2 mm")
-    expect run_command("reducer --module 3 --slack 5").stdout.ends_with("  86 mm\n")
-    expect run_command("two-speed --module 0.5 --slack 1") == too_slack("1 mm")
-    expect run_command("reducer --dp 24 --slack 0.2") == too_slack("1/12 in (about 0.0833)")
+    expect run_command("reducer --slack 0.5").stdout.ends_with("  27.5 mm\n")
+    expect run_command("reducer --slack 0.5000000000000000000001") == too_slack("0.5 mm")
+    expect run_command("reducer --slack 2") == too_slack("0.5 mm")
+    expect run_command("reducer --module 3 --slack 1.5").stdout.ends_with("  82.5 mm\n")
+    expect run_command("two-speed --module 0.5 --slack 1") == too_slack("0.25 mm")
+    expect run_command("reducer --dp 20 --slack 0.025").stdout.ends_with("  1.375 in\n")
+    expect run_command("reducer --dp 24 --slack 0.2") == too_slack("1/48 in (about 0.0208)")
   })
 }
 
 test "a slack that's ten times what was meant is refused" with scenarios {
   with_tool(() => {
     outcome = run_command("--dp 48 --slack 0.03", input: "motor --12--\n        |\nwheel --36--\n")
-    limit = "1/96 in (about 0.0104)"
-    expect outcome
-      == refusal("--slack must be at most {limit}, or teeth of this size won't stay in mesh")
+    expect outcome == too_slack("1/96 in (about 0.0104)")
   })
 }
 

@@ -86,12 +86,12 @@ pub fn slack_refusal(gearbox: Gearbox, setup: Setup) -> Text? {
   claim if setup.slack is none { result is none }
 
   ruler = setup.ruler()
-  overlap = Distance { half_modules: 4 }
-  if ruler.is_longer(overlap, Distance { half_modules: 0, slacks: 1 }) { return none }
+  most = Distance { half_modules: 1 }
+  if not ruler.is_longer(Distance { half_modules: 0, slacks: 1 }, most) { return none }
   if not gearbox.links.any(link => link.coupling == :mesh) { return none }
 
-  limit = distance_text(overlap, ruler, setup.tooth_size)
-  "--slack must be less than {limit}, or teeth of this size won't reach each other"
+  limit = distance_text(most, ruler, setup.tooth_size)
+  "--slack must be at most {limit}, or teeth of this size won't stay in mesh"
 }
 
 pub fn describe(gearbox: Gearbox, setup: Setup) -> Report {
