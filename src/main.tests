@@ -556,6 +556,61 @@ test "a gear that runs through a shaft is reported, and exits with 1" with scena
   })
 }
 
+test "a gear that reaches the very center of a shaft is a hit" with scenarios {
+  input = """
+    motor  --12-------
+             |
+    middle --60---14--
+                  |
+    wheel  -------48--
+
+    """
+  stdout = """
+    Shaft   Direction         Ratio                    Speed
+    motor   clockwise         1:1                      1
+    middle  counterclockwise  5:1                      1/5
+    wheel   clockwise         120:7 (about 17.1429:1)  7/120
+
+    Gear                  Connection   Gear                  Shaft spacing (module 1)
+    12T on motor [1,10]   meshes with  60T on middle [3,10]  36 mm
+    14T on middle [3,15]  meshes with  48T on wheel [5,15]   31 mm
+
+    Gear                 Must clear  Least spacing
+    48T on wheel [5,15]  motor       more than 25 mm
+
+    DOESN'T FIT: 60T on middle [3,10] hits wheel.
+      They need more than 31 mm, but the meshes allow at most 31 mm.
+
+    """
+  with_tool(() => {
+    expect run_command("--clearances", input: input) == CommandResult { exit_code: 1, stdout }
+  })
+}
+
+test "a gear can't reach the center of a shaft that its own line meshes with" with scenarios {
+  input = """
+    motor --12---46--
+            |
+    wheel --36-------
+
+    """
+  stdout = """
+    Shaft  Direction         Ratio  Speed
+    motor  clockwise         1:1    1
+    wheel  counterclockwise  3:1    1/3
+
+    Gear                Connection   Gear                Shaft spacing (module 1)
+    12T on motor [1,9]  meshes with  36T on wheel [3,9]  24 mm
+
+    DOESN'T FIT: 46T on motor [1,14] hits wheel.
+      They need more than 24 mm, but the meshes allow at most 24 mm.
+
+    """
+  with_tool(() => {
+    expect run_command("", input: input) == CommandResult { exit_code: 1, stdout }
+  })
+}
+
 test "a hit comes after the least spacings, and exactly enough room is enough" with scenarios {
   input = """
     motor  --14--------------
