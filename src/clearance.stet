@@ -18,6 +18,20 @@ pub spec fn is_unmet(gearbox: Gearbox, ruler: Ruler, need: Need) -> Bool {
   }
 }
 
+// Every route of meshes from a gear to a shaft that it faces is longer than the gear's tip radius.
+// This goes by the teeth and not by the need's distance, so that it can't share a slip in that.
+pub spec fn no_gear_reaches_a_center(gearbox: Gearbox, ruler: Ruler) -> Bool {
+  every need: Need {
+    every route: Route {
+      if is_need(gearbox, need)
+          and need.obstacle is :shaft(_)
+          and is_route(gearbox.links, route, need.upper, need.lower) {
+        route.length(ruler) > ruler.half_module_marks(need.gear.teeth + 2)
+      }
+    }
+  }
+}
+
 spec fn spans(link: Link, need: Need) -> Bool {
   need.is_between(link.from.position.line, link.to.position.line)
     or need.is_between(link.to.position.line, link.from.position.line)

@@ -32,6 +32,8 @@ pub spec fn Ruler.marks(self, distance: Distance) -> Int {
     + if distance.has_shaft { @shaft_radius.value() } else { 0 }
 }
 
+pub spec fn Ruler.half_module_marks(self, count: Int) -> Int { count * @half_module.value() }
+
 // A mesh's spacing is its gears' pitch radii, and the slack.
 pub spec fn Ruler.mesh_marks(self, teeth: Int) -> Int {
   teeth * @half_module.value() + @slack.value()

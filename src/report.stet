@@ -75,7 +75,7 @@ pub spec fn teeth_stay_in_mesh(gearbox: Gearbox, ruler: Ruler) -> Bool {
   every link in gearbox.links {
     teeth = link.from.teeth + link.to.teeth
     if link.coupling == :mesh {
-      ruler.mesh_marks(teeth) <= (teeth + 1) * ruler.half_module.value()
+      ruler.mesh_marks(teeth) <= ruler.half_module_marks(teeth + 1)
     }
   }
 }
@@ -98,6 +98,9 @@ pub fn describe(gearbox: Gearbox, setup: Setup) -> Report {
   // A gearbox is sound just when nothing in it is locked, and it fits.
   claim result.is_sound
     == (not motion.solve(gearbox).movements.has(:locked) and fits(gearbox, setup.ruler()))
+
+  // However thin the shafts are, a sound gearbox leaves some room for them.
+  claim if result.is_sound { clearance.no_gear_reaches_a_center(gearbox, setup.ruler()) }
 
   claim result.text == sections_of(gearbox, examine(gearbox, setup), setup).join("\n")
 
