@@ -18,6 +18,7 @@ None.
 11. A gearbox that can be built is never said not to fit.
 12. With `--slack N`, every mesh's printed spacing is exactly N more than without it.
 13. No printed spacing has more than half a module of slack.
+14. If nothing is reported, the meshes never force a gear to a shaft's center.
 
 ## Other rules
 - Names ignore case, so `Motor` is the motor, and `a` and `A` can't both be shafts. A name starts

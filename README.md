@@ -44,7 +44,7 @@ and column. Directions are all seen from the same end of the gearbox.
 | `--ccw` | The motor turns counterclockwise. |
 | `--module N` | The gears' metric module, for spacings in millimeters. It's 1 unless you give it. |
 | `--dp N` | The gears' diametral pitch, for spacings in inches. |
-| `--shaft N` | Every shaft's diameter, in the spacings' unit. Without it, shafts have no thickness. |
+| `--shaft N` | Every shaft's diameter, in the spacings' unit. Without it, a gear need only stop short of a shaft's center. |
 | `--slack N` | A length to add to every mesh's spacing, in the spacings' unit. See [Slack](#slack). |
 | `--clearances` | Also lists the least spacings between lines that don't mesh. It never changes the exit code. |
 
@@ -120,21 +120,22 @@ wheel  -------36--
 
 ```
 DOESN'T FIT: 84T on middle [3,10] hits wheel.
-  They need 43 mm, but the meshes allow at most 24 mm.
+  They need more than 43 mm, but the meshes allow at most 24 mm.
 ```
 
 - **Sizes.** A gear's tip radius is (teeth + 2) / 2 modules, and with `--dp N` a module is 1/N inch.
   Free and unconnected gears take up room too. A count that carries a chain and meshes with nothing
   is a sprocket, and counts only as shaft.
 - **Needs.** A gear faces whatever is drawn in any column of its count, on every other line. Facing
-  any character of a shaft, it needs its tip radius and half the shaft's diameter. Two gears also
+  any character of a shaft, it needs its tip radius and half the shaft's diameter. Without `--shaft`,
+  it needs `more than` its tip radius, which is larger than a need of just that length. Two gears also
   need both tip radii, or just their spacing if they mesh with each other. Only the largest need
   between two lines counts. A tie goes to the leftmost column, then to two gears, then to the upper
   gear.
 - **Room.** Two lines can be no farther apart than the smallest sum of spacings along a route of
   meshes between them. Chains set no distance, and with no route there's no limit.
-- **Hits.** A need that's more than the room is a hit, and exactly enough room is enough. Two lines
-  whose meshes need different spacings get only that report.
+- **Hits.** A need that's more than the room is a hit. Exactly enough room is enough, unless the need
+  says `more than`. Two lines whose meshes need different spacings get only that report.
 
 If a shaft stops before a gear's columns, draw it that way, and the gear needn't clear it. With the
 wheel's shaft drawn as `-36--`, the gearbox above fits. `--clearances` then says how tightly it can be
@@ -142,7 +143,7 @@ folded, with a row for each two lines that have a need and no mesh directly betw
 
 ```
 Gear                 Must clear  Least spacing
-36T on wheel [5,15]  motor       19 mm
+36T on wheel [5,15]  motor       more than 19 mm
 ```
 
 ## Slack
@@ -215,17 +216,21 @@ It's proved that:
 - **No collisions.** If the report doesn't say `DOESN'T FIT`, no gear runs into a gear or shaft that it
   faces, provided that you keep to every spacing, and to the least spacings of `--clearances`. There
   may be no layout that keeps to them all.
+- **Shafts' centers.** If nothing is reported, every route of meshes from a gear to a shaft that it
+  faces is longer than the gear's tip radius, with or without `--shaft`.
 - **The numbers shown.** Each part's row has its direction, with or without `--ccw`, its ratio with
   the motor's turns first, and its speed or rpm. Each mesh's row has its spacing, and each row of
-  `--clearances` its distance, in the right unit. A decimal is exact, or else it's marked "about"
-  and is the nearest one of four places. The numbers in options are read exactly.
+  `--clearances` its distance, in the right unit, with `more than` where that applies. A decimal is
+  exact, or else it's marked "about" and is the nearest one of four places. The numbers in options
+  are read exactly.
 - **The outcome.** Unless the slack is refused, an accepted drawing gets a report with a row for every
   part and connection, and a section for every lock, misfit and hit that was found. If that can't be
   written, the exit code is 3. Otherwise it's 1 if anything is locked or doesn't fit, and 0 if not.
   A refused drawing, or too much slack, exits with 2 and prints no report.
 
 The proofs about what fits use the sizes under [Clearances](#clearances), and count the slack in each
-spacing. They leave out sprockets and chains, and shafts have no thickness unless you give `--shaft`.
+spacing. They leave out sprockets and chains, and without `--shaft` they allow a shaft to be as thin
+as it has to be.
 
 These are only tested:
 

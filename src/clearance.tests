@@ -6,8 +6,9 @@ import ./fraction { Fraction }
 import ./gearbox { Axis, Coupling, Gear, Gearbox, Link, Part, Position, Stretch }
 import ./needs { Obstacle }
 
-// Distances are in quarters of a millimeter at module 1, so that they're whole.
-data Plain { upper: Int, lower: Int, gear: Gear, obstacle: Obstacle, quarters: Int }
+// Distances are in quarters of a millimeter at module 1, so that they're whole. With
+// `is_more`, exactly that many isn't enough.
+data Plain { upper: Int, lower: Int, gear: Gear, obstacle: Obstacle, quarters: Int, is_more: Bool }
 
 fn stretch_at(gearbox: Gearbox, line: Int, column: Int) -> Stretch? {
   gearbox.axes[line - 1].stretches.first_where(stretch => stretch.first <= column <= stretch.last)
@@ -42,17 +43,18 @@ fn plain_need(gearbox: Gearbox, upper: Int, lower: Int, half_shaft: Int, slack: 
         tip_of(gear) + tip_of(other)
       }
 
-      all.push(Plain { upper, lower, gear, obstacle: :gear(other), quarters })
+      all.push(Plain { upper, lower, gear, obstacle: :gear(other), quarters, is_more: false })
     }
 
     for (own, faced) in [(above, below), (below, above)] {
       gear = sized_gear(gearbox, own) else continue
       quarters = tip_of(gear) + half_shaft
-      all.push(Plain { upper, lower, gear, obstacle: :shaft(faced.shaft), quarters })
+      is_more = half_shaft == 0
+      all.push(Plain { upper, lower, gear, obstacle: :shaft(faced.shaft), quarters, is_more })
     }
   }
 
-  all.sorted_by(need => -need.quarters).first()
+  all.sorted_by(need => (-need.quarters, not need.is_more)).first()
 }
 
 // The rooms by Floyd and Warshall's method, for each two lines that have a route.
@@ -138,7 +140,8 @@ fn quarters_of(ruler: Ruler, distance: Distance) -> Int {
 
 fn plainly(ruler: Ruler, need: Need) -> Plain {
   Need { upper, lower, gear, obstacle, distance } = need
-  Plain { upper, lower, gear, obstacle, quarters: quarters_of(ruler, distance) }
+  is_more = ruler.exceeds_length(distance)
+  Plain { upper, lower, gear, obstacle, quarters: quarters_of(ruler, distance), is_more }
 }
 
 fn expect_plain_clearances(gearbox: Gearbox, half_shaft: Int, slack: Int) {
@@ -150,7 +153,8 @@ fn expect_plain_clearances(gearbox: Gearbox, half_shaft: Int, slack: Int) {
       spacings = Set.of(meshes_between(gearbox, upper, lower).map(mesh => spacing_of(mesh, slack)))
       if spacings.size == 0 { rows.push(need) }
       room = rooms.get((upper, lower)) else continue
-      if need.quarters > room and spacings.size <= 1 { hits.push((need, room)) }
+      is_short = need.quarters > room or (need.quarters == room and need.is_more)
+      if is_short and spacings.size <= 1 { hits.push((need, room)) }
     }
   }
 

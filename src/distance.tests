@@ -16,6 +16,14 @@ test "a shaft's radius is compared exactly" {
   expect ruler.is_longer(Distance { half_modules: 64 }, with_shaft(52)) == (extra < 0)
 }
 
+test "a shaft with no diameter is thicker than nothing, and thinner than any length" {
+  ruler = Ruler(:metric(Fraction(1)), none, Fraction(1, 10.pow(18)))
+  tip = Distance { half_modules: 62 }
+  expect ruler.is_longer(with_shaft(62), tip) and not ruler.is_longer(tip, with_shaft(62))
+  expect not ruler.is_longer(with_shaft(62), with_shaft(62))
+  expect ruler.is_longer(Distance { ..tip, slacks: 1 }, with_shaft(62))
+}
+
 test "a length has the slack once for each mesh, whatever the tooth size" {
   two_meshes = Distance { half_modules: 74, slacks: 2 }
   expect Ruler(:metric(Fraction(1)), none).length(two_meshes) == Fraction(37)

@@ -437,7 +437,7 @@ test "--clearances lists the lines that have a need and no mesh" with scenarios 
     12T on middle [3,15]  meshes with  36T on wheel [5,15]   24 mm
 
     Gear                 Must clear  Least spacing
-    36T on wheel [5,15]  motor       19 mm
+    36T on wheel [5,15]  motor       more than 19 mm
 
     """
   with_tool(() => {
@@ -548,7 +548,7 @@ test "a gear that runs through a shaft is reported, and exits with 1" with scena
     12T on middle [3,15]  meshes with  36T on wheel [5,15]   24 mm
 
     DOESN'T FIT: 84T on middle [3,10] hits wheel.
-      They need 43 mm, but the meshes allow at most 24 mm.
+      They need more than 43 mm, but the meshes allow at most 24 mm.
 
     """
   with_tool(() => {
@@ -953,10 +953,16 @@ test "slack can give a gear the room that it lacked" with scenarios {
                   |
     wheel  -------36--
     """
-  hit = "They need 24.5 mm, but the meshes allow at most 24.4 mm.\n"
   with_tool(() => {
-    expect run_command("--slack 0.4", input: input).stdout.ends_with(hit)
-    expect run_command("--slack 0.5", input: input).exit_code == 0
+    for slack in ["0.4", "0.5"] {
+      hit = "They need more than 24.5 mm, but the meshes allow at most 24{slack[1..]} mm.\n"
+      expect run_command("--slack {slack}", input: input).stdout.ends_with(hit)
+    }
+
+    tips_at_center = input.replace("47", "46")
+    expect run_command("", input: tips_at_center).exit_code == 1
+    expect run_command("--slack 0.0001", input: tips_at_center).exit_code == 0
+    expect run_command("--slack 0.5 --shaft 1", input: tips_at_center).exit_code == 0
   })
 }
 

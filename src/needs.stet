@@ -192,6 +192,16 @@ pub fn Survey.reach(self, line: Int) -> Distance? {
   radius = tip_radius(try gears.max_by(gear => gear.teeth))
   to_gear = Distance { half_modules: 2 * radius, slacks: 1 }
   to_shaft = Distance { half_modules: radius, has_shaft: true }
+  prove every need: Need {
+    if is_need(@gearbox, need) and answers_for(@gearbox, need, line) {
+      if need.distance.has_shaft {
+        need.distance.half_modules <= radius and need.distance.slacks == 0
+      } else {
+        need.distance.half_modules <= 2 * radius and need.distance.slacks <= 1
+      }
+    }
+  }
+
   if @ruler.is_longer(to_shaft, to_gear) { to_shaft } else { to_gear }
 }
 

@@ -55,10 +55,18 @@ test "a count that only carries a chain is just shaft" {
 test "a tie goes to the leftmost column, then to two gears, then to the upper gear" {
   expect summary(["motor ----20-", "", "a     -20----"]) == "20@3:8 motor 11"
   expect summary(["motor -20-08-", "", "a     ----10-"]) == "20@1:8 a 11"
+  expect summary(["motor -18-08-", "", "a     ----10-"], Fraction(2)) == "18@1:8 a 11"
+  expect summary(["motor -08-18-", "", "a     -10----"], Fraction(2)) == "8@1:8 10@3:8 11"
   expect summary(["motor -20-", "", "a     -10-"], Fraction(12)) == "20@1:8 10@3:8 17"
   expect summary(["motor -20-", "", "a     --1-"], Fraction(3)) == "20@1:8 a 25/2"
   expect summary(["motor -20-", "", "a     -20-"], Fraction(30)) == "20@1:8 a 26"
   expect summary(["motor -200-", "", "a ------ - b"]) == "200@1:8 a 101"
+}
+
+test "with no diameter, a shaft's need is larger than two gears' of its length, and no longer one" {
+  expect summary(["motor -08-20-", "", "a     -10----"]) == "20@1:11 a 11"
+  expect summary(["motor -20-09-", "", "a     ----10-"]) == "9@1:11 10@3:11 23/2"
+  expect summary(["motor -12-", "       |", "a     -2--"]) == "12@1:8 a 7"
 }
 
 test "the largest tooth counts don't overflow" {

@@ -105,6 +105,7 @@ pub fn describe(gearbox: Gearbox, setup: Setup) -> Report {
   claim result.text == sections_of(gearbox, examine(gearbox, setup), setup).join("\n")
 
   found = examine(gearbox, setup)
+  proof clearance.met_needs_keep_centers_clear(gearbox, setup.ruler())
   Report {
     text: sections_of(gearbox, found, setup).join("\n"),
     is_sound: found.solved.locks.is_empty() and found.misfits.is_empty() and found.hits.is_empty(),
@@ -302,13 +303,16 @@ fn clearance_rows(gearbox: Gearbox, least_spacings: [Need], setup: Setup) -> Lis
 }
 
 fn distance_text(distance: Distance, ruler: Ruler, size: ToothSize) -> Text {
-  claim amount.states(
-    result,
-    ruler.length(distance),
-    if size is :metric(_) { " mm" } else { " in" },
-  )
+  spec words = if ruler.exceeds_length(distance) { "more than ".bytes } else { [] }
+  claim result.bytes.starts_with(words)
+    and amount.states(
+      result.bytes[words.size..],
+      ruler.length(distance),
+      if size is :metric(_) { " mm" } else { " in" },
+    )
 
-  amount.with_unit(ruler.length(distance), " {size.unit()}")
+  length = amount.with_unit(ruler.length(distance), " {size.unit()}")
+  if ruler.exceeds_length(distance) { "more than {length}" } else { length }
 }
 
 fn lock_text(gearbox: Gearbox, lock: Lock) -> Text {

@@ -84,7 +84,7 @@ def test_one_huge_gear():
     lines[-1] += "--"
     code, output = run(lines)
     assert code == 1 and output.count("DOESN'T FIT") == 1
-    assert output.endswith("They need 5000000.5 mm, but the meshes allow at most 1999980 mm.\n")
+    assert output.endswith("They need more than 5000000.5 mm, but the meshes allow at most 1999980 mm.\n")
 
 
 def test_slack_adds_up_along_a_long_route():
@@ -93,7 +93,7 @@ def test_slack_adds_up_along_a_long_route():
     lines[-1] += "--"
     code, output = run(lines, "--slack", "0.2")
     assert code == 1 and output.count("  20.2 mm\n") == 99_999
-    assert output.endswith("They need 5000000.5 mm, but the meshes allow at most 2019979.8 mm.\n")
+    assert output.endswith("They need more than 5000000.5 mm, but the meshes allow at most 2019979.8 mm.\n")
 
 
 def test_longest_slack():

@@ -121,3 +121,25 @@ proof fn route_bounds_build(
     route_bounds_build(links, ruler, build, shorter, start, leg.from)
   }
 }
+
+pub proof fn met_needs_keep_centers_clear(gearbox: Gearbox, ruler: Ruler) {
+  claim if (every need: Need { not is_unmet(gearbox, ruler, need) }) {
+    no_gear_reaches_a_center(gearbox, ruler)
+  }
+
+  prove every need: Need {
+    if is_need(gearbox, need) and need.obstacle is :shaft(_) {
+      ruler.marks(need.distance) > ruler.half_module_marks(need.gear.teeth + 2)
+    }
+  }
+
+  prove every need: Need {
+    every route: Route {
+      if is_need(gearbox, need)
+          and not is_unmet(gearbox, ruler, need)
+          and is_route(gearbox.links, route, need.upper, need.lower) {
+        route.length(ruler) >= ruler.marks(need.distance)
+      }
+    }
+  }
+}
