@@ -279,8 +279,8 @@ test "input that can't be used exits with 2" with scenarios {
   })
 }
 
-fn expect_refusal(input: Str, message: Str) {
-  outcome = run_command("", input: input)
+fn expect_refusal(input: Str, message: Str, options: Str = "") {
+  outcome = run_command(options, input: input)
   expect outcome.exit_code == 2 and outcome.stdout == ""
   expect outcome.stderr.starts_with("gearbox: {message}\n")
 }
@@ -978,6 +978,60 @@ test "in a triangle, one mesh needs its slack and the other two each allow their
   with_tool(() => {
     expect run_command("--slack 0.4", input: input).stdout.ends_with(hit)
     expect run_command("--slack 0.5", input: input).exit_code == 0
+  })
+}
+
+test "a run of gears whose counts share no column is refused" with scenarios {
+  one_idler = """
+    motor --60--
+             |
+    idler ---20-
+              |
+    wheel ----60--
+    """
+  two_idlers = """
+    motor --12-----
+             |
+    a     ---24----
+             |
+    b     ---24----
+              |
+    wheel ----36---
+    """
+  message =
+    "these gears lie in one plane, so line them up or draw a wide gear as two gears on one shaft"
+  with_tool(() => {
+    expect_refusal(one_idler, "line 5, column 11: {message}", each("", "--clearances", "--slack 9"))
+    expect_refusal(two_idlers, "line 7, column 11: {message}")
+  })
+}
+
+test "a wide gear can be drawn as two gears on one shaft" with scenarios {
+  input = """
+    motor --60-------
+            |
+    idler --20---20--
+                 |
+    wheel -------60--
+                  |
+    arm   -------120-
+
+    """
+  stdout = """
+    Shaft  Direction         Ratio  Speed
+    motor  clockwise         1:1    1
+    idler  counterclockwise  1:3    3
+    wheel  clockwise         1:1    1
+    arm    counterclockwise  2:1    1/2
+
+    Gear                 Connection   Gear                 Shaft spacing (module 1)
+    60T on motor [1,9]   meshes with  20T on idler [3,9]   40 mm
+    20T on idler [3,14]  meshes with  60T on wheel [5,14]  40 mm
+    60T on wheel [5,14]  meshes with  120T on arm [7,14]   90 mm
+
+    """
+  with_tool(() => {
+    expect run_command("--shaft 2", input: input) == CommandResult { stdout }
   })
 }
 
