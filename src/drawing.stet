@@ -3,6 +3,7 @@ part proofs/drawing
 
 import ./gearbox { Coupling, Gearbox, Link, Position }
 import ./mistakes { Mistake, NoMotor }
+import ./plane
 import ./sketch { Cell, Sketch }
 
 // An unbroken column of upright marks.
@@ -146,6 +147,8 @@ pub fn read(text: Str) -> Gearbox {
       and (every bars: BarPair { not bars.is_missed_mesh(drawn) })
       and every span: Span { not span.is_hidden_mesh(drawn) }
   }
+
+  claim if succeeds { plane.are_runs_compared(result) }
 
   drawn = sketch.read(text)
   links = find_links(drawn)

@@ -154,6 +154,20 @@ test "two gears in one column whose bars reach each other mesh, or are pointed o
   }
 }
 
+test "a run is read only if all its counts share a column, whatever their widths" {
+  // Each count begins or ends in the column of the bar above it, and has a bar at either end.
+  var lines: List<Text> = [], column = 16
+  for name in ["motor", "a", "b", "c"] {
+    (count, above, below) =
+      each(("8", 0, 0), ("12", 0, 1), ("12", 1, 0), ("012", 0, 2), ("012", 2, 1))
+    lines.push("{name} ".pad_end(column - above - 1, '-') + count + "-")
+    column += below - above
+    lines.push("|".pad_start(column))
+  }
+
+  expect_plain_reading(lines.join("\n"))
+}
+
 test "a gear's own bar can end at a name" {
   expect summary([
     "motor --12---10--",

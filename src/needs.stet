@@ -18,7 +18,7 @@ spec fn is_sprocket(links: [Link], gear: Gear) -> Bool {
     and every link in links { not (link.coupling == :mesh and touches(link, gear)) }
 }
 
-spec fn meshes_with(links: [Link], from: Gear, to: Gear) -> Bool {
+pub spec fn meshes_with(links: [Link], from: Gear, to: Gear) -> Bool {
   any link in links {
     link.coupling == :mesh and link.from == from and link.to == to
   }

@@ -35,6 +35,7 @@ pub fn read_plainly(text: Str) -> Gearbox? {
     links = page.links()
     page.check_comments(links)
     page.check_own_bars()
+    page.check_runs(links)
     Gearbox { parts: page.parts, links, motor, axes: page.axes }
   } catch Refused(_) {
     none
@@ -217,6 +218,22 @@ fn Page.own_bar_lines(self, gear: Gear, step: Int) -> List<Int> {
   }
 
   lines
+}
+
+// Gathers each run by following meshes both ways, and looks for a column with a digit of every
+// gear.
+fn Page.check_runs(self, links: [Link]) {
+  meshes = links.filter(link => link.coupling == :mesh)
+  for first in meshes {
+    var run: List<Gear> = [first.from]
+    while meshes.first_where(mesh => run.has(mesh.from) != run.has(mesh.to)) is some(next) {
+      run.push(if run.has(next.from) { next.to } else { next.from })
+    }
+
+    refuse_if(not @gears.keys().any(digit => {
+      run.all(gear => @gears.get(Position { ..gear.position, column: digit.column }) == gear)
+    }))
+  }
 }
 
 fn Page.is_comment(self, position: Position) -> Bool {
