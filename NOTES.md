@@ -19,6 +19,7 @@ None.
 12. With `--slack N`, every mesh's printed spacing is exactly N more than without it.
 13. No printed spacing has more than half a module of slack.
 14. If nothing is reported, the meshes never force a gear to a shaft's center.
+15. In an accepted drawing, all the gears of a run are checked against each other.
 
 ## Other rules
 - Names ignore case, so `Motor` is the motor, and `a` and `A` can't both be shafts. A name starts
@@ -31,6 +32,9 @@ None.
   holds even if a third gear stands between the two, but not if either bar joins that gear.
 - Only one mistake is shown. A comment that may hide a mesh comes before any mistake in a bar or a
   chain, which it may have caused. Of several comments in that column, the top one is pointed to.
+- A run whose counts share no column comes after every other mistake in the drawing, even a missing
+  motor. Going down each run, the first gear that shares no column with all those above it is at
+  fault. Of several, the highest is pointed to, and then the leftmost.
 - In the rule for comments, two gears are connected if they mesh or are chained directly. Being
   connected through other gears doesn't count.
 - A tab before a `#` counts as one column.

@@ -80,6 +80,10 @@ the comment, or leave a blank line if the gears aren't meant to touch.
 A drawing is also refused if two gears' bars just miss: their counts share a column, each has a bar
 toward the other that joins nothing, and no line between the gears is clear of both bars.
 
+Gears that meshes join directly, gear to gear, are a run, and lie in one plane. Shafts and chains don't
+continue a run. All the counts in a run must share at least one column, or the drawing is refused.
+Line them up, or draw a wide gear as two gears on one shaft.
+
 ## Gearboxes that won't work
 
 ```
@@ -196,6 +200,9 @@ It's proved that:
   [Drawing](#drawing).
 - **Near misses.** A drawing is refused if two gears' bars just miss, by the rule there too. That
   covers only gears whose counts share a column. Other bars that miss may be read as a gap.
+- **Runs.** If a drawing is accepted, and each of some gears meshes with the next one down, every two
+  of them face each other. So the proofs on clearances cover them. That a gear has at most one mesh
+  on each side, so that every run goes straight down, is only tested.
 - **Speeds.** The speeds and directions satisfy every mesh and chain exactly, and the gears allow no
   others. A part that's connected to the motor is never called not driven.
 - **Locks.** A part that's called locked can't turn at all, and all the other parts can, driven or
@@ -254,4 +261,5 @@ These are only tested:
 - That `--help` prints the help, and exits with 3 if the disk is full.
 - That a closed pipe ends the command with 141, and not with 3.
 
-That a common factor divides exactly is checked each time a fraction is reduced.
+That a common factor divides exactly is checked each time a fraction is reduced. That each link goes
+downward, and that a meshing gear's position is in its count, are checked on each drawing.

@@ -153,7 +153,9 @@ pub fn read(text: Str) -> Gearbox {
   drawn = sketch.read(text)
   links = find_links(drawn)
   motor = drawn.find_shaft("motor") else fail NoMotor {}
-  Gearbox { parts: drawn.parts, links, motor, axes: drawn.axes }
+  gearbox = Gearbox { parts: drawn.parts, links, motor, axes: drawn.axes }
+  plane.check_runs(gearbox)  // This comes last, since any other mistake is shown first.
+  gearbox
 }
 
 fn find_links(drawn: Sketch) -> List<Link> {

@@ -168,6 +168,34 @@ test "a run is read only if all its counts share a column, whatever their widths
   expect_plain_reading(lines.join("\n"))
 }
 
+const strayed: Text =
+  ["motor -1---", "       |", "a     -20--", "        |", "b     --3--"].join("\n")
+
+test "the highest gear at which a run stops sharing a column is pointed to, then the leftmost" {
+  expect summary([strayed, "        |", "c     --4--"]) == "out_of_plane 5:9"
+  expect summary([
+    "motor -1----1----1--",
+    "       |    |    |",
+    "a     -20---20---20-",
+    "        |    |    |",
+    "        | b -3----3-",
+    "        |",
+    "c     --3--",
+  ]) == "out_of_plane 5:14"
+}
+
+test "a run goes on through a free gear, but not through a chain or joined gears" {
+  expect summary([strayed.replace("-20-", "(20)")]) == "out_of_plane 5:9"
+  expect summary([strayed.replace("\n        |", "\n        :")]) == "1 mesh 20, 20 chain 3"
+  expect summary(["motor -1----", "       |", "a     (2-2)-", "         |", "b     ---3--"])
+    == "1 mesh 2, 2 mesh 3"
+}
+
+test "any other mistake is shown before a run that strays" {
+  expect summary([strayed, "", "   |"]) == "stray_bar 7:4"
+  expect summary([strayed.replace("motor", "rotor")]) == "no motor"
+}
+
 test "a gear's own bar can end at a name" {
   expect summary([
     "motor --12---10--",
@@ -207,7 +235,16 @@ test "a chain that makes no sense is pointed out" {
 
 test "a gearbox that's drawn is read back" (layout: Layout) {
   (text, expected) = draw(layout)
-  expect read(text) == expected
+  found = read(text) catch Mistake { problem: :out_of_plane, .. } {
+    // A layout's runs may stray. All that's drawn still has to be found.
+    drawn = sketch.read(text)
+    expect read_plainly(text) is none
+    expect drawn.parts == expected.parts and drawn.axes == expected.axes
+    expect find_links(drawn) == expected.links and drawn.find_shaft("motor") == expected.motor
+    return
+  }
+
+  expect found == expected
 }
 
 // A drawing is read just as the model reads it, or else both refuse it and a mark is pointed to.

@@ -26,6 +26,7 @@ pub table Problem | message: Str {
   loose_chain     | "this chain needs a tooth count at each end (it passes a shaft as --:--)"
   bar_in_chain    | "a chain can have bars only at its ends, where they're part of its sprockets"
   crossed_twice   | "a chain can be crossed only once"
+  out_of_plane    | "these gears lie in one plane, so line them up or draw a wide gear as two gears on one shaft"
 }
 
 pub data Mistake { problem: Problem, position: Position }

@@ -1,6 +1,13 @@
 // Gears that mesh lie in one plane, however long the run of meshes between them.
-import ./gearbox { Gear, Gearbox, Link }
+part proofs/plane
+
+import ./distance { Distance }
+import ./gearbox { Gear, Gearbox, Link, Position }
+import ./mistakes { Mistake }
 import ./needs { Need, is_need, meshes_with }
+
+// The columns from `first` to `last`.
+data Columns { first: Int, last: Int }
 
 // Gears from the top down, of which each meshes with the next.
 spec data GearRun { gears: List<Gear> }
@@ -25,4 +32,41 @@ pub spec fn are_runs_compared(gearbox: Gearbox) -> Bool {
       }
     }
   }
+}
+
+// Gears are compared only if their counts share a column, so all the counts in a run have to.
+pub fn check_runs(gearbox: Gearbox) {
+  require gearbox.links.all(link => link.from.position.line < link.to.position.line)
+  claim if succeeds { are_runs_compared(gearbox) }
+
+  // In this order, each run is followed downward, and the highest mistake is the first one found.
+  var meshes = gearbox.links.filter(link => link.coupling == :mesh)
+  meshes.sort_by(mesh => (mesh.to.position.line, mesh.to.position.column))
+
+  // The columns that a count shares with all those above it in its run, if that isn't all its own.
+  var narrowed = Map<Gear, Columns>()
+  for at, mesh in meshes {
+    invariant are_own_columns(gearbox, narrowed)
+    invariant are_followed(gearbox, narrowed, meshes[..at])
+
+    above = narrowed.get(mesh.from) else count_columns(gearbox, mesh.from)
+    own = narrowed.get(mesh.to) else count_columns(gearbox, mesh.to)
+    both = Columns { first: max(above.first, own.first), last: min(above.last, own.last) }
+    if both.first > both.last {
+      fail Mistake { problem: :out_of_plane, position: mesh.to.position }
+    }
+
+    if both != own { narrowed[mesh.to] = both }
+  }
+
+  proof followed_runs_are_compared(gearbox, narrowed)
+}
+
+fn count_columns(gearbox: Gearbox, gear: Gear) -> Columns {
+  claim result == columns_at(gearbox, gear.position), is_in_count(gearbox, gear, result)
+
+  stretches = gearbox.axes[gear.position.line - 1].stretches
+  count = stretches[stretches.partition_point(stretch => stretch.last < gear.position.column)]
+  if count.gear != gear { panic("a gear's position is in its count") }
+  Columns { first: count.first, last: count.last }
 }

@@ -7,12 +7,12 @@ import subprocess
 from fractions import Fraction
 
 
-def run(lines, *options):
+def run(lines, *options, error=""):
     result = subprocess.run(
         [os.environ["PROGRAM"], *options],
         input="\n".join(lines), capture_output=True, text=True, timeout=60,
     )
-    assert result.stderr == "", result.stderr
+    assert result.stderr == error, result.stderr
     return result.returncode, result.stdout
 
 
@@ -78,6 +78,15 @@ def test_long_train_that_fits():
     assert code == 0 and output.count("meshes with") == 99_999
 
 
+def test_long_run_that_strays_at_its_end():
+    lines = idlers(100_000) + ["          |", "a       --20-", "           |", "b       ---20-"]
+    error = (
+        "gearbox: line 200003, column 12: these gears lie in one plane, so line them up or draw a"
+        " wide gear as two gears on one shaft\n  b       ---20-\n             ^\n"
+    )
+    assert run(lines, error=error) == (2, "")
+
+
 def test_one_huge_gear():
     lines = idlers(100_000)
     lines[0] += "9999999-"
@@ -132,6 +141,7 @@ def test_many_comments():
 
 test_long_train()
 test_long_train_that_fits()
+test_long_run_that_strays_at_its_end()
 test_one_huge_gear()
 test_slack_adds_up_along_a_long_route()
 test_longest_slack()
