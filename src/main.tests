@@ -1035,6 +1035,38 @@ test "a wide gear can be drawn as two gears on one shaft" with scenarios {
   })
 }
 
+test "a name that's written right to left is refused" with scenarios {
+  name = "\u{5D2}\u{5DC}\u{5D2}\u{5DC}\u{5EA}"
+  input = "motor --12--\n        |\n{name} --36--48------20--\n"
+  message = "writing that runs right to left would move the columns, so use another name"
+  with_tool(() => expect_refusal(input, "line 3, column 1: {message}"))
+}
+
+test "a comment may be in Hebrew, and a name in Greek" with scenarios {
+  input = """
+    motor  --12------- # \u{5DE}\u{5E0}\u{5D5}\u{5E2}
+             |
+    middle --60---14--
+                  |
+    τροχός -------48--
+
+    """
+  stdout = """
+    Shaft   Direction         Ratio                    Speed
+    motor   clockwise         1:1                      1
+    middle  counterclockwise  5:1                      1/5
+    τροχός  clockwise         120:7 (about 17.1429:1)  7/120
+
+    Gear                  Connection   Gear                  Shaft spacing (module 1, slack 0.5 mm)
+    12T on motor [1,10]   meshes with  60T on middle [3,10]  36.5 mm
+    14T on middle [3,15]  meshes with  48T on τροχός [5,15]  31.5 mm
+
+    """
+  with_tool(() => {
+    expect run_command("--slack 0.5", input: input) == CommandResult { stdout }
+  })
+}
+
 test "the help goes to standard output" with scenarios {
   with_tool(() => {
     outcome = run_command(each("--help", "-h"))
