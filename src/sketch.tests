@@ -52,6 +52,35 @@ test "a shaft can be named x" { expect summary("x --12--") == "x 12 1:5" }
 
 test "columns count characters, and not bytes" { expect summary("piñón --12--") == "piñón 12 1:9" }
 
+// By their codes. This goes by script, and has to stay apart from the code's ranges of letters.
+const right_to_left_scripts: Text =
+  "Adlm Arab Armi Avst Chrs Cprt Elym Gara Hatr Hebr Hung Khar Lydi "
+    + "Mand Mani Mend Merc Mero Narb Nbat Nkoo Orkh Ougr Palm Phli Phlp Phnx Prti Rohg Samr Sarb Sidt "
+    + "Sogd Sogo Syrc Thaa Yezi"
+
+const tatweel: Char = '\u{640}'  // Several of those scripts share it, so it belongs to none.
+
+test "a name can have just the letters that take one column and run left to right" {
+  set_time_limit(120s)
+  for code in 0..=0x10FFFF {
+    letter = Char.of(u32(code)) else continue
+    if not unicode.is_letter(letter) { continue }
+    found = summary("-8- a{letter}")
+    if letter == tatweel or right_to_left_scripts.contains(unicode.script(letter).label) {
+      expect found == "right_to_left 1:5"
+    } else if unicode.char_width(letter) == 1 {
+      expect found == "a{letter} 8 1:2"
+    } else {
+      expect found == "bad_name 1:6"
+    }
+  }
+}
+
+test "a name that runs right to left is pointed to, whatever else is in it" {
+  expect summary("a -- {each("\u{5D0}", "\u{628}_2", "\u{5D0}\u{5B8}", "b.\u{5D0}")} --")
+    == "right_to_left 1:6"
+}
+
 test "comments and Windows line endings are ignored" {
   expect summary("# a\t--3--\r\na --12--\t# --9--\r\n") == "a 12 2:5"
 }
