@@ -23,7 +23,8 @@ None.
 
 ## Other rules
 - Names ignore case, so `Motor` is the motor, and `a` and `A` can't both be shafts. A name starts
-  with a letter, and can't have a wide one, which would shift the columns.
+  with a letter, and can't have a wide one, which would shift the columns. If it has a
+  right-to-left letter, its start is pointed to, whatever else is wrong with it.
 - Every shaft needs a name, so that an accidental gap in one is noticed. The names and shafts on a
   line pair up from left to right, and no other name or shaft may come between a pair.
 - A bar that runs into a shaft or a parenthesis, or misses another gear by one column, is refused.

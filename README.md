@@ -185,6 +185,8 @@ With more, the teeth wouldn't stay in mesh. That's refused, if the drawing has a
 - **An indented comment leaves blank paper to its left,** which parts any bars there.
 - **Other line separators are part of a comment.** A form feed, U+0085 or U+2028 doesn't end one.
 - **A name can't have a combining accent.** Write `ñ` as one character, and not as `n` and a tilde.
+- **A name can't have a letter of a right-to-left script,** such as Hebrew or Arabic, since an editor
+  would move the columns. A comment can.
 
 ## What's proved and what's tested
 
@@ -248,8 +250,8 @@ These are only tested:
   without slack.
 - That slack never causes a hit, on generated gearboxes.
 - Which drawings are refused. A separate, plain reader has to agree on every one-character slip in a
-  drawing that has each kind of mark, and on several slips in generated ones. Letters outside ASCII,
-  and which mistake is named, are tested by examples.
+  drawing that has each kind of mark, and on several slips in generated ones. Every letter of Unicode
+  is tried in a name. Which mistake is named is tested by examples.
 - That a carriage return in a comment hides nothing. One drawing is tried with every mix of line ends
   and comments.
 - The report's words, by examples: which parts and gears a row names, whether it says that they mesh

@@ -7,6 +7,7 @@ pub table Problem | message: Str {
   carriage_return | "a carriage return alone doesn't end a comment, so save with LF or CR LF line ends"
   unknown_mark    | "this mark means nothing here (shafts are -, bars are | and chains are :)"
   bad_name        | "a name is one word of letters, digits and _, with a space after it"
+  right_to_left   | "writing that runs right to left would move the columns, so use another name"
   repeated_name   | "another shaft already has this name"
   name_alone      | "this name has no shaft (a name is one word, and a comment starts with #)"
   unnamed_shaft   | "this shaft has no name (is there a gap in a shaft?)"

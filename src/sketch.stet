@@ -169,6 +169,7 @@ table upright_mark(word: Str, has_shaft: Bool) -> Cell? {
 }
 
 fn check_name(name: Word) {
+  if name.chars.any(is_right_to_left_letter) { fail name.mistake(:right_to_left) }
   if name.chars.find_where(char => not is_name_char(char)) is some(at) {
     fail name.mistake(:bad_name, at)
   }
@@ -177,6 +178,15 @@ fn check_name(name: Word) {
 // A wide letter would make the columns after it look different from how they're counted.
 fn is_name_char(char: Char) -> Bool {
   char.is_digit() or char == '_' or (unicode.is_letter(char) and unicode.char_width(char) == 1)
+}
+
+// Unicode keeps these ranges for the scripts that run right to left, including any that it adds.
+fn is_right_to_left_letter(char: Char) -> Bool {
+  match Int(char) {
+    0x0590..=0x08FF | 0xFB1D..=0xFDFF | 0xFE70..=0xFEFF => unicode.is_letter(char)
+    0x10800..=0x10FFF | 0x1E800..=0x1EFFF => unicode.is_letter(char)
+    else => false
+  }
 }
 
 fn is_shaft_line(char: Char) -> Bool { char is '-' | '=' }

@@ -61,7 +61,6 @@ const right_to_left_scripts: Text =
 const tatweel: Char = '\u{640}'  // Several of those scripts share it, so it belongs to none.
 
 test "a name can have just the letters that take one column and run left to right" {
-  set_time_limit(120s)
   for code in 0..=0x10FFFF {
     letter = Char.of(u32(code)) else continue
     if not unicode.is_letter(letter) { continue }
