@@ -71,6 +71,8 @@ None.
 - Shafts needn't lie in one plane. Each pair of lines is checked alone, so a layout that suits them
   all isn't promised.
 - Sprockets and chains aren't measured.
+- Some bars that miss by two columns or more are read as a gap.
+- A gear isn't checked against its own shaft's diameter.
 - For now, one tooth size serves all gears, and a chain gets no spacing.
 - A name with a combining accent is refused.
 - An indented comment leaves blank paper to its left.

@@ -172,6 +172,8 @@ With more, the teeth wouldn't stay in mesh. That's refused, if the drawing has a
 
 - **A gap means that gears don't touch.** If there's a blank line, or blank paper, between two bars,
   their gears don't mesh, and you get no warning.
+- **Some bars that miss by two columns or more are read as a gap,** also with no warning. That can
+  happen if the counts share no column, or if one of the gears has no bar.
 - **Each conflict gets one loop,** so some gears that jam may not be named. Taking out the last
   connection of every loop frees the gearbox. Freeing a different gear may bring up another loop.
 - **One line is one axis,** even for shafts that aren't connected. Draw separate gearboxes on separate
@@ -179,6 +181,7 @@ With more, the teeth wouldn't stay in mesh. That's refused, if the drawing has a
 - **Each pair of lines is checked alone,** and shafts needn't lie in one plane. So a layout that suits
   all the pairs at once isn't promised.
 - **Sprockets and chains aren't measured.** Check yourself that they clear what's around them.
+- **A gear isn't checked against its own shaft's diameter.** It may be too small for `--shaft`.
 - **A slack that's accepted may still be too much.** Small gears may want less than half a module.
 - **All gears have one tooth size,** which `--module` or `--dp` sets.
 - **A chain gets no spacing,** since that depends on its length.

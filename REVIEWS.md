@@ -1,5 +1,7 @@
 # Reviews
 
+Gaps 1, 3, 8 and 10 below have since been fixed. The owner chose to leave the others as they are.
+
 ## 2027-01-09, after `--slack`
 
 **No bug was found.**
