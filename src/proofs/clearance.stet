@@ -132,14 +132,4 @@ pub proof fn met_needs_keep_centers_clear(gearbox: Gearbox, ruler: Ruler) {
       ruler.marks(need.distance) > ruler.half_module_marks(need.gear.teeth + 2)
     }
   }
-
-  prove every need: Need {
-    every route: Route {
-      if is_need(gearbox, need)
-          and not is_unmet(gearbox, ruler, need)
-          and is_route(gearbox.links, route, need.upper, need.lower) {
-        route.length(ruler) >= ruler.marks(need.distance)
-      }
-    }
-  }
 }

@@ -56,8 +56,6 @@ proof fn followed_runs_are_compared(gearbox: Gearbox, narrowed: Map<Gear, Column
     }
   } by {
     run_is_followed(gearbox, narrowed, run, upper, lower)
-    prove meshes_with(gearbox.links, run.gears[upper], run.gears[upper + 1])
-    prove meshes_with(gearbox.links, run.gears[lower - 1], run.gears[lower])
     gears_face(gearbox, narrowed, run.gears[upper], run.gears[lower])
   }
 }
@@ -73,8 +71,6 @@ proof fn run_is_followed(
   require run.is_in(gearbox.links), 0 <= upper < lower < run.gears.size
   claim is_followed(gearbox, narrowed, run.gears[upper], run.gears[lower])
   decreases lower
-
-  prove meshes_with(gearbox.links, run.gears[lower - 1], run.gears[lower])
 
   if upper + 1 < lower { run_is_followed(gearbox, narrowed, run, upper, lower - 1) }
 }
