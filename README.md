@@ -80,9 +80,9 @@ the comment, or leave a blank line if the gears aren't meant to touch.
 A drawing is also refused if two gears' bars just miss: their counts share a column, each has a bar
 toward the other that joins nothing, and no line between the gears is clear of both bars.
 
-Gears that meshes join directly, gear to gear, are a run, and lie in one plane. Shafts and chains don't
-continue a run. All the counts in a run must share at least one column, or the drawing is refused.
-Line them up, or draw a wide gear as two gears on one shaft.
+Gears that meshes join directly, gear to gear, are a run, and lie in one plane. Shafts and chains
+don't continue a run. All the counts in a run must share at least one column, or the drawing is
+refused. Line them up, or draw a wide gear as two gears on one shaft.
 
 ## Gearboxes that won't work
 
@@ -131,11 +131,11 @@ DOESN'T FIT: 84T on middle [3,10] hits wheel.
   Free and unconnected gears take up room too. A count that carries a chain and meshes with nothing
   is a sprocket, and counts only as shaft.
 - **Needs.** A gear faces whatever is drawn in any column of its count, on every other line. Facing
-  any character of a shaft, it needs its tip radius and half the shaft's diameter. Without `--shaft`,
-  it needs `more than` its tip radius, which is larger than a need of just that length. Two gears also
-  need both tip radii, or just their spacing if they mesh with each other. Only the largest need
-  between two lines counts. A tie goes to the leftmost column, then to two gears, then to the upper
-  gear.
+  any character of a shaft, it needs its tip radius and half the shaft's diameter. Without
+  `--shaft`, it needs `more than` its tip radius, which is larger than a need of just that length.
+  Two gears also need both tip radii, or just their spacing if they mesh with each other. Only the
+  largest need between two lines counts. A tie goes to the leftmost column, then to two gears, then
+  to the upper gear.
 - **Room.** Two lines can be no farther apart than the smallest sum of spacings along a route of
   meshes between them. Chains set no distance, and with no route there's no limit.
 - **Hits.** A need that's more than the room is a hit. Exactly enough room is enough, unless the need
@@ -205,9 +205,9 @@ It's proved that:
   [Drawing](#drawing).
 - **Near misses.** A drawing is refused if two gears' bars just miss, by the rule there too. That
   covers only gears whose counts share a column. Other bars that miss may be read as a gap.
-- **Runs.** If a drawing is accepted, and each of some gears meshes with the next one down, every two
-  of them face each other. So the proofs on clearances cover them. That a gear has at most one mesh
-  on each side, so that every run goes straight down, is only tested.
+- **Runs.** In an accepted drawing, a gear faces every gear that meshes lead down to from it, however
+  many. So the proofs on clearances cover them. That a gear has at most one mesh on each side, so
+  that a run can't branch, is only tested.
 - **Speeds.** The speeds and directions satisfy every mesh and chain exactly, and the gears allow no
   others. A part that's connected to the motor is never called not driven.
 - **Locks.** A part that's called locked can't turn at all, and all the other parts can, driven or

@@ -53,10 +53,10 @@ test "a shaft can be named x" { expect summary("x --12--") == "x 12 1:5" }
 test "columns count characters, and not bytes" { expect summary("piñón --12--") == "piñón 12 1:9" }
 
 // By their codes. This goes by script, and has to stay apart from the code's ranges of letters.
-const right_to_left_scripts: Text =
-  "Adlm Arab Armi Avst Chrs Cprt Elym Gara Hatr Hebr Hung Khar Lydi "
-    + "Mand Mani Mend Merc Mero Narb Nbat Nkoo Orkh Ougr Palm Phli Phlp Phnx Prti Rohg Samr Sarb Sidt "
-    + "Sogd Sogo Syrc Thaa Yezi"
+const right_to_left_scripts = """
+  Adlm Arab Armi Avst Chrs Cprt Elym Gara Hatr Hebr Hung Khar Lydi Mand Mani Mend Merc Mero Narb
+  Nbat Nkoo Orkh Ougr Palm Phli Phlp Phnx Prti Rohg Samr Sarb Sidt Sogd Sogo Syrc Thaa Yezi
+  """
 
 const tatweel: Char = '\u{640}'  // Several of those scripts share it, so it belongs to none.
 
