@@ -7,8 +7,10 @@ import ./amount { Amount }
 import ./drawing
 import ./fraction { Fraction }
 import ./mistakes { Mistake, NoMotor }
-import ./report { Setup }
+import ./report
+import ./setup { Setup }
 import ./spacing { ToothSize }
+import ./verdict
 
 const exit_unsound: u8 = 1
 const exit_bad_input: u8 = 2
@@ -66,21 +68,26 @@ fn Options.setup(self) -> Setup {
 }
 
 fn main() -> u8 {
-  // The report is about the drawing that was read, with the options that were given.
-  claim before report.describe(gearbox, setup) {
+  // The report is about the drawing that was read, with the options that were given, and tells what
+  // was found of it.
+  claim before report.describe(gearbox, findings, setup) {
     (last drawing.read returned found and found == gearbox)
-      and any cli.read<Options>(_, _, _, _, _) returned options { follows(setup, options) }
+      and (any cli.read<Options>(_, _, _, _, _) returned options { follows(setup, options) })
+      and findings == verdict.examine(gearbox, setup)
   }
 
   // No spacing is printed that has more than half a module of slack.
-  claim before report.describe(gearbox, setup) { report.teeth_stay_in_mesh(gearbox, setup.ruler()) }
+  claim before report.describe(gearbox, _, setup) {
+    verdict.teeth_stay_in_mesh(gearbox, setup.ruler())
+  }
 
-  // Unless the output is lost, that report is all that's printed, and it sets the exit code.
-  claim every report.describe(_, _) returned findings {
+  // Unless the output is lost, that report is all that's printed, and its findings set the exit
+  // code.
+  claim every report.describe(_, findings, _) returned text {
     if io.with_stdout failed _ {
       result == 3
     } else {
-      io.printed() == findings.text.bytes and result == if findings.is_sound { 0 } else { 1 }
+      io.printed() == text.bytes and result == if findings.is_sound() { 0 } else { 1 }
     }
   }
 
@@ -92,10 +99,10 @@ fn main() -> u8 {
   // A drawing that can be read gets a report, unless there's too much slack. A refusal prints
   // nothing.
   claim after drawing.read(_) returned gearbox {
-    report.describe called or report.slack_refusal(gearbox, _) returned some(_)
+    report.describe called or verdict.has_too_much_slack(gearbox, _) returned true
   }
 
-  claim before report.slack_refusal(_, setup) {
+  claim before verdict.has_too_much_slack(_, setup) {
     any cli.read<Options>(_, _, _, _, _) returned options { follows(setup, options) }
   }
 
@@ -122,10 +129,11 @@ fn main() -> u8 {
   }
 
   setup = options.setup()
-  if report.slack_refusal(gearbox, setup) is some(message) { return refuse(message) }
+  if verdict.has_too_much_slack(gearbox, setup) { return refuse(report.slack_limit_text(setup)) }
 
-  findings = report.describe(gearbox, setup)
-  print_output(findings.text, if findings.is_sound { 0 } else { exit_unsound })
+  findings = verdict.examine(gearbox, setup)
+  exit_code: u8 = if findings.is_sound() { 0 } else { exit_unsound }
+  print_output(report.describe(gearbox, findings, setup), exit_code)
 }
 
 // Returns `exit_code`, unless the text couldn't be written.

@@ -1,4 +1,4 @@
-// Words the results for people.
+// Puts what the module verdict decides into words for people.
 import unicode
 import ./amount
 import ./clearance { Hit }
@@ -6,23 +6,10 @@ import ./distance { Distance, Ruler }
 import ./fraction { Fraction }
 import ./gearbox { Gear, Gearbox, Link, Position }
 import ./motion { Lock, Motion, Movement, Route }
-import ./needs { Need, Survey }
+import ./needs { Need }
+import ./setup { Setup }
 import ./spacing { Misfit, ToothSize }
-
-// What a drawing doesn't say about its motor, gears and shafts, and what to report.
-pub data Setup {
-  rpm: Fraction?,
-  is_counterclockwise: Bool,
-  tooth_size: ToothSize,
-  shaft_diameter: Fraction? = none,
-  slack: Fraction? = none,
-  shows_clearances: Bool = false,
-}
-
-// All that's worked out about a gearbox, before it's put into words.
-data Findings { solved: Motion, misfits: List<Misfit>, hits: List<Hit>, least_spacings: List<Need> }
-
-pub data Report { text: Text, is_sound: Bool }
+import ./verdict { Findings }
 
 // A part with a positive speed turns the motor's way.
 spec fn is_direction(text: [u8], speed: Fraction, motor_is_counterclockwise: Bool) -> Bool {
@@ -63,116 +50,43 @@ spec fn shows_movement(cells: [Text], movement: Movement, setup: Setup) -> Bool 
   }
 }
 
-// No two meshes clash, and no two lines need more than their room.
-spec fn fits(gearbox: Gearbox, ruler: Ruler) -> Bool {
-  (every a in gearbox.links {
-    every b in gearbox.links { not spacing.clash(a, b) }
-  }) and every need: Need { not clearance.is_unmet(gearbox, ruler, need) }
-}
-
-// No mesh's spacing is more than half a module beyond its gears' pitch radii.
-pub spec fn teeth_stay_in_mesh(gearbox: Gearbox, ruler: Ruler) -> Bool {
-  every link in gearbox.links {
-    teeth = link.from.teeth + link.to.teeth
-    if link.coupling == :mesh {
-      ruler.mesh_marks(teeth) <= ruler.half_module_marks(teeth + 1)
-    }
-  }
-}
-
-// Says why there can be no report, if the slack would pull gears out of mesh.
-pub fn slack_refusal(gearbox: Gearbox, setup: Setup) -> Text? {
-  claim (result is none) == teeth_stay_in_mesh(gearbox, setup.ruler())
-  claim if setup.slack is none { result is none }
-
-  ruler = setup.ruler()
-  most = Distance { half_modules: 1 }
-  if not ruler.is_longer(Distance { half_modules: 0, slacks: 1 }, most) { return none }
-  if not gearbox.links.any(link => link.coupling == :mesh) { return none }
-
-  limit = distance_text(most, ruler, setup.tooth_size)
+pub fn slack_limit_text(setup: Setup) -> Text {
+  limit = distance_text(verdict.most_slack, setup.ruler(), setup.tooth_size)
   "--slack must be at most {limit}, or teeth of this size won't stay in mesh"
 }
 
-pub fn describe(gearbox: Gearbox, setup: Setup) -> Report {
-  // A gearbox is sound just when nothing in it is locked, and it fits.
-  claim result.is_sound
-    == (not motion.solve(gearbox).movements.has(:locked) and fits(gearbox, setup.ruler()))
+pub fn describe(gearbox: Gearbox, findings: Findings, setup: Setup) -> Text {
+  claim result == sections_of(gearbox, findings, setup).join("\n")
 
-  // However thin the shafts are, a sound gearbox leaves some room for them.
-  claim if result.is_sound { clearance.no_gear_reaches_a_center(gearbox, setup.ruler()) }
-
-  claim result.text == sections_of(gearbox, examine(gearbox, setup), setup).join("\n")
-
-  found = examine(gearbox, setup)
-  proof clearance.met_needs_keep_centers_clear(gearbox, setup.ruler())
-  Report {
-    text: sections_of(gearbox, found, setup).join("\n"),
-    is_sound: found.solved.locks.is_empty() and found.misfits.is_empty() and found.hits.is_empty(),
-  }
+  sections_of(gearbox, findings, setup).join("\n")
 }
 
-fn examine(gearbox: Gearbox, setup: Setup) -> Findings {
-  claim result.solved == motion.solve(gearbox)
-  claim result.misfits == spacing.find_misfits(gearbox.links)
-  claim clearance.are_hits(gearbox, setup.ruler(), result.misfits, result.hits)
-  claim (result.misfits.is_empty() and result.hits.is_empty()) == fits(gearbox, setup.ruler())
-  claim if setup.shows_clearances {
-    clearance.are_least_spacings(gearbox, setup.ruler(), result.least_spacings)
-  } else {
-    result.least_spacings.is_empty()
-  }
-
-  ruler = setup.ruler()
-  survey = Survey(gearbox, ruler)
-  misfits = spacing.find_misfits(gearbox.links)
-  hits = clearance.find_hits(survey, misfits)
-  prove if misfits.first() is some(misfit) {
-    spacing.clash(misfit.first, misfit.second) and not fits(gearbox, ruler)
-  }
-
-  prove if hits.first() is some(hit) { clearance.is_unmet(gearbox, ruler, hit.need) }
-
-  Findings {
-    solved: motion.solve(gearbox),
-    misfits,
-    hits,
-    least_spacings: if setup.shows_clearances { clearance.least_spacings(survey) } else { [] },
-  }
-}
-
-pub fn Setup.ruler(self) -> Ruler {
-  claim result == Ruler(@tooth_size, @shaft_diameter, @slack)
-
-  Ruler(@tooth_size, @shaft_diameter, @slack)
-}
-
-fn sections_of(gearbox: Gearbox, found: Findings, setup: Setup) -> List<Text> {
+fn sections_of(gearbox: Gearbox, findings: Findings, setup: Setup) -> List<Text> {
   // The report begins with the speeds, and leaves out no link, least spacing, lock, misfit or hit.
-  claim result.first() == unicode.format_table(speed_rows(gearbox, found.solved, setup), [])
+  claim result.first() == unicode.format_table(speed_rows(gearbox, findings.solved, setup), [])
   claim gearbox.links.is_empty() or result.has(unicode.format_table(link_rows(gearbox, setup), []))
-  claim found.least_spacings.is_empty()
-    or result.has(unicode.format_table(clearance_rows(gearbox, found.least_spacings, setup), []))
-  claim every hit in found.hits {
+  claim findings.least_spacings.is_empty()
+    or result.has(unicode.format_table(clearance_rows(gearbox, findings.least_spacings, setup), []))
+  claim every hit in findings.hits {
     result.has(hit_text(gearbox, hit, setup.ruler(), setup.tooth_size))
   }
 
-  claim every lock in found.solved.locks { result.has(lock_text(gearbox, lock)) }
-  claim every misfit in found.misfits { result.has(misfit_text(gearbox, misfit, setup)) }
+  claim every lock in findings.solved.locks { result.has(lock_text(gearbox, lock)) }
+  claim every misfit in findings.misfits { result.has(misfit_text(gearbox, misfit, setup)) }
 
-  var sections: List<Text> = [unicode.format_table(speed_rows(gearbox, found.solved, setup), [])]
+  var sections: List<Text> = [unicode.format_table(speed_rows(gearbox, findings.solved, setup), [])]
   if not gearbox.links.is_empty() {
     sections.push(unicode.format_table(link_rows(gearbox, setup), []))
   }
 
-  if not found.least_spacings.is_empty() {
-    sections.push(unicode.format_table(clearance_rows(gearbox, found.least_spacings, setup), []))
+  if not findings.least_spacings.is_empty() {
+    sections.push(unicode.format_table(clearance_rows(gearbox, findings.least_spacings, setup), []))
   }
 
-  sections.append(found.solved.locks.map(lock => lock_text(gearbox, lock)))
-  sections.append(found.misfits.map(misfit => misfit_text(gearbox, misfit, setup)))
+  sections.append(findings.solved.locks.map(lock => lock_text(gearbox, lock)))
+  sections.append(findings.misfits.map(misfit => misfit_text(gearbox, misfit, setup)))
   ruler = setup.ruler()
-  sections.append(found.hits.map(hit => hit_text(gearbox, hit, ruler, setup.tooth_size)))
+  sections.append(findings.hits.map(hit => hit_text(gearbox, hit, ruler, setup.tooth_size)))
   sections
 }
 
