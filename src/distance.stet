@@ -1,28 +1,62 @@
-// Exact distances between lines, which depend on the tooth size, the shafts' diameter and the
-// slack.
+// Exact distances between lines. Every spacing, need and room is a Distance, which counts teeth and
+// so is quick to add up. A Ruler has the sizes from the options, and compares or measures it.
 import big { Integer }
 import ./fraction { Fraction }
-import ./spacing { ToothSize }
+
+// The two ways that makers give the size of a tooth.
+pub type ToothSize =
+  | metric(Fraction)     // The module: millimeters of diameter for each tooth.
+  | diametral(Fraction)  // The diametral pitch: teeth for each inch of diameter.
+
+pub table Unit | symbol: Str {
+  millimeter   | "mm"
+  inch         | "in"
+}
+
+fn ToothSize.unit(self) -> Unit {
+  match self {
+    :metric(_) => :millimeter
+    :diametral(_) => :inch
+  }
+}
+
+// The module, in the tooth size's unit.
+fn ToothSize.diameter_per_tooth(self) -> Fraction {
+  match self {
+    :metric(millimeters) => millimeters
+    :diametral(pitch) => pitch.inverse()
+  }
+}
 
 // A number of half modules, the slack of so many meshes, and perhaps a shaft's radius too. In half
 // modules, a gear's pitch radius is its tooth count.
 pub data Distance { half_modules: i128, slacks: u32 = 0, has_shaft: Bool = false }
 
-// The distance with one more mesh, whose gears have this many teeth between them.
-pub fn Distance.plus_mesh(self, teeth: i128) -> Distance {
-  Distance { ..self, half_modules: @half_modules + teeth, slacks: @slacks + 1 }
+// The distance with one more mesh, whose spacing is this many half modules and the slack.
+pub fn Distance.plus_mesh(self, half_modules: i128) -> Distance {
+  Distance { ..self, half_modules: @half_modules + half_modules, slacks: @slacks + 1 }
 }
 
-// Its steps are fine enough for each of these to be a whole number of them. `unit` is a millimeter
-// or an inch.
+// Its steps are fine enough for each of these to be a whole number of them.
 pub type Ruler {
+  pub readonly unit: Unit,
+  pub readonly steps_per_unit: Integer,
   pub readonly half_module: Integer,
   pub readonly shaft_radius: Integer,
   pub readonly slack: Integer,
-  pub readonly unit: Integer,
+  // Two of those again, in the unit, for `length`.
+  half_module_length: Fraction,
+  slack_length: Fraction?,
 }
   claim @half_module.value() > 0, @shaft_radius.value() >= 0, @slack.value() >= 0
-  claim @unit.value() > 0
+  claim @steps_per_unit.value() > 0
+  claim @half_module_length.equals(@half_module.value(), @steps_per_unit.value())
+  claim is_steps(@slack_length, @slack.value(), @steps_per_unit.value())
+
+// A length that isn't given has no steps.
+spec fn is_steps(length: Fraction?, steps: Int, per_unit: Int) -> Bool {
+  if length is some(given) { given.equals(steps, per_unit) } else { steps == 0 }
+}
 
 // How many of the ruler's steps a distance's length is.
 pub spec fn Ruler.steps(self, distance: Distance) -> Int {
@@ -47,30 +81,53 @@ pub spec fn Ruler.mesh_marks(self, teeth: Int) -> Int {
 
 // Without a diameter, a shaft's radius is 0.
 pub fn Ruler.new(size: ToothSize, shaft_diameter: Fraction?, slack: Fraction? = none) -> Ruler {
+  claim result.unit == if size is :metric(_) { Unit.millimeter } else { Unit.inch }
   claim match size {
-    :metric(millimeters) => millimeters.equals(2 * result.half_module.value(), result.unit.value())
-    :diametral(pitch) => pitch.equals(result.unit.value(), 2 * result.half_module.value())
+    :metric(millimeters) =>
+      millimeters.equals(2 * result.half_module.value(), result.steps_per_unit.value())
+    :diametral(pitch) => pitch.equals(result.steps_per_unit.value(), 2 * result.half_module.value())
   }
 
   claim match shaft_diameter {
-    some(diameter) => diameter.equals(2 * result.shaft_radius.value(), result.unit.value())
+    some(diameter) =>
+      diameter.equals(2 * result.shaft_radius.value(), result.steps_per_unit.value())
     none => result.shaft_radius.value() == 0
   }
 
   claim match slack {
-    some(length) => length.equals(result.slack.value(), result.unit.value())
+    some(length) => length.equals(result.slack.value(), result.steps_per_unit.value())
     none => result.slack.value() == 0
   }
 
-  (tooth_over, tooth_under) = terms_of(size.diameter_per_tooth())
+  diameter_per_tooth = size.diameter_per_tooth()
+  (tooth_over, tooth_under) = terms_of(diameter_per_tooth)
   (shaft_over, shaft_under) = terms_of(shaft_diameter)
   (slack_over, slack_under) = terms_of(slack)
+  steps_per_unit = tooth_under.mul(shaft_under).mul(slack_under).mul_int(2)
+  half_module = tooth_over.mul(shaft_under).mul(slack_under)
+  prove steps_per_unit.value() > 0 and half_module.value() > 0
   Ruler {
-    half_module: tooth_over.mul(shaft_under).mul(slack_under),
+    unit: size.unit(),
+    steps_per_unit,
+    half_module,
     shaft_radius: tooth_under.mul(shaft_over).mul(slack_under),
     slack: tooth_under.mul(shaft_under).mul(slack_over).mul_int(2),
-    unit: tooth_under.mul(shaft_under).mul(slack_under).mul_int(2),
+    half_module_length: half_of(diameter_per_tooth),
+    slack_length: slack,
   }
+}
+
+fn half_of(length: Fraction) -> Fraction {
+  claim every steps: Int {
+    every per_unit: Int {
+      if length.equals(2 * steps, per_unit) { result.equals(steps, per_unit) }
+    }
+  }
+
+  half = Fraction(1, 2)
+  halved = half.times(length)
+  proof fraction.product_equals(half, 1, 2, length, halved)
+  halved
 }
 
 // A length's numerator and denominator. One that isn't given is 0.
@@ -103,11 +160,23 @@ pub fn Ruler.is_longer(self, a: Distance, b: Distance) -> Bool {
   if wins_tie { order >= 0 } else { order > 0 }
 }
 
-// A distance in the tooth size's unit.
+// A distance in the ruler's unit.
 pub fn Ruler.length(self, distance: Distance) -> Fraction {
-  claim result.equals(@steps(distance), @unit.value())
+  claim result.equals(@steps(distance), @steps_per_unit.value())
 
-  Fraction.of(@count_steps(distance), @unit)
+  if distance.has_shaft or distance.slacks != 1 {
+    return Fraction.of(@count_steps(distance), @steps_per_unit)
+  }
+
+  // Every mesh has a spacing to measure. If the options have many digits, adding its two terms is
+  // several times quicker than reducing its steps.
+  radii = @half_module_length.times_whole(distance.half_modules)
+  spec steps = distance.half_modules * @half_module.value()
+  prove radii.equals(steps, @steps_per_unit.value())
+  slack = @slack_length else return radii
+  length = radii.plus(slack)
+  proof fraction.sum_equals(radii, steps, slack, @slack.value(), @steps_per_unit.value(), length)
+  length
 }
 
 fn Ruler.count_steps(self, distance: Distance) -> Integer {

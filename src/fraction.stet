@@ -70,6 +70,14 @@ pub fn Fraction.times(self, other: Fraction) -> Fraction {
   Fraction { numerator: top.mul(other_top), denominator: bottom.mul(other_bottom) }
 }
 
+pub fn Fraction.times_whole(self, count: i128) -> Fraction {
+  require count != 0
+  claim result.equals(count * @top(), @bottom())
+
+  (top, bottom) = cancel(Integer.from_i128(count), @denominator)
+  Fraction { numerator: top.mul(@numerator), denominator: bottom }
+}
+
 pub fn Fraction.inverse(self) -> Fraction {
   claim result.equals(@bottom(), @top())
 
@@ -113,6 +121,20 @@ pub Fraction is Shown {
 pub proof fn product_equals(a: Fraction, over: Int, under: Int, b: Fraction, product: Fraction) {
   require a.equals(over, under), product.equals(a.top() * b.top(), a.bottom() * b.bottom())
   claim product.equals(over * b.top(), under * b.bottom())
+}
+
+// Over one denominator, the numerators add up.
+pub proof fn sum_equals(
+  a: Fraction,
+  a_over: Int,
+  b: Fraction,
+  b_over: Int,
+  under: Int,
+  sum: Fraction,
+) {
+  require a.equals(a_over, under), b.equals(b_over, under)
+  require sum.equals(a.top() * b.bottom() + b.top() * a.bottom(), a.bottom() * b.bottom())
+  claim sum.equals(a_over + b_over, under)
 }
 
 // Two ways of writing a fraction are the same just when their cross products are.

@@ -20,6 +20,10 @@ test "a product is in lowest terms" (a: Top, b: Bottom, c: Top, d: Bottom) {
   expect product.denominator.to_int() == b * d / factor
 }
 
+test "a whole multiple is in lowest terms" (a: Top, b: Bottom, count: Top) {
+  expect Fraction(a, b).times_whole(count) == Fraction(a * count, b)
+}
+
 test "a fraction times its inverse is 1" (top: NonZero, bottom: Positive) {
   fraction = Fraction(top, bottom)
   expect fraction.times(fraction.inverse()) == Fraction(1)

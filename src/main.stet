@@ -4,12 +4,12 @@
 import cli
 import io
 import ./amount { Amount }
+import ./distance { ToothSize }
 import ./drawing
 import ./fraction { Fraction }
 import ./mistakes { Mistake, NoMotor }
 import ./report
 import ./setup { Setup }
-import ./spacing { ToothSize }
 import ./verdict
 
 const exit_unsound: u8 = 1

@@ -3,6 +3,7 @@ part proofs/needs
 
 import ./distance { Distance, Ruler }
 import ./gearbox { Axis, Gear, Gearbox, Link, Stretch }
+import ./spacing
 
 pub type Obstacle = shaft(Size) | gear(Gear)
 
@@ -242,7 +243,7 @@ fn Survey.gear_on(self, stretch: Stretch) -> Gear? {
 
 fn Survey.between(self, a: Gear, b: Gear) -> Distance {
   if @meshes.has((a, b)) or @meshes.has((b, a)) {
-    Distance { half_modules: i128(a.teeth) + b.teeth, slacks: 1 }
+    spacing.between(a, b)
   } else {
     Distance { half_modules: tip_radius(a) + tip_radius(b) }
   }

@@ -2,13 +2,13 @@
 import unicode
 import ./amount
 import ./clearance { Hit }
-import ./distance { Distance, Ruler }
+import ./distance { Distance, Ruler, Unit }
 import ./fraction { Fraction }
 import ./gearbox { Gear, Gearbox, Link, Position }
 import ./motion { Lock, Motion, Movement, Route }
 import ./needs { Need }
 import ./setup { Setup }
-import ./spacing { Misfit, ToothSize }
+import ./spacing { Misfit }
 import ./verdict { Findings }
 
 // A part with a positive speed turns the motor's way.
@@ -39,6 +39,10 @@ spec fn is_speed(text: [u8], speed: Fraction, motor_rpm: Fraction?) -> Bool {
   }
 }
 
+spec fn is_length(text: [u8], distance: Distance, ruler: Ruler) -> Bool {
+  amount.states(text, ruler.length(distance), if ruler.unit == :millimeter { " mm" } else { " in" })
+}
+
 spec fn shows_movement(cells: [Text], movement: Movement, setup: Setup) -> Bool {
   match movement {
     :driven(speed) => cells.size == 3
@@ -51,7 +55,7 @@ spec fn shows_movement(cells: [Text], movement: Movement, setup: Setup) -> Bool 
 }
 
 pub fn slack_limit_text(setup: Setup) -> Text {
-  limit = distance_text(verdict.most_slack, setup.ruler(), setup.tooth_size)
+  limit = distance_text(verdict.most_slack, setup.ruler())
   "--slack must be at most {limit}, or teeth of this size won't stay in mesh"
 }
 
@@ -66,27 +70,27 @@ fn sections_of(gearbox: Gearbox, findings: Findings, setup: Setup) -> List<Text>
   claim result.first() == unicode.format_table(speed_rows(gearbox, findings.solved, setup), [])
   claim gearbox.links.is_empty() or result.has(unicode.format_table(link_rows(gearbox, setup), []))
   claim findings.least_spacings.is_empty()
-    or result.has(unicode.format_table(clearance_rows(gearbox, findings.least_spacings, setup), []))
-  claim every hit in findings.hits {
-    result.has(hit_text(gearbox, hit, setup.ruler(), setup.tooth_size))
-  }
+    or result.has(
+      unicode.format_table(clearance_rows(gearbox, findings.least_spacings, setup.ruler()), [])
+    )
+  claim every hit in findings.hits { result.has(hit_text(gearbox, hit, setup.ruler())) }
 
   claim every lock in findings.solved.locks { result.has(lock_text(gearbox, lock)) }
-  claim every misfit in findings.misfits { result.has(misfit_text(gearbox, misfit, setup)) }
+  claim every misfit in findings.misfits { result.has(misfit_text(gearbox, misfit, setup.ruler())) }
 
+  ruler = setup.ruler()
   var sections: List<Text> = [unicode.format_table(speed_rows(gearbox, findings.solved, setup), [])]
   if not gearbox.links.is_empty() {
     sections.push(unicode.format_table(link_rows(gearbox, setup), []))
   }
 
   if not findings.least_spacings.is_empty() {
-    sections.push(unicode.format_table(clearance_rows(gearbox, findings.least_spacings, setup), []))
+    sections.push(unicode.format_table(clearance_rows(gearbox, findings.least_spacings, ruler), []))
   }
 
   sections.append(findings.solved.locks.map(lock => lock_text(gearbox, lock)))
-  sections.append(findings.misfits.map(misfit => misfit_text(gearbox, misfit, setup)))
-  ruler = setup.ruler()
-  sections.append(findings.hits.map(hit => hit_text(gearbox, hit, ruler, setup.tooth_size)))
+  sections.append(findings.misfits.map(misfit => misfit_text(gearbox, misfit, ruler)))
+  sections.append(findings.hits.map(hit => hit_text(gearbox, hit, ruler)))
   sections
 }
 
@@ -151,35 +155,34 @@ fn speed_text(speed: Fraction, motor_rpm: Fraction?) -> Text {
 fn link_rows(gearbox: Gearbox, setup: Setup) -> List<List<Text>> {
   // Below the headings, each link has a row that ends with its own spacing.
   claim result.size == gearbox.links.size + 1
-  claim every at, link in gearbox.links { result[at + 1].last() == spacing_text(link, setup) }
+  claim every at, link in gearbox.links {
+    result[at + 1].last() == spacing_text(link, setup.ruler())
+  }
 
-  var rows: List<List<Text>> = [["Gear", "Connection", "Gear", spacing_heading(setup)]]
+  ruler = setup.ruler()
+  var rows: List<List<Text>> = [["Gear", "Connection", "Gear", spacing_heading(setup, ruler.unit)]]
   for link in gearbox.links {
-    rows.push(link_cells(gearbox, link) + [spacing_text(link, setup)])
+    rows.push(link_cells(gearbox, link) + [spacing_text(link, ruler)])
   }
 
   rows
 }
 
-fn spacing_heading(setup: Setup) -> Text {
+fn spacing_heading(setup: Setup, unit: Unit) -> Text {
   size_text = match setup.tooth_size {
     :metric(value) => "module {amount.exact_text(value)}"
     :diametral(value) => "{amount.exact_text(value)} DP"
   }
 
   slack = setup.slack else return "Shaft spacing ({size_text})"
-  "Shaft spacing ({size_text}, slack {amount.exact_text(slack)} {setup.tooth_size.unit()})"
+  "Shaft spacing ({size_text}, slack {amount.exact_text(slack)} {unit.symbol})"
 }
 
-fn spacing_text(link: Link, setup: Setup) -> Text {
-  claim if link.coupling == :mesh {
-    unit = if setup.tooth_size is :metric(_) { " mm" } else { " in" }
-    amount.states(result, spacing.with_slack(link, setup.tooth_size, setup.slack), unit)
-  }
+fn spacing_text(link: Link, ruler: Ruler) -> Text {
+  claim if link.coupling == :mesh { is_length(result, spacing.of_mesh(link), ruler) }
 
-  size = setup.tooth_size
   match link.coupling {
-    :mesh => amount.with_unit(spacing.with_slack(link, size, setup.slack), " {size.unit()}")
+    :mesh => distance_text(spacing.of_mesh(link), ruler)
     :chain | :crossed_chain => "depends on the chain"
   }
 }
@@ -196,36 +199,30 @@ fn link_cells(gearbox: Gearbox, link: Link) -> List<Text> {
 
 fn link_text(gearbox: Gearbox, link: Link) -> Text { link_cells(gearbox, link).join(" ") }
 
-fn clearance_rows(gearbox: Gearbox, least_spacings: [Need], setup: Setup) -> List<List<Text>> {
+fn clearance_rows(gearbox: Gearbox, least_spacings: [Need], ruler: Ruler) -> List<List<Text>> {
   // Below the headings, each need has a row that ends with its own distance.
   claim result.size == least_spacings.size + 1
   claim every at, need in least_spacings {
-    result[at + 1].last() == distance_text(need.distance, setup.ruler(), setup.tooth_size)
+    result[at + 1].last() == distance_text(need.distance, ruler)
   }
 
-  ruler = setup.ruler()
   var rows: List<List<Text>> = [["Gear", "Must clear", "Least spacing"]]
   for need in least_spacings {
     rows.push([
       gear_name(gearbox, need.gear),
       obstacle_name(gearbox, need),
-      distance_text(need.distance, ruler, setup.tooth_size),
+      distance_text(need.distance, ruler),
     ])
   }
 
   rows
 }
 
-fn distance_text(distance: Distance, ruler: Ruler, size: ToothSize) -> Text {
+fn distance_text(distance: Distance, ruler: Ruler) -> Text {
   spec words = if ruler.exceeds_length(distance) { "more than ".bytes } else { [] }
-  claim result.bytes.starts_with(words)
-    and amount.states(
-      result.bytes[words.size..],
-      ruler.length(distance),
-      if size is :metric(_) { " mm" } else { " in" },
-    )
+  claim result.bytes.starts_with(words) and is_length(result.bytes[words.size..], distance, ruler)
 
-  length = amount.with_unit(ruler.length(distance), " {size.unit()}")
+  length = amount.with_unit(ruler.length(distance), " {ruler.unit.symbol}")
   if ruler.exceeds_length(distance) { "more than {length}" } else { length }
 }
 
@@ -243,18 +240,18 @@ fn route_text(gearbox: Gearbox, route: Route) -> Text {
   text
 }
 
-fn misfit_text(gearbox: Gearbox, misfit: Misfit, setup: Setup) -> Text {
+fn misfit_text(gearbox: Gearbox, misfit: Misfit, ruler: Ruler) -> Text {
   var text = "DOESN'T FIT: two meshes need different spacings between the same two lines.\n"
   for link in [misfit.first, misfit.second] {
-    text.add("  {spacing_text(link, setup)}, where {link_text(gearbox, link)}\n")
+    text.add("  {spacing_text(link, ruler)}, where {link_text(gearbox, link)}\n")
   }
 
   text
 }
 
-fn hit_text(gearbox: Gearbox, hit: Hit, ruler: Ruler, size: ToothSize) -> Text {
-  needed = distance_text(hit.need.distance, ruler, size)
-  allowed = distance_text(hit.room, ruler, size)
+fn hit_text(gearbox: Gearbox, hit: Hit, ruler: Ruler) -> Text {
+  needed = distance_text(hit.need.distance, ruler)
+  allowed = distance_text(hit.room, ruler)
   "DOESN'T FIT: {gear_name(gearbox, hit.need.gear)} hits {obstacle_name(gearbox, hit.need)}.\n"
     + "  They need {needed}, but the meshes allow at most {allowed}.\n"
 }

@@ -3,6 +3,7 @@ part proofs/room
 
 import ./distance { Distance, Ruler }
 import ./gearbox { Link }
+import ./spacing { of_mesh }
 
 // One mesh of a route, which goes from line to line. `spacing` is in half modules, without the
 // slack.
@@ -68,7 +69,7 @@ pub fn Routes.new(links: [Link]) -> Routes {
     invariant has_only_legs(links, spacings), has_all_legs(links[..at], spacings)
 
     if link.coupling != :mesh { continue }
-    spacing = i128(link.from.teeth) + link.to.teeth
+    spacing = of_mesh(link).half_modules
     (from, to) = (link.from.position.line, link.to.position.line)
     add_leg(edit spacings, Leg { from, to, spacing })
     add_leg(edit spacings, Leg { from: to, to: from, spacing })

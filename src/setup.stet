@@ -1,7 +1,6 @@
 // What a drawing doesn't say about its motor, gears and shafts, and what to report.
-import ./distance { Ruler }
+import ./distance { Ruler, ToothSize }
 import ./fraction { Fraction }
-import ./spacing { ToothSize }
 
 pub data Setup {
   rpm: Fraction?,

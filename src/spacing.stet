@@ -1,58 +1,43 @@
 // How far apart the shafts of meshing gears have to be.
-import big { Integer }
+part proofs/spacing
+
+import ./distance { Distance, Ruler, ToothSize }
 import ./fraction { Fraction }
-import ./gearbox { Link }
+import ./gearbox { Gear, Link }
 
-// The two ways that makers give the size of a tooth.
-pub type ToothSize =
-  | metric(Fraction)     // The module: millimeters of diameter for each tooth.
-  | diametral(Fraction)  // The diametral pitch: teeth for each inch of diameter.
-
-pub fn ToothSize.unit(self) -> Str {
-  match self {
-    :metric(_) => "mm"
-    :diametral(_) => "in"
-  }
+// The spacing of two gears that mesh, which is both their pitch radii and the slack. This is what's
+// printed, and what clearances are checked at.
+pub fn between(a: Gear, b: Gear) -> Distance {
+  Distance { half_modules: i128(a.teeth) + b.teeth, slacks: 1 }
 }
 
-// The module, in the tooth size's unit.
-pub fn ToothSize.diameter_per_tooth(self) -> Fraction {
-  match self {
-    :metric(millimeters) => millimeters
-    :diametral(pitch) => pitch.inverse()
-  }
+pub fn of_mesh(mesh: Link) -> Distance { between(mesh.from, mesh.to) }
+
+// The length is `over / under`, and any slack.
+spec fn is_with_slack(length: Fraction, over: Int, under: Int, slack: Fraction?) -> Bool {
+  extra = slack else return length.equals(over, under)
+  length.equals(over * extra.bottom() + extra.top() * under, under * extra.bottom())
 }
 
-// The distance between the centers of two meshing gears, in the tooth size's unit.
-pub fn center_distance(mesh: Link, size: ToothSize) -> Fraction {
-  // It's the sum of the two gears' radii.
-  spec total = mesh.from.teeth + mesh.to.teeth
-  claim match size {
-    :metric(millimeters) => result.equals(total * millimeters.top(), 2 * millimeters.bottom())
-    :diametral(pitch) => result.equals(total * pitch.bottom(), 2 * pitch.top())
+// In millimeters or inches, a mesh's spacing is the sum of its gears' pitch radii, plus exactly the
+// slack, whatever the shafts' diameter.
+pub proof fn is_radii_and_slack(mesh: Link, size: ToothSize, shaft: Fraction?, slack: Fraction?) {
+  teeth = mesh.from.teeth + mesh.to.teeth
+  claim if Ruler(size, shaft, slack) returns ruler and ruler.length(of_mesh(mesh)) returns length {
+    match size {
+      :metric(millimeters) =>
+        is_with_slack(length, teeth * millimeters.top(), 2 * millimeters.bottom(), slack)
+      :diametral(pitch) => is_with_slack(length, teeth * pitch.bottom(), 2 * pitch.top(), slack)
+    }
   }
 
-  diameter_per_tooth = size.diameter_per_tooth()
-  teeth = Integer.from_int(mesh.from.teeth).add_int(mesh.to.teeth)
-  half_teeth = Fraction.of(teeth, Integer.from_int(2))
-  distance = half_teeth.times(diameter_per_tooth)
-  proof fraction.product_equals(half_teeth, total, 2, diameter_per_tooth, distance)
-  distance
-}
-
-// How far apart to set a mesh's shafts. `slack` is in the tooth size's unit too.
-pub fn with_slack(mesh: Link, size: ToothSize, slack: Fraction?) -> Fraction {
-  spec tight = center_distance(mesh, size)
-  claim match slack {
-    none => result == tight
-    some(extra) => result.equals(
-      tight.top() * extra.bottom() + extra.top() * tight.bottom(),
-      tight.bottom() * extra.bottom(),
-    )
+  if Ruler(size, shaft, slack) returns ruler and ruler.length(of_mesh(mesh)) returns length {
+    match size {
+      :metric(millimeters) =>
+        steps_add_up(length, ruler, teeth, millimeters.top(), millimeters.bottom(), slack)
+      :diametral(pitch) => steps_add_up(length, ruler, teeth, pitch.bottom(), pitch.top(), slack)
+    }
   }
-
-  extra = slack else return center_distance(mesh, size)
-  center_distance(mesh, size).plus(extra)
 }
 
 // Two meshes that need different spacings between the same two lines of the drawing.
@@ -94,13 +79,13 @@ pub fn find_misfits(links: [Link]) -> List<Misfit> {
 
     invariant every seen in links[..at] {
       if seen.coupling == :mesh and not is_reported(seen, misfits) {
-        first_meshes.get(lines_of(seen)) is some(mesh) and total_teeth(mesh) == total_teeth(seen)
+        first_meshes.get(lines_of(seen)) is some(mesh) and of_mesh(mesh) == of_mesh(seen)
       }
     }
 
     if link.coupling != :mesh { continue }
     first = first_meshes.get_or_insert(lines_of(link), link)
-    if total_teeth(first) != total_teeth(link) { misfits.push(Misfit { first, second: link }) }
+    if of_mesh(first) != of_mesh(link) { misfits.push(Misfit { first, second: link }) }
   }
 
   misfits
@@ -112,5 +97,3 @@ pub fn lines_of(link: Link) -> (Int, Int) {
   to = link.to.position.line
   (min(from, to), max(from, to))
 }
-
-fn total_teeth(link: Link) -> i128 { i128(link.from.teeth) + link.to.teeth }

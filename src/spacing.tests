@@ -1,16 +1,18 @@
 import ./samples { link }
 
+fn length_of(mesh: Link, size: ToothSize) -> Fraction { Ruler(size, none).length(of_mesh(mesh)) }
+
 test "the spacing is half the sum of the two diameters" {
   mesh = link(:mesh, (0, 12), (1, 35))
-  expect center_distance(mesh, :metric(Fraction(1))) == Fraction(47, 2)
-  expect center_distance(mesh, :metric(Fraction(4, 5))) == Fraction(94, 5)
-  expect center_distance(mesh, :diametral(Fraction(20))) == Fraction(47, 40)
+  expect length_of(mesh, :metric(Fraction(1))) == Fraction(47, 2)
+  expect length_of(mesh, :metric(Fraction(4, 5))) == Fraction(94, 5)
+  expect length_of(mesh, :diametral(Fraction(20))) == Fraction(47, 40)
 }
 
 test "the largest tooth counts don't overflow" {
   most = Int.max_value()
   mesh = link(:mesh, (0, most), (1, most))
-  expect center_distance(mesh, :metric(Fraction(1))) == Fraction(most)
+  expect length_of(mesh, :metric(Fraction(1))) == Fraction(most)
   expect find_misfits([mesh, link(:mesh, (0, most), (1, most - 1))]).size == 1
 }
 
