@@ -26,7 +26,7 @@ pub spec fn no_gear_reaches_a_center(gearbox: Gearbox, ruler: Ruler) -> Bool {
       if is_need(gearbox, need)
           and need.obstacle is :shaft(_)
           and is_route(gearbox.links, route, need.upper, need.lower) {
-        route.length(ruler) > ruler.half_module_marks(need.gear.teeth + 2)
+        route.length(ruler) > ruler.half_module_steps(need.gear.teeth + 2)
       }
     }
   }
@@ -48,7 +48,7 @@ spec fn has_mesh(links: [Link], need: Need) -> Bool {
 spec fn is_real_hit(gearbox: Gearbox, ruler: Ruler, misfits: [Misfit], hit: Hit) -> Bool {
   is_largest_need(gearbox, ruler, hit.need)
     and is_room(gearbox.links, ruler, hit.need.upper, hit.need.lower, hit.room)
-    and ruler.marks(hit.need.distance) > ruler.marks(hit.room)
+    and ruler.steps(hit.need.distance) > ruler.steps(hit.room)
     and not has_misfit(misfits, hit.need)
 }
 
@@ -160,8 +160,8 @@ pub fn least_spacings(survey: Survey) -> List<Need> {
   found
 }
 
-// How far apart someone sets each two lines, in a ruler's marks. Rounding a real build's distances
-// up to whole marks keeps all that's asked of it below.
+// How far apart someone sets each two lines, in a ruler's steps. Rounding a real build's distances
+// up to whole steps keeps all that's asked of it below.
 pub spec data Build { distances: List<List<Int>> }
 
 spec fn Build.has(self, line: Int) -> Bool { 0 <= line < @distances.size }
@@ -184,7 +184,7 @@ spec fn Build.is_possible(self) -> Bool {
 spec fn Build.lets_gears_mesh(self, links: [Link], ruler: Ruler) -> Bool {
   every link in links {
     (from, to) = (link.from.position.line, link.to.position.line)
-    apart = ruler.mesh_marks(link.from.teeth + link.to.teeth)
+    apart = ruler.mesh_steps(link.from.teeth + link.to.teeth)
     if link.coupling == :mesh {
       @has(from) and @has(to) and @between(from, to) == apart and @between(to, from) == apart
     }
@@ -192,7 +192,7 @@ spec fn Build.lets_gears_mesh(self, links: [Link], ruler: Ruler) -> Bool {
 }
 
 spec fn Build.meets(self, need: Need, ruler: Ruler) -> Bool {
-  @between(need.upper, need.lower) >= ruler.marks(need.distance)
+  @between(need.upper, need.lower) >= ruler.steps(need.distance)
 }
 
 // No gear runs into another gear or a shaft.

@@ -37,19 +37,23 @@ pub fn Distance.plus_mesh(self, half_modules: i128) -> Distance {
   Distance { ..self, half_modules: @half_modules + half_modules, slacks: @slacks + 1 }
 }
 
-// Its steps are fine enough for each of these to be a whole number of them.
+// Its steps are fine enough for half a module, a shaft's radius and the slack each to be an even
+// number of them. A shaft whose diameter isn't given still has some thickness, so its radius is one
+// step. That's more than nothing, and less than any two lengths differ by.
 pub type Ruler {
   pub readonly unit: Unit,
   pub readonly steps_per_unit: Integer,
   pub readonly half_module: Integer,
   pub readonly shaft_radius: Integer,
   pub readonly slack: Integer,
-  // Two of those again, in the unit, for `length`.
+  pub readonly has_diameter: Bool,
+  // Half a module and the slack again, in the unit, for `length`.
   half_module_length: Fraction,
   slack_length: Fraction?,
 }
-  claim @half_module.value() > 0, @shaft_radius.value() >= 0, @slack.value() >= 0
-  claim @steps_per_unit.value() > 0
+  claim @steps_per_unit.value() > 0, @half_module.value() > 0, @slack.value() >= 0
+  claim @half_module.value() % 2 == 0, @slack.value() % 2 == 0
+  claim if @has_diameter { @shaft_radius.value() > 0 } else { @shaft_radius.value() == 1 }
   claim @half_module_length.equals(@half_module.value(), @steps_per_unit.value())
   claim is_steps(@slack_length, @slack.value(), @steps_per_unit.value())
 
@@ -58,28 +62,18 @@ spec fn is_steps(length: Fraction?, steps: Int, per_unit: Int) -> Bool {
   if length is some(given) { given.equals(steps, per_unit) } else { steps == 0 }
 }
 
-// How many of the ruler's steps a distance's length is.
 pub spec fn Ruler.steps(self, distance: Distance) -> Int {
+  opaque
   distance.half_modules * @half_module.value()
     + distance.slacks * @slack.value()
     + if distance.has_shaft { @shaft_radius.value() } else { 0 }
 }
 
-// How many of the ruler's marks a distance spans. A step has two, so that more than a length comes
-// after that length, and before any longer one.
-pub spec fn Ruler.marks(self, distance: Distance) -> Int {
-  opaque
-  2 * @steps(distance) + if @exceeds_length(distance) { 1 } else { 0 }
-}
-
-pub spec fn Ruler.half_module_marks(self, count: Int) -> Int { 2 * count * @half_module.value() }
+pub spec fn Ruler.half_module_steps(self, count: Int) -> Int { count * @half_module.value() }
 
 // A mesh's spacing is its gears' pitch radii, and the slack.
-pub spec fn Ruler.mesh_marks(self, teeth: Int) -> Int {
-  @half_module_marks(teeth) + 2 * @slack.value()
-}
+pub spec fn Ruler.mesh_steps(self, teeth: Int) -> Int { @half_module_steps(teeth) + @slack.value() }
 
-// Without a diameter, a shaft's radius is 0.
 pub fn Ruler.new(size: ToothSize, shaft_diameter: Fraction?, slack: Fraction? = none) -> Ruler {
   claim result.unit == if size is :metric(_) { Unit.millimeter } else { Unit.inch }
   claim match size {
@@ -89,9 +83,9 @@ pub fn Ruler.new(size: ToothSize, shaft_diameter: Fraction?, slack: Fraction? = 
   }
 
   claim match shaft_diameter {
-    some(diameter) =>
-      diameter.equals(2 * result.shaft_radius.value(), result.steps_per_unit.value())
-    none => result.shaft_radius.value() == 0
+    some(diameter) => result.has_diameter
+      and diameter.equals(2 * result.shaft_radius.value(), result.steps_per_unit.value())
+    none => not result.has_diameter
   }
 
   claim match slack {
@@ -103,15 +97,20 @@ pub fn Ruler.new(size: ToothSize, shaft_diameter: Fraction?, slack: Fraction? = 
   (tooth_over, tooth_under) = terms_of(diameter_per_tooth)
   (shaft_over, shaft_under) = terms_of(shaft_diameter)
   (slack_over, slack_under) = terms_of(slack)
-  steps_per_unit = tooth_under.mul(shaft_under).mul(slack_under).mul_int(2)
-  half_module = tooth_over.mul(shaft_under).mul(slack_under)
+  steps_per_unit = tooth_under.mul(shaft_under).mul(slack_under).mul_int(4)
+  half_module = tooth_over.mul(shaft_under).mul(slack_under).mul_int(2)
   prove steps_per_unit.value() > 0 and half_module.value() > 0
+  prove diameter_per_tooth.equals(2 * half_module.value(), steps_per_unit.value())
   Ruler {
     unit: size.unit(),
     steps_per_unit,
     half_module,
-    shaft_radius: tooth_under.mul(shaft_over).mul(slack_under),
-    slack: tooth_under.mul(shaft_under).mul(slack_over).mul_int(2),
+    shaft_radius: match shaft_diameter {
+      some(_) => tooth_under.mul(shaft_over).mul(slack_under).mul_int(2)
+      none => Integer.from_int(1)
+    },
+    slack: tooth_under.mul(shaft_under).mul(slack_over).mul_int(4),
+    has_diameter: shaft_diameter is not none,
     half_module_length: half_of(diameter_per_tooth),
     slack_length: slack,
   }
@@ -137,35 +136,33 @@ fn terms_of(length: Fraction?) -> (Integer, Integer) {
   (given.numerator, given.denominator)
 }
 
-// A shaft whose diameter isn't given adds nothing to a length, but it has some thickness. So a
-// distance that includes one is more than its length.
+// The distance includes a shaft whose diameter isn't given, so it's "more than" its length.
 pub fn Ruler.exceeds_length(self, distance: Distance) -> Bool {
-  claim result == (distance.has_shaft and @shaft_radius.value() == 0)
+  claim result == (distance.has_shaft and not @has_diameter)
 
-  distance.has_shaft and @shaft_radius.is_zero()
+  distance.has_shaft and not @has_diameter
 }
 
 pub fn Ruler.is_longer(self, a: Distance, b: Distance) -> Bool {
-  claim result == (@marks(a) > @marks(b))
-
-  wins_tie = @exceeds_length(a) and not @exceeds_length(b)
+  claim result == (@steps(a) > @steps(b))
 
   // Most comparisons need no big numbers.
-  if (a.has_shaft == b.has_shaft or @shaft_radius.is_zero())
+  if (a.has_shaft == b.has_shaft or not @has_diameter)
       and (a.slacks == b.slacks or @slack.is_zero()) {
-    return if wins_tie { a.half_modules >= b.half_modules } else { a.half_modules > b.half_modules }
+    return (a.half_modules, a.has_shaft) > (b.half_modules, b.has_shaft)
   }
 
-  order = @count_steps(a).compare(@count_steps(b))
-  if wins_tie { order >= 0 } else { order > 0 }
+  @count_steps(a).compare(@count_steps(b)) > 0
 }
 
-// A distance in the ruler's unit.
+// A distance in the ruler's unit, without a shaft whose diameter isn't given.
 pub fn Ruler.length(self, distance: Distance) -> Fraction {
-  claim result.equals(@steps(distance), @steps_per_unit.value())
+  spec left_out = if @exceeds_length(distance) { 1 } else { 0 }
+  claim result.equals(@steps(distance) - left_out, @steps_per_unit.value())
 
   if distance.has_shaft or distance.slacks != 1 {
-    return Fraction.of(@count_steps(distance), @steps_per_unit)
+    known = Distance { ..distance, has_shaft: distance.has_shaft and @has_diameter }
+    return Fraction.of(@count_steps(known), @steps_per_unit)
   }
 
   // Every mesh has a spacing to measure. If the options have many digits, adding its two terms is

@@ -69,7 +69,7 @@ pub spec fn Need.is_between(self, upper: Int, lower: Int) -> Bool {
 pub spec fn is_largest_need(gearbox: Gearbox, ruler: Ruler, need: Need) -> Bool {
   is_need(gearbox, need) and every other: Need {
     if is_need(gearbox, other) and other.is_between(need.upper, need.lower) {
-      ruler.marks(other.distance) <= ruler.marks(need.distance)
+      ruler.steps(other.distance) <= ruler.steps(need.distance)
     }
   }
 }
@@ -185,7 +185,7 @@ pub spec fn answers_for(gearbox: Gearbox, need: Need, line: Int) -> Bool {
 pub fn Survey.reach(self, line: Int) -> Distance? {
   claim every need: Need {
     if is_need(@gearbox, need) and answers_for(@gearbox, need, line) {
-      result is some(reach) and @ruler.marks(need.distance) <= @ruler.marks(reach)
+      result is some(reach) and @ruler.steps(need.distance) <= @ruler.steps(reach)
     }
   }
 

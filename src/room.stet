@@ -11,9 +11,9 @@ pub data Leg { from: Int, to: Int, spacing: i128 }
 
 pub spec data Route { legs: List<Leg> }
 
-// In the ruler's marks, with the slack of each mesh.
+// In the ruler's steps, with the slack of each mesh.
 pub spec fn Route.length(self, ruler: Ruler) -> Int {
-  @legs.sum(leg => ruler.mesh_marks(leg.spacing))
+  @legs.sum(leg => ruler.mesh_steps(leg.spacing))
 }
 
 // The link is a mesh between the leg's two lines, either way round, and has the leg's spacing.
@@ -45,13 +45,13 @@ pub spec fn has_route(links: [Link], ruler: Ruler, start: Int, end: Int, length:
 
 // Some route between the two lines has this length, and none is shorter.
 pub spec fn is_room(links: [Link], ruler: Ruler, start: Int, end: Int, room: Distance) -> Bool {
-  has_route(links, ruler, start, end, ruler.marks(room)) and every route: Route {
-    if is_route(links, route, start, end) { ruler.marks(room) <= route.length(ruler) }
+  has_route(links, ruler, start, end, ruler.steps(room)) and every route: Route {
+    if is_route(links, route, start, end) { ruler.steps(room) <= route.length(ruler) }
   }
 }
 
 pub spec fn is_within(length: Int, reach: Distance, ruler: Ruler) -> Bool {
-  length < ruler.marks(reach)
+  length < ruler.steps(reach)
 }
 
 // For each line, the smallest spacing of its meshes with each other line.
@@ -114,7 +114,7 @@ pub fn Routes.rooms_from(self, start: Int, reach: Distance, ruler: Ruler) -> Map
   while queue.pop((a, b) => is_nearer(a, b, ruler)) is some(stop) {
     invariant are_reached(@links, rooms, start, reach, ruler)
     invariant every queued in queue.items() {
-      rooms.get(queued.line) is some(room) and ruler.marks(room) <= ruler.marks(queued.room)
+      rooms.get(queued.line) is some(room) and ruler.steps(room) <= ruler.steps(queued.room)
     }
 
     invariant every line, room in rooms {
@@ -148,7 +148,7 @@ pub fn Routes.rooms_from(self, start: Int, reach: Distance, ruler: Ruler) -> Map
   prove every line: Int {
     every route: Route {
       if is_route(@links, route, start, line) and is_within(route.length(ruler), reach, ruler) {
-        rooms.get(line) is some(room) and ruler.marks(room) <= route.length(ruler)
+        rooms.get(line) is some(room) and ruler.steps(room) <= route.length(ruler)
       }
     }
   } by {
@@ -158,7 +158,7 @@ pub fn Routes.rooms_from(self, start: Int, reach: Distance, ruler: Ruler) -> Map
   prove every route: Route {
     if is_route(@links, route, start, start) { route.length(ruler) >= 0 }
   } by {
-    prove every leg in route.legs { ruler.mesh_marks(leg.spacing) >= 0 }
+    prove every leg in route.legs { ruler.mesh_steps(leg.spacing) >= 0 }
   }
 
   rooms
@@ -175,7 +175,7 @@ fn Routes.follow(
   edit queue: Heap<Stop>,
 ) {
   proved require are_reached(@links, rooms, start, reach, ruler)
-  proved require rooms.get(stop.line) is some(room) and ruler.marks(room) == ruler.marks(stop.room)
+  proved require rooms.get(stop.line) is some(room) and ruler.steps(room) == ruler.steps(stop.room)
   claim are_reached(@links, rooms, start, reach, ruler)
   claim is_followed(@spacings, rooms, stop.line, stop.room, reach, ruler)
   claim has_improved(old rooms, (old queue).items(), rooms, queue.items(), ruler)
@@ -185,16 +185,16 @@ fn Routes.follow(
     invariant are_reached(@links, rooms, start, reach, ruler)
     invariant has_improved(old rooms, (old queue).items(), rooms, queue.items(), ruler)
     invariant every done, step in spacings {
-      length = ruler.marks(stop.room) + ruler.mesh_marks(step)
+      length = ruler.steps(stop.room) + ruler.mesh_steps(step)
       if not _rest.has(done) and is_within(length, reach, ruler) {
-        rooms.get(done) is some(known) and ruler.marks(known) <= length
+        rooms.get(done) is some(known) and ruler.steps(known) <= length
       }
     }
 
     room = stop.room.plus_mesh(spacing)
     if rooms.get(line) is some(known) and not ruler.is_longer(known, room) { continue }
     if not ruler.is_longer(reach, room) { continue }
-    proof route_goes_on(@links, ruler, start, ruler.marks(stop.room), Leg {
+    proof route_goes_on(@links, ruler, start, ruler.steps(stop.room), Leg {
       from: stop.line,
       to: line,
       spacing,

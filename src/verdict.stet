@@ -16,7 +16,7 @@ pub spec fn teeth_stay_in_mesh(gearbox: Gearbox, ruler: Ruler) -> Bool {
   every link in gearbox.links {
     teeth = link.from.teeth + link.to.teeth
     if link.coupling == :mesh {
-      ruler.mesh_marks(teeth) <= ruler.half_module_marks(teeth + 1)
+      ruler.mesh_steps(teeth) <= ruler.half_module_steps(teeth + 1)
     }
   }
 }

@@ -39,7 +39,7 @@ proof fn search_finds_needs(
 ) {
   require every need: Need {
     if is_need(gearbox, need) and needs.answers_for(gearbox, need, start) {
-      ruler.marks(need.distance) <= ruler.marks(reach)
+      ruler.steps(need.distance) <= ruler.steps(reach)
     }
   }
 
@@ -129,7 +129,7 @@ pub proof fn met_needs_keep_centers_clear(gearbox: Gearbox, ruler: Ruler) {
 
   prove every need: Need {
     if is_need(gearbox, need) and need.obstacle is :shaft(_) {
-      ruler.marks(need.distance) > ruler.half_module_marks(need.gear.teeth + 2)
+      ruler.steps(need.distance) > ruler.half_module_steps(need.gear.teeth + 2)
     }
   }
 }

@@ -11,7 +11,7 @@ spec fn covers(
 ) -> Bool {
   every need: Need {
     if asks_for(links, above, below, need) {
-      largest is some(most) and ruler.marks(need.distance) <= ruler.marks(most.distance)
+      largest is some(most) and ruler.steps(need.distance) <= ruler.steps(most.distance)
     }
   }
 }

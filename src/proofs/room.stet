@@ -32,9 +32,9 @@ spec fn are_reached(
   ruler: Ruler,
 ) -> Bool {
   rooms.get(start) == Distance { half_modules: 0 } and every line, room in rooms {
-    ruler.marks(room) >= 0
-      and has_route(links, ruler, start, line, ruler.marks(room))
-      and (line == start or is_within(ruler.marks(room), reach, ruler))
+    ruler.steps(room) >= 0
+      and has_route(links, ruler, start, line, ruler.steps(room))
+      and (line == start or is_within(ruler.steps(room), reach, ruler))
   }
 }
 
@@ -50,9 +50,9 @@ spec fn is_followed(
   opaque
   every to: Int {
     if spacing_at(spacings, line, to) is some(spacing)
-        and is_within(ruler.marks(room) + ruler.mesh_marks(spacing), reach, ruler) {
+        and is_within(ruler.steps(room) + ruler.mesh_steps(spacing), reach, ruler) {
       rooms.get(to) is some(known)
-        and ruler.marks(known) <= ruler.marks(room) + ruler.mesh_marks(spacing)
+        and ruler.steps(known) <= ruler.steps(room) + ruler.mesh_steps(spacing)
     }
   }
 }
@@ -66,7 +66,7 @@ spec fn has_improved(
   ruler: Ruler,
 ) -> Bool {
   (every line, was in old_rooms {
-    rooms.get(line) is some(room) and ruler.marks(room) <= ruler.marks(was)
+    rooms.get(line) is some(room) and ruler.steps(room) <= ruler.steps(was)
   })
     and (every line, room in rooms {
       old_rooms.get(line) == room or queue.has(Stop { line, room })
@@ -74,22 +74,22 @@ spec fn has_improved(
     and (every stop in old_queue { queue.has(stop) })
     and every stop in queue {
       old_queue.has(stop)
-        or (rooms.get(stop.line) is some(room) and ruler.marks(room) <= ruler.marks(stop.room))
+        or (rooms.get(stop.line) is some(room) and ruler.steps(room) <= ruler.steps(stop.room))
     }
 }
 
 proof fn route_goes_on(links: [Link], ruler: Ruler, start: Int, length: Int, leg: Leg) {
   require has_route(links, ruler, start, leg.from, length), is_leg(links, leg)
-  claim has_route(links, ruler, start, leg.to, length + ruler.mesh_marks(leg.spacing))
+  claim has_route(links, ruler, start, leg.to, length + ruler.mesh_steps(leg.spacing))
 
   prove every route: Route {
     if is_route(links, route, start, leg.from) and route.length(ruler) == length {
-      has_route(links, ruler, start, leg.to, length + ruler.mesh_marks(leg.spacing))
+      has_route(links, ruler, start, leg.to, length + ruler.mesh_steps(leg.spacing))
     }
   } by {
     longer = Route { legs: route.legs + [leg] }
     prove is_route(links, longer, start, leg.to)
-      and longer.length(ruler) == length + ruler.mesh_marks(leg.spacing)
+      and longer.length(ruler) == length + ruler.mesh_steps(leg.spacing)
   }
 }
 
@@ -106,13 +106,13 @@ proof fn routes_are_followed(
   require has_all_legs(links, spacings), rooms.get(start) == Distance { half_modules: 0 }
   require every line, room in rooms { is_followed(spacings, rooms, line, room, reach, ruler) }
   require is_route(links, route, start, end), is_within(route.length(ruler), reach, ruler)
-  claim rooms.get(end) is some(room) and ruler.marks(room) <= route.length(ruler)
+  claim rooms.get(end) is some(room) and ruler.steps(room) <= route.length(ruler)
   decreases route.legs.size
 
   if route.legs.last() is some(leg) {
     shorter = Route { legs: route.legs[..route.legs.size - 1] }
     prove is_leg(links, leg)
-      and route.length(ruler) == shorter.length(ruler) + ruler.mesh_marks(leg.spacing)
+      and route.length(ruler) == shorter.length(ruler) + ruler.mesh_steps(leg.spacing)
     routes_are_followed(links, spacings, rooms, shorter, start, leg.from, reach, ruler)
   }
 }
@@ -147,7 +147,7 @@ pub proof fn room_is_mutual(links: [Link], ruler: Ruler, start: Int, end: Int, r
 
   // A shorter route back would give a shorter one there.
   prove every route: Route {
-    if is_route(links, route, end, start) { ruler.marks(room) <= route.length(ruler) }
+    if is_route(links, route, end, start) { ruler.steps(room) <= route.length(ruler) }
   } by {
     route_goes_back(links, ruler, route, end, start)
   }
