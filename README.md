@@ -194,7 +194,7 @@ With more, the teeth wouldn't stay in mesh. That's refused, if the drawing has a
 ## What's proved and what's tested
 
 The proofs start from the shafts, gears, marks and comments that were found on each line, and end at
-the cells of the report's tables. They're about runs that finish, so they don't rule out a crash.
+the cells of the report's tables. They're about commands that finish, so they don't rule out a crash.
 
 It's proved that:
 
@@ -213,7 +213,7 @@ It's proved that:
 - **Locks.** A part that's called locked can't turn at all, and all the other parts can, driven or
   not. Each locked train of connected parts has a loop reported, and no other train does.
 - **Loops.** Each reported loop is made of the drawing's connections, passes no part twice, and has
-  two routes whose tooth counts give two different speeds. Without the last connection of every
+  two paths whose tooth counts give two different speeds. Without the last connection of every
   reported loop, everything can turn.
 - **Spacings.** A mesh's spacing is the sum of its gears' pitch radii, plus exactly the slack. If two
   meshes between the same two lines need different spacings, that's a misfit, and at least one of them

@@ -7,7 +7,7 @@ import ./plane
 import ./sketch { Cell, Sketch }
 
 // An unbroken column of upright marks.
-data Run { top: Position, marks: List<Cell> }
+data Strand { top: Position, marks: List<Cell> }
 
 // The way from a gear's tooth count to the end of its bar.
 table Side | lines: Int {
@@ -15,8 +15,8 @@ table Side | lines: Int {
   below    | 1
 }
 
-// For each side of a gear that has a run, the far end of that run.
-type RunEnds = Map<(Size, Side), Position>
+// For each side of a gear that has a strand, the far end of that strand.
+type StrandEnds = Map<(Size, Side), Position>
 
 // The lines between `above` and `below`, in one column.
 spec data Span { column: Int, above: Int, below: Int }
@@ -165,65 +165,73 @@ fn find_links(drawn: Sketch) -> List<Link> {
       and every bars: BarPair { not bars.is_missed_mesh(drawn) }
   }
 
-  runs = find_runs(drawn)
-  check_comments(drawn, runs)  // This comes first, since a comment can make a bar look stray.
+  strands = find_strands(drawn)
+  check_comments(drawn, strands)  // This comes first, since a comment can make a bar look stray.
 
-  var links = List<Link>(), run_ends = RunEnds()
-  for at, run in runs {
-    invariant every done in runs[..at] { are_ends_kept(drawn, run_ends, span_of(done)) }
+  var links = List<Link>(), strand_ends = StrandEnds()
+  for at, strand in strands {
+    invariant every done in strands[..at] { are_ends_kept(drawn, strand_ends, span_of(done)) }
 
-    if link_of(drawn, run, edit run_ends) is some(link) { links.push(link) }
+    if link_of(drawn, strand, edit strand_ends) is some(link) { links.push(link) }
   }
 
-  check_missed_meshes(drawn, run_ends)
+  check_missed_meshes(drawn, strand_ends)
 
-  proof runs_give_all_links(drawn, runs, links)
-  proof runs_beside_comments_are_links(drawn, runs, links)
+  proof strands_give_all_links(drawn, strands, links)
+  proof strands_beside_comments_are_links(drawn, strands, links)
   links
 }
 
-// Returns none if the run is just one gear's bar.
-fn link_of(drawn: Sketch, run: Run, edit run_ends: RunEnds) -> Link? {
-  proved require is_whole_run(drawn, run)
+// Returns none if the strand is just one gear's bar.
+fn link_of(drawn: Sketch, strand: Strand, edit strand_ends: StrandEnds) -> Link? {
+  proved require is_whole_strand(drawn, strand)
   claim if succeeds {
-    if result is some(link) { span_of(run).shows(drawn, link) } else { span_of(run).is_rim(drawn) }
+    if result is some(link) {
+      span_of(strand).shows(drawn, link)
+    } else {
+      span_of(strand).is_rim(drawn)
+    }
   }
 
   claim if succeeds {
-    are_ends_kept(drawn, run_ends, span_of(run))
-      and every key, end in old run_ends { run_ends.get(key) == end }
+    are_ends_kept(drawn, strand_ends, span_of(strand))
+      and every key, end in old strand_ends { strand_ends.get(key) == end }
   }
 
-  coupling = run.coupling()
-  upper = gear_at_end(drawn, run, :above, edit run_ends)
-  lower = gear_at_end(drawn, run, :below, edit run_ends)
+  coupling = strand.coupling()
+  upper = gear_at_end(drawn, strand, :above, edit strand_ends)
+  lower = gear_at_end(drawn, strand, :below, edit strand_ends)
   match (upper, lower) {
     (some(from), some(to)) => return Link { coupling, from: drawn.gears[from], to: drawn.gears[to] }
-    (none, _) if run.is_chain() => fail Mistake { problem: :loose_chain, position: run.top }
-    (_, none) if run.is_chain() => fail Mistake { problem: :loose_chain, position: run.end(:below) }
-    (some(_), none) => check_rim(drawn, run, :below)
-    (none, some(_)) => check_rim(drawn, run, :above)
-    (none, none) => fail Mistake { problem: :stray_bar, position: run.top }
+    (none, _) if strand.is_chain() => fail Mistake { problem: :loose_chain, position: strand.top }
+    (_, none) if strand.is_chain() => fail Mistake {
+      problem: :loose_chain,
+      position: strand.end(:below),
+    }
+    (some(_), none) => check_rim(drawn, strand, :below)
+    (none, some(_)) => check_rim(drawn, strand, :above)
+    (none, none) => fail Mistake { problem: :stray_bar, position: strand.top }
   }
 
   none
 }
 
-// Returns the runs in reading order.
-fn find_runs(drawn: Sketch) -> List<Run> {
+// Returns the strands in reading order.
+fn find_strands(drawn: Sketch) -> List<Strand> {
   claim if succeeds {
-    (every run in result { is_whole_run(drawn, run) }) and every line in 1..=drawn.rows.size {
-      covers_line(drawn, result, line, drawn.rows[line - 1].size)
-    }
+    (every strand in result { is_whole_strand(drawn, strand) })
+      and every line in 1..=drawn.rows.size {
+        covers_line(drawn, result, line, drawn.rows[line - 1].size)
+      }
   }
 
-  var runs = List<Run>()
+  var strands = List<Strand>()
   for row, cells in drawn.rows {
-    invariant every line in 1..=row { covers_line(drawn, runs, line, drawn.rows[line - 1].size) }
+    invariant every line in 1..=row { covers_line(drawn, strands, line, drawn.rows[line - 1].size) }
 
     for index, cell in cells {
-      invariant every run in runs { is_whole_run(drawn, run) }
-      invariant covers_line(drawn, runs, row + 1, index)
+      invariant every strand in strands { is_whole_strand(drawn, strand) }
+      invariant covers_line(drawn, strands, row + 1, index)
 
       position = Position { line: row + 1, column: index + 1 }
       above = drawn.cell(moved(position, -1))
@@ -231,46 +239,46 @@ fn find_runs(drawn: Sketch) -> List<Run> {
         fail Mistake { problem: :stacked_counts, position }
       }
 
-      if is_upright(cell) and not is_upright(above) { runs.push(run_from(drawn, position)) }
+      if is_upright(cell) and not is_upright(above) { strands.push(strand_from(drawn, position)) }
     }
   }
 
-  runs
+  strands
 }
 
-fn run_from(drawn: Sketch, top: Position) -> Run {
+fn strand_from(drawn: Sketch, top: Position) -> Strand {
   proved require is_upright(drawn.at(top.line, top.column)),
     not is_upright(drawn.at(top.line - 1, top.column))
-  claim result.top == top, is_whole_run(drawn, result)
+  claim result.top == top, is_whole_strand(drawn, result)
 
   var marks = List<Cell>()
   loop {
     cell = drawn.cell(moved(top, marks.size))
-    if not is_upright(cell) { return Run { top, marks } }
+    if not is_upright(cell) { return Strand { top, marks } }
     marks.push(cell)
   }
 }
 
-// Returns the gear that's just past one end of a run, if there is one. A gear stands in one column,
-// so `run_ends` keeps a wide tooth count from having two runs on the same side.
-fn gear_at_end(drawn: Sketch, run: Run, side: Side, edit run_ends: RunEnds) -> Size? {
-  position = run.end(side)
+// Returns the gear that's just past one end of a strand, if there is one. A gear stands in one
+// column, so `strand_ends` keeps a wide tooth count from having two strands on the same side.
+fn gear_at_end(drawn: Sketch, strand: Strand, side: Side, edit strand_ends: StrandEnds) -> Size? {
+  position = strand.end(side)
   match drawn.cell(moved(position, side.lines)) {
     :gear(gear) => {
       away = side.opposite()
-      if run_ends.has((gear, away)) { fail Mistake { problem: :two_columns, position } }
-      run_ends[(gear, away)] = run.end(away)
+      if strand_ends.has((gear, away)) { fail Mistake { problem: :two_columns, position } }
+      strand_ends[(gear, away)] = strand.end(away)
       gear
     }
-    :shaft if not run.is_chain() => fail Mistake { problem: :bar_hits_shaft, position }
+    :shaft if not strand.is_chain() => fail Mistake { problem: :bar_hits_shaft, position }
     else => none
   }
 }
 
 // A bar that touches nothing ends at its gear's rim. If it's one column from touching, or only a
 // name is in between, that's likely to be a slip, and reading it as a gap could hide a lock.
-fn check_rim(drawn: Sketch, run: Run, side: Side) {
-  position = run.end(side)
+fn check_rim(drawn: Sketch, strand: Strand, side: Side) {
+  position = strand.end(side)
   next = moved(position, side.lines)
   for columns in [-1, 1] {
     if drawn.cell(moved(next, 0, columns)) is :bar | :gear(_) {
@@ -286,9 +294,9 @@ fn check_rim(drawn: Sketch, run: Run, side: Side) {
 
 // If two counts share a column, and their gears' own bars leave no line clear between them, the
 // gears were likely meant to mesh, however many columns apart the bars are.
-fn check_missed_meshes(drawn: Sketch, run_ends: RunEnds) {
+fn check_missed_meshes(drawn: Sketch, strand_ends: StrandEnds) {
   proved require every span: Span {
-    if span.is_rim(drawn) { are_ends_kept(drawn, run_ends, span) }
+    if span.is_rim(drawn) { are_ends_kept(drawn, strand_ends, span) }
   }
 
   claim if succeeds {
@@ -308,38 +316,38 @@ fn check_missed_meshes(drawn: Sketch, run_ends: RunEnds) {
       :gear(gear) = cell else continue
       lowest = lowest_rims.get(index)
       if lowest is some(position)
-          and rim_of(drawn, run_ends, gear, :above) is some(top)
+          and rim_of(drawn, strand_ends, gear, :above) is some(top)
           and top.line <= position.line + 1 {
         fail Mistake { problem: :near_miss, position }
       }
 
-      bottom = rim_of(drawn, run_ends, gear, :below) else continue
+      bottom = rim_of(drawn, strand_ends, gear, :below) else continue
       if bottom.line > (lowest?.line else 0) { lowest_rims[index] = bottom }
     }
   }
 }
 
 // Returns where a gear's own bar ends, or none if that side is bare or joins another gear.
-fn rim_of(drawn: Sketch, run_ends: RunEnds, gear: Size, side: Side) -> Position? {
-  end = try run_ends.get((gear, side))
+fn rim_of(drawn: Sketch, strand_ends: StrandEnds, gear: Size, side: Side) -> Position? {
+  end = try strand_ends.get((gear, side))
   if drawn.cell(moved(end, side.lines)) is :gear(_) { none } else { end }
 }
 
 // A comment may have been written across a mesh, so it can't be all that parts two gears. This
 // sweeps down all the columns at once, since a short comment covers any number of them.
-fn check_comments(drawn: Sketch, runs: [Run]) {
+fn check_comments(drawn: Sketch, strands: [Strand]) {
   claim if succeeds {
     every span: Span {
-      if span.is_commented_out(drawn) { has_run_beside(drawn, runs, span) }
+      if span.is_commented_out(drawn) { has_strand_beside(drawn, strands, span) }
     }
   }
 
-  joined = Set.of(runs.map(run => run.cells_past_ends(drawn)))
+  joined = Set.of(strands.map(strand => strand.cells_past_ends(drawn)))
 
   // For each column, the line of the count that only bars, names and comments have come after.
   var count_lines = List<Int?>()
   for row, cells in drawn.rows {
-    invariant every span: Span { is_swept(drawn, runs, count_lines, span, row) }
+    invariant every span: Span { is_swept(drawn, strands, count_lines, span, row) }
 
     if cells.last() is not some(:comment) { count_lines.truncate(cells.size) }
     count_lines.grow_to(cells.size, none)
@@ -347,11 +355,11 @@ fn check_comments(drawn: Sketch, runs: [Run]) {
     for index, cell in cells {
       invariant every span: Span {
         if span.column <= index {
-          is_swept(drawn, runs, count_lines, span, row + 1)
+          is_swept(drawn, strands, count_lines, span, row + 1)
         } else if span.column <= cells.size or cells.last() is some(:comment) {
-          is_swept(drawn, runs, count_lines, span, row)
+          is_swept(drawn, strands, count_lines, span, row)
         } else {
-          is_swept(drawn, runs, count_lines, span, row + 1)
+          is_swept(drawn, strands, count_lines, span, row + 1)
         }
       }
 
@@ -385,14 +393,14 @@ fn check_no_comment(drawn: Sketch, upper: Position, below: Int) {
   }
 }
 
-fn Run.cells_past_ends(self, drawn: Sketch) -> (Cell, Cell) {
+fn Strand.cells_past_ends(self, drawn: Sketch) -> (Cell, Cell) {
   (drawn.cell(moved(@top, -1)), drawn.cell(moved(@top, @marks.size)))
 }
 
-fn Run.is_chain(self) -> Bool { @marks.any(mark => mark != :bar) }
+fn Strand.is_chain(self) -> Bool { @marks.any(mark => mark != :bar) }
 
 // A chain may have bars above and below it, which are its sprockets.
-fn Run.coupling(self) -> Coupling {
+fn Strand.coupling(self) -> Coupling {
   claim if succeeds {
     (result == :crossed_chain) == @marks.has(:cross)
       and (result == :mesh) == @marks.all(mark => mark == :bar)
@@ -414,7 +422,7 @@ fn Run.coupling(self) -> Coupling {
   coupling
 }
 
-fn Run.end(self, side: Side) -> Position {
+fn Strand.end(self, side: Side) -> Position {
   match side {
     :above => @top
     :below => moved(@top, @marks.size - 1)

@@ -119,8 +119,8 @@ fn main() -> u8 {
     return io.report(exit_bad_input, "gearbox: {e}")
   }
 
-  marked_text = bytes.utf8() else return refuse("the drawing isn't UTF-8 text")
-  text = marked_text.trim_prefix("\u{FEFF}")  // Some editors begin a file with a byte-order mark.
+  decoded = bytes.utf8() else return refuse("the drawing isn't UTF-8 text")
+  text = decoded.trim_prefix("\u{FEFF}")  // Some editors begin a file with a byte-order mark.
   gearbox = drawing.read(text) catch failure {
     return match failure {
       Mistake(mistake) => refuse(mistake.explain(text))

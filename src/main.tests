@@ -136,7 +136,7 @@ test "a lock that the motor doesn't reach is reported, whatever the options" wit
   })
 }
 
-test "every lock and misfit is reported, in one run" with scenarios {
+test "every lock and misfit is in one report" with scenarios {
   input = """
     motor --10--
             |

@@ -11,11 +11,11 @@ import ./gearbox { Gearbox, Link }
 pub type Movement = driven(Fraction) | not_driven | locked
 
 // Links that each drive the next, and the turns of the last gear for each turn of the first.
-pub data Route { links: List<Link>, speed: Fraction }
+pub data DrivePath { links: List<Link>, speed: Fraction }
 
-// A loop that can't turn. Two routes lead from the part `fork` to the part `meeting`, and ask for
+// A loop that can't turn. Two paths lead from the part `fork` to the part `meeting`, and ask for
 // different speeds. The second one ends with the link that closes the loop.
-pub data Lock { fork: Size, meeting: Size, first: Route, second: Route }
+pub data Lock { fork: Size, meeting: Size, first: DrivePath, second: DrivePath }
 
 pub data Motion { movements: List<Movement>, locks: List<Lock> }
 
@@ -95,12 +95,12 @@ spec fn driven_teeth(links: [Link]) -> Int {
   driven_teeth(links[..links.size - 1]) * last.to.teeth
 }
 
-spec fn is_route(gearbox: Gearbox, route: Route, start: Int, end: Int) -> Bool {
-  is_path(gearbox, route.links, start, end)
-    and route.speed.equals(driving_teeth(route.links), driven_teeth(route.links))
+spec fn is_drive_path(gearbox: Gearbox, path: DrivePath, start: Int, end: Int) -> Bool {
+  is_path(gearbox, path.links, start, end)
+    and path.speed.equals(driving_teeth(path.links), driven_teeth(path.links))
 }
 
-// Going out by one route and back by the other passes no part twice, so every link is in the loop.
+// Going out by one path and back by the other passes no part twice, so every link is in the loop.
 spec fn is_one_loop(first: [Link], second: [Link]) -> Bool {
   (every a in 0..first.size {
     every b in 0..a { first[a].from.part != first[b].from.part }
@@ -114,8 +114,8 @@ spec fn is_one_loop(first: [Link], second: [Link]) -> Bool {
 }
 
 spec fn is_real_lock(gearbox: Gearbox, lock: Lock) -> Bool {
-  is_route(gearbox, lock.first, lock.fork, lock.meeting)
-    and is_route(gearbox, lock.second, lock.fork, lock.meeting)
+  is_drive_path(gearbox, lock.first, lock.fork, lock.meeting)
+    and is_drive_path(gearbox, lock.second, lock.fork, lock.meeting)
     and is_one_loop(lock.first.links, lock.second.links)
     and not lock.first.speed.equals(lock.second.speed.top(), lock.second.speed.bottom())
 }
@@ -254,7 +254,7 @@ fn pass_on(link: Link, speed: Fraction) -> Fraction {
   speed.times(link.speed_factor())
 }
 
-// Gives every part the speed that its shortest route from a leader asks for. The motor leads its
+// Gives every part the speed that its shortest path from a leader asks for. The motor leads its
 // own train. The others are followed too, since they can lock without being driven.
 fn find_places(gearbox: Gearbox) -> List<Place> {
   claim result.size == gearbox.parts.size
@@ -383,11 +383,11 @@ fn trace_lock(gearbox: Gearbox, conflict: Link, places: [Place]) -> Lock {
   lock = Lock {
     fork: first_start,
     meeting: closing.to.part,
-    first: route_along(first.reversed()),
-    second: route_along(second.reversed() + [closing]),
+    first: path_along(first.reversed()),
+    second: path_along(second.reversed() + [closing]),
   }
 
-  proof routes_disagree(gearbox, places, lock)
+  proof paths_disagree(gearbox, places, lock)
   lock
 }
 
@@ -398,7 +398,7 @@ fn step_back(place: Place, edit walked: List<Link>) -> Size {
   link.from.part
 }
 
-fn route_along(take links: List<Link>) -> Route {
+fn path_along(take links: List<Link>) -> DrivePath {
   claim result.links == links
   claim result.speed.equals(driving_teeth(links), driven_teeth(links))
 
@@ -409,5 +409,5 @@ fn route_along(take links: List<Link>) -> Route {
     speed = pass_on(link, speed)
   }
 
-  Route { links, speed }
+  DrivePath { links, speed }
 }

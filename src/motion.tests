@@ -51,8 +51,8 @@ test "a lock names the gears of its loop, and not those that lead to it" {
     Lock {
       fork: 1,
       meeting: 3,
-      first: Route { links: [ring[2].flipped()], speed: Fraction(-1, 2) },
-      second: Route { links: [ring[0], ring[1]], speed: Fraction(1, 2) },
+      first: DrivePath { links: [ring[2].flipped()], speed: Fraction(-1, 2) },
+      second: DrivePath { links: [ring[0], ring[1]], speed: Fraction(1, 2) },
     },
   ]
 }
@@ -85,7 +85,7 @@ fn links_of(drawn: [SmallLink]) -> List<Link> {
   )
 }
 
-// The model gives `start` a speed that every route can divide, and passes it on until nothing
+// The model gives `start` a speed that every path can divide, and passes it on until nothing
 // changes. It returns each part's speed, or none if some part is asked for two.
 fn model_speeds(links: [Link], start: Size) -> List<Int>? {
   var turns = List.filled(part_count, 0)
@@ -128,9 +128,9 @@ test "each lock is a real loop that can't turn" (drawn: List<SmallLink>, motor: 
     expect model_speeds(lock.first.links + lock.second.links, lock.fork) is none
 
     var passed = List<Size>()
-    for route in [lock.first, lock.second] {
+    for path in [lock.first, lock.second] {
       var at = lock.fork
-      for step in route.links {
+      for step in path.links {
         expect step.from.part == at and (links.has(step) or links.has(step.flipped()))
         at = step.to.part
         expect at == lock.meeting or not passed.has(at)

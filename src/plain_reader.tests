@@ -101,8 +101,8 @@ fn Page.read_shaft(edit self, name: Str, shaft: Word) -> List<Stretch> {
   }
 
   var stretches = List<Stretch>(), next = shaft.position
-  for run in shaft.text.bytes.chunks_by(byte => byte.is_digit()) {
-    last = next.column + run.size - 1
+  for chunk in shaft.text.bytes.chunks_by(byte => byte.is_digit()) {
+    last = next.column + chunk.size - 1
     stretches.push(Stretch { first: next.column, last, shaft: shaft_part, gear: @gears.get(next) })
     next.column = last + 1
   }
@@ -137,14 +137,14 @@ fn Page.links(self) -> List<Link> {
     refuse_if(@mark(position) == 'G' and @mark(above) == 'G')
     if not @is_upright(position) or @is_upright(above) { continue }
 
-    var run = "", below = position
+    var strand = "", below = position
     while @is_upright(below) {
-      run.push_char(Char(@mark(below)))
+      strand.push_char(Char(@mark(below)))
       below = shifted(below, 1, 0)
     }
 
     // What's left between the bars is a chain.
-    chain = run.trim_chars("|")
+    chain = strand.trim_chars("|")
     refuse_if(chain.has('|') or chain.count("x") > 1)
     refuse_if(@mark(above) != 'G' and @mark(below) != 'G')
     for (end, side) in [(above, 1), (below, -1)] {

@@ -9,10 +9,10 @@ import ./needs { Need, is_need, meshes_with }
 // The columns from `first` to `last`.
 data Columns { first: Int, last: Int }
 
-// Gears from the top down, of which each meshes with the next.
-spec data GearRun { gears: List<Gear> }
+// A run's gears from the top down, of which each meshes with the next.
+spec data Run { gears: List<Gear> }
 
-spec fn GearRun.is_in(self, links: [Link]) -> Bool {
+spec fn Run.is_in(self, links: [Link]) -> Bool {
   every at in 1..@gears.size { meshes_with(links, @gears[at - 1], @gears[at]) }
 }
 
@@ -25,7 +25,7 @@ spec fn are_compared(gearbox: Gearbox, upper: Gear, lower: Gear) -> Bool {
 
 // All the gears of a run are checked against each other.
 pub spec fn are_runs_compared(gearbox: Gearbox) -> Bool {
-  every run: GearRun {
+  every run: Run {
     if run.is_in(gearbox.links) {
       every lower in 0..run.gears.size {
         every upper in 0..lower { are_compared(gearbox, run.gears[upper], run.gears[lower]) }
@@ -47,7 +47,7 @@ pub fn check_runs(gearbox: Gearbox) {
   var narrowed = Map<Gear, Columns>()
   for at, mesh in meshes {
     invariant are_own_columns(gearbox, narrowed)
-    invariant are_followed(gearbox, narrowed, meshes[..at])
+    invariant are_narrowed(gearbox, narrowed, meshes[..at])
 
     above = narrowed.get(mesh.from) else count_columns(gearbox, mesh.from)
     own = narrowed.get(mesh.to) else count_columns(gearbox, mesh.to)
@@ -59,7 +59,7 @@ pub fn check_runs(gearbox: Gearbox) {
     if both != own { narrowed[mesh.to] = both }
   }
 
-  proof followed_runs_are_compared(gearbox, narrowed)
+  proof narrowed_runs_are_compared(gearbox, narrowed)
 }
 
 fn count_columns(gearbox: Gearbox, gear: Gear) -> Columns {

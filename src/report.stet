@@ -5,7 +5,7 @@ import ./clearance { Hit }
 import ./distance { Distance, Ruler, Unit }
 import ./fraction { Fraction }
 import ./gearbox { Gear, Gearbox, Link, Position }
-import ./motion { Lock, Motion, Movement, Route }
+import ./motion { DrivePath, Lock, Motion, Movement }
 import ./needs { Need }
 import ./setup { Setup }
 import ./spacing { Misfit }
@@ -230,13 +230,13 @@ fn lock_text(gearbox: Gearbox, lock: Lock) -> Text {
   meeting = part_name(gearbox, lock.meeting)
   "LOCKED: a loop demands two different speeds from {meeting}.\n"
     + "  For each clockwise turn of {part_name(gearbox, lock.fork)}, it has to turn\n"
-    + "  {route_text(gearbox, lock.first)}"
-    + "  but also {route_text(gearbox, lock.second)}"
+    + "  {path_text(gearbox, lock.first)}"
+    + "  but also {path_text(gearbox, lock.second)}"
 }
 
-fn route_text(gearbox: Gearbox, route: Route) -> Text {
-  var text = "{route.speed.abs()} {direction(route.speed)}, because\n"
-  for link in route.links { text.add("    {link_text(gearbox, link)}\n") }
+fn path_text(gearbox: Gearbox, path: DrivePath) -> Text {
+  var text = "{path.speed.abs()} {direction(path.speed)}, because\n"
+  for link in path.links { text.add("    {link_text(gearbox, link)}\n") }
   text
 }
 

@@ -51,7 +51,7 @@ fn Sketch.add_line(edit self, line: Str) {
   var row = List.filled(drawn.char_count(), Cell.blank)
   if comment is some(words) {
     row.push(:comment)
-    check_comment(words, Position { line: @rows.size + 1, column: row.size })
+    check_carriage_return(words, Position { line: @rows.size + 1, column: row.size })
   }
 
   @rows.push(row)
@@ -60,7 +60,7 @@ fn Sketch.add_line(edit self, line: Str) {
   var names = List<Word>(), shafts = List<Word>()
   for word in split_words(chars, @rows.size) {
     if upright_mark(word.text(), has_shaft) is some(cell) {
-      @mark(word.position, cell)
+      @set_cell(word.position, cell)
     } else if unicode.is_letter(word.chars[0]) {
       check_name(word)
       names.push(word)
@@ -77,7 +77,7 @@ fn Sketch.add_line(edit self, line: Str) {
 }
 
 // An editor may show a carriage return as the end of a line, and what follows it as more drawing.
-fn check_comment(words: Str, hash: Position) {
+fn check_carriage_return(words: Str, hash: Position) {
   (before, some(_)) = words.trim_end().cut('\r') else return
   position = Position { ..hash, column: hash.column + before.char_count() + 1 }
   fail Mistake { problem: :carriage_return, position }
@@ -101,7 +101,7 @@ fn Sketch.add_shaft(edit self, name: Word, shaft: Word, edit stretches: List<Str
   shaft_part = @parts.size
   @parts.push(:shaft(name.text()))
   @shafts_by_name[unicode.name_key(name.text())] = shaft_part
-  for at in 0..name.chars.size { @mark(name.position_of(at), :name) }
+  for at in 0..name.chars.size { @set_cell(name.position_of(at), :name) }
 
   // Where the open parenthesis is, and the gears since. They become the next part when it closes.
   var opened_at: Size? = none, free_gears = List<Gear>()
@@ -121,7 +121,7 @@ fn Sketch.add_shaft(edit self, name: Word, shaft: Word, edit stretches: List<Str
       if opened_at is not none { free_gears.push(gear) }
     }
 
-    @mark(position, match char {
+    @set_cell(position, match char {
       '0'..='9' => :gear(@gears.size - 1)
       ':' => :dots
       else => :shaft
@@ -143,7 +143,7 @@ fn Sketch.add_shaft(edit self, name: Word, shaft: Word, edit stretches: List<Str
   if opened_at is some(at) { fail shaft.mistake(:unpaired_paren, at) }
 }
 
-fn Sketch.mark(edit self, position: Position, cell: Cell) {
+fn Sketch.set_cell(edit self, position: Position, cell: Cell) {
   @rows[position.line - 1][position.column - 1] = cell
 }
 

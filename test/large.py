@@ -7,7 +7,7 @@ import subprocess
 from fractions import Fraction
 
 
-def run(lines, *options, error=""):
+def run_program(lines, *options, error=""):
     result = subprocess.run(
         [os.environ["PROGRAM"], *options],
         input="\n".join(lines), capture_output=True, text=True, timeout=60,
@@ -55,7 +55,7 @@ def hits_in_train(lines):
 
 def test_long_train():
     lines, speeds = long_train(2000)
-    code, output = run(lines)
+    code, output = run_program(lines)
     rows = output.split("\n\n")[0].splitlines()[1:]
     hits = re.findall(r"need (\S+) mm, but the meshes allow at most (\S+) mm", output)
     assert [(float(need), float(room)) for need, room in hits] == hits_in_train(lines)
@@ -74,7 +74,7 @@ def idlers(count):
 
 def test_long_train_that_fits():
     # Trying every pair of lines would take far longer than the time limit.
-    code, output = run(idlers(100_000), "--shaft", "5")
+    code, output = run_program(idlers(100_000), "--shaft", "5")
     assert code == 0 and output.count("meshes with") == 99_999
 
 
@@ -84,14 +84,14 @@ def test_long_run_that_strays_at_its_end():
         "gearbox: line 200003, column 12: these gears lie in one plane, so line them up or draw a"
         " wide gear as two gears on one shaft\n  b       ---20-\n             ^\n"
     )
-    assert run(lines, error=error) == (2, "")
+    assert run_program(lines, error=error) == (2, "")
 
 
 def test_one_huge_gear():
     lines = idlers(100_000)
     lines[0] += "9999999-"
     lines[-1] += "--"
-    code, output = run(lines)
+    code, output = run_program(lines)
     assert code == 1 and output.count("DOESN'T FIT") == 1
     assert output.endswith("They need more than 5000000.5 mm, but the meshes allow at most 1999980 mm.\n")
 
@@ -100,31 +100,31 @@ def test_slack_adds_up_along_a_long_route():
     lines = idlers(100_000)
     lines[0] += "9999999-"
     lines[-1] += "--"
-    code, output = run(lines, "--slack", "0.2")
+    code, output = run_program(lines, "--slack", "0.2")
     assert code == 1 and output.count("  20.2 mm\n") == 99_999
     assert output.endswith("They need more than 5000000.5 mm, but the meshes allow at most 2019979.8 mm.\n")
 
 
 def test_longest_slack():
     slack = "." + "3" * 5000
-    code, output = run(idlers(100), "--slack", slack)
+    code, output = run_program(idlers(100), "--slack", slack)
     assert code == 0 and output.count(f"  20{'3' * 5000}/1{'0' * 5000} mm (about 20.3333)\n") == 99
 
 
 def test_many_least_spacings():
-    code, output = run(idlers(500), "--clearances")
+    code, output = run_program(idlers(500), "--clearances")
     assert code == 0 and output.count("  22 mm\n") == 499 * 498 // 2
 
 
 def test_long_loop():
-    code, output = run(long_train(2000, is_looped=True)[0])
+    code, output = run_program(long_train(2000, is_looped=True)[0])
     [_, lock] = output.split("LOCKED")
     assert code == 1 and lock.count("meshes with") == 2000 and lock.count("is chained to") == 1
 
 
 def test_many_locks():
     count = 50_000
-    code, output = run([
+    code, output = run_program([
         "motor -12" + "-24" * count,
         "       |" + "  |" * count,
         "wheel -36" + "-24" * count,
@@ -135,7 +135,7 @@ def test_many_locks():
 def test_many_comments():
     count = 100_000
     lines = ["motor " + "-12" * count] + ["#"] * count + ["", "wheel " + "-36" * count]
-    code, output = run(lines)
+    code, output = run_program(lines)
     assert code == 0 and output.endswith("wheel  not driven\n")
 
 

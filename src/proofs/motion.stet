@@ -310,7 +310,7 @@ proof fn last_link_decides(
   }
 }
 
-proof fn same_speed_leads_alike(first: Route, second: Route, from: Fraction, to: Fraction) {
+proof fn same_speed_leads_alike(first: DrivePath, second: DrivePath, from: Fraction, to: Fraction) {
   require first.speed.equals(driving_teeth(first.links), driven_teeth(first.links))
   require second.speed.equals(driving_teeth(second.links), driven_teeth(second.links))
   require leads_to(first.links, from, to), not leads_to(second.links, from, to)
@@ -328,16 +328,16 @@ proof fn same_speed_leads_alike(first: Route, second: Route, from: Fraction, to:
   prove over * other_under != other_over * under
 }
 
-proof fn routes_disagree(gearbox: Gearbox, places: [Place], lock: Lock) {
+proof fn paths_disagree(gearbox: Gearbox, places: [Place], lock: Lock) {
   require places.size == gearbox.parts.size, lock.fork < places.size, lock.meeting < places.size
-  require is_route(gearbox, lock.first, lock.fork, lock.meeting)
-  require is_route(gearbox, lock.second, lock.fork, lock.meeting)
+  require is_drive_path(gearbox, lock.first, lock.fork, lock.meeting)
+  require is_drive_path(gearbox, lock.second, lock.fork, lock.meeting)
   require every link in lock.first.links { places_agree(link, places) }
   require lock.second.links.last() is some(last) and not places_agree(last, places)
   require every at in 0..lock.second.links.size - 1 { places_agree(lock.second.links[at], places) }
   claim not lock.first.speed.equals(lock.second.speed.top(), lock.second.speed.bottom())
 
-  // The first route leads to the speed that the meeting part was given, and the second doesn't.
+  // The first path leads to the speed that the meeting part was given, and the second doesn't.
   last_link_decides(gearbox, places, lock.first.links, lock.fork, lock.meeting)
   last_link_decides(gearbox, places, lock.second.links, lock.fork, lock.meeting)
   same_speed_leads_alike(

@@ -23,7 +23,7 @@ spec fn are_own_columns(gearbox: Gearbox, narrowed: Map<Gear, Columns>) -> Bool 
 }
 
 // The lower gear shares only columns that the upper one does.
-spec fn is_followed(
+spec fn is_narrowed(
   gearbox: Gearbox,
   narrowed: Map<Gear, Columns>,
   upper: Gear,
@@ -38,46 +38,46 @@ spec fn is_followed(
     and below.last <= above.last
 }
 
-spec fn are_followed(gearbox: Gearbox, narrowed: Map<Gear, Columns>, links: [Link]) -> Bool {
+spec fn are_narrowed(gearbox: Gearbox, narrowed: Map<Gear, Columns>, links: [Link]) -> Bool {
   every link in links {
-    if link.coupling == :mesh { is_followed(gearbox, narrowed, link.from, link.to) }
+    if link.coupling == :mesh { is_narrowed(gearbox, narrowed, link.from, link.to) }
   }
 }
 
-proof fn followed_runs_are_compared(gearbox: Gearbox, narrowed: Map<Gear, Columns>) {
-  require are_followed(gearbox, narrowed, gearbox.links)
+proof fn narrowed_runs_are_compared(gearbox: Gearbox, narrowed: Map<Gear, Columns>) {
+  require are_narrowed(gearbox, narrowed, gearbox.links)
   claim are_runs_compared(gearbox)
 
-  prove every run: GearRun {
+  prove every run: Run {
     every lower in 0..run.gears.size {
       every upper in 0..lower {
         if run.is_in(gearbox.links) { are_compared(gearbox, run.gears[upper], run.gears[lower]) }
       }
     }
   } by {
-    run_is_followed(gearbox, narrowed, run, upper, lower)
+    run_is_narrowed(gearbox, narrowed, run, upper, lower)
     gears_face(gearbox, narrowed, run.gears[upper], run.gears[lower])
   }
 }
 
-proof fn run_is_followed(
+proof fn run_is_narrowed(
   gearbox: Gearbox,
   narrowed: Map<Gear, Columns>,
-  run: GearRun,
+  run: Run,
   upper: Int,
   lower: Int,
 ) {
-  require are_followed(gearbox, narrowed, gearbox.links)
+  require are_narrowed(gearbox, narrowed, gearbox.links)
   require run.is_in(gearbox.links), 0 <= upper < lower < run.gears.size
-  claim is_followed(gearbox, narrowed, run.gears[upper], run.gears[lower])
+  claim is_narrowed(gearbox, narrowed, run.gears[upper], run.gears[lower])
   decreases lower
 
-  if upper + 1 < lower { run_is_followed(gearbox, narrowed, run, upper, lower - 1) }
+  if upper + 1 < lower { run_is_narrowed(gearbox, narrowed, run, upper, lower - 1) }
 }
 
 // Each of the two meshes with something, so neither is a sprocket.
 proof fn gears_face(gearbox: Gearbox, narrowed: Map<Gear, Columns>, upper: Gear, lower: Gear) {
-  require is_followed(gearbox, narrowed, upper, lower)
+  require is_narrowed(gearbox, narrowed, upper, lower)
   require any link in gearbox.links { link.coupling == :mesh and link.from == upper }
   require any link in gearbox.links { link.coupling == :mesh and link.to == lower }
   claim are_compared(gearbox, upper, lower)
