@@ -1,59 +1,14 @@
 // Turns a drawing into a gearbox, by following its upright marks from one gear to the next.
 part proofs/drawing
 
-import ./gearbox { Coupling, Gearbox, Link, Position }
+import ./gearbox { Gearbox, Link, Position }
 import ./mistakes { Mistake, NoMotor }
 import ./plane
 import ./sketch { Cell, Sketch }
-
-// An unbroken column of upright marks.
-data Strand { top: Position, marks: List<Cell> }
-
-// The way from a gear's tooth count to the end of its bar.
-table Side | lines: Int {
-  above    | -1
-  below    | 1
-}
+import ./strands { Side, Span, Strand, covers_line, find_strands, is_whole_strand, span_of }
 
 // For each side of a gear that has a strand, the far end of that strand.
 type StrandEnds = Map<(Size, Side), Position>
-
-// The lines between `above` and `below`, in one column.
-spec data Span { column: Int, above: Int, below: Int }
-
-spec fn Span.covers(self, line: Int, column: Int) -> Bool {
-  column == @column and @above < line < @below
-}
-
-spec fn Span.is_unbroken(self, drawn: Sketch) -> Bool {
-  @above + 1 < @below
-    and every line in @above + 1..@below { drawn.at(line, @column) is :bar | :dots | :cross }
-}
-
-spec fn Span.has(self, drawn: Sketch, mark: Cell) -> Bool {
-  any line in @above + 1..@below { drawn.at(line, @column) == mark }
-}
-
-spec fn Span.joins_gears(self, drawn: Sketch) -> Bool {
-  @is_unbroken(drawn)
-    and drawn.at(@above, @column) is :gear(_)
-    and drawn.at(@below, @column) is :gear(_)
-}
-
-spec fn Span.coupling(self, drawn: Sketch) -> Coupling {
-  if @has(drawn, :cross) { :crossed_chain } else if @has(drawn, :dots) { :chain } else { :mesh }
-}
-
-spec fn Span.ends_at(self, drawn: Sketch, link: Link) -> Bool {
-  drawn.at(@above, @column) is :gear(from)
-    and drawn.gears.get(from) == link.from
-    and drawn.at(@below, @column) is :gear(to)
-    and drawn.gears.get(to) == link.to
-}
-
-spec fn Span.shows(self, drawn: Sketch, link: Link) -> Bool {
-  @is_unbroken(drawn) and link.coupling == @coupling(drawn) and @ends_at(drawn, link)
-}
 
 // A bar that heads for this place leads to nothing, even if it's taken to go on behind a name.
 spec fn is_dead_end(drawn: Sketch, line: Int, column: Int, onward: Int) -> Bool {
@@ -62,34 +17,38 @@ spec fn is_dead_end(drawn: Sketch, line: Int, column: Int, onward: Int) -> Bool 
 }
 
 // Bars that go from a tooth count to its gear's rim, where they touch nothing.
-spec fn Span.is_rim(self, drawn: Sketch) -> Bool {
-  @is_unbroken(drawn)
-    and @coupling(drawn) == :mesh
-    and ((drawn.at(@above, @column) is :gear(_) and is_dead_end(drawn, @below, @column, 1))
-      or (drawn.at(@below, @column) is :gear(_) and is_dead_end(drawn, @above, @column, -1)))
+spec fn is_rim(drawn: Sketch, span: Span) -> Bool {
+  span.is_unbroken(drawn)
+    and span.coupling(drawn) == :mesh
+    and ((drawn.at(span.above, span.column) is :gear(_)
+        and is_dead_end(drawn, span.below, span.column, 1))
+      or (drawn.at(span.below, span.column) is :gear(_)
+        and is_dead_end(drawn, span.above, span.column, -1)))
 }
 
 // Bars that would join two gears, if names weren't written across them.
-spec fn Span.is_hidden_mesh(self, drawn: Sketch) -> Bool {
-  drawn.at(@above, @column) is :gear(_)
-    and drawn.at(@below, @column) is :gear(_)
-    and @has(drawn, :bar)
-    and @has(drawn, :name)
-    and every line in @above + 1..@below { drawn.at(line, @column) is :bar | :name }
+spec fn is_hidden_mesh(drawn: Sketch, span: Span) -> Bool {
+  drawn.at(span.above, span.column) is :gear(_)
+    and drawn.at(span.below, span.column) is :gear(_)
+    and span.has(drawn, :bar)
+    and span.has(drawn, :name)
+    and every line in span.above + 1..span.below { drawn.at(line, span.column) is :bar | :name }
 }
 
 // Two gears that might be joined, if comments weren't written across the column between them.
-spec fn Span.is_commented_out(self, drawn: Sketch) -> Bool {
-  drawn.at(@above, @column) is :gear(_)
-    and drawn.at(@below, @column) is :gear(_)
-    and @has(drawn, :comment)
-    and every line in @above + 1..@below { drawn.at(line, @column) is :bar | :name | :comment }
+spec fn is_commented_out(drawn: Sketch, span: Span) -> Bool {
+  drawn.at(span.above, span.column) is :gear(_)
+    and drawn.at(span.below, span.column) is :gear(_)
+    and span.has(drawn, :comment)
+    and every line in span.above + 1..span.below {
+      drawn.at(line, span.column) is :bar | :name | :comment
+    }
 }
 
 // Wherever a comment is all that may part two gears, they're connected in another column.
 spec fn no_comment_parts_gears(drawn: Sketch, links: [Link]) -> Bool {
   every span: Span {
-    if span.is_commented_out(drawn) {
+    if is_commented_out(drawn, span) {
       any link in links { span.ends_at(drawn, link) }
     }
   }
@@ -107,8 +66,8 @@ spec fn BarPair.is_missed_mesh(self, drawn: Sketch) -> Bool {
     and @down.above < @up.below
     and drawn.at(@down.above, @down.column) == upper
     and drawn.at(@up.below, @up.column) == lower
-    and @down.is_rim(drawn)
-    and @up.is_rim(drawn)
+    and is_rim(drawn, @down)
+    and is_rim(drawn, @up)
     and every line in @down.above + 1..@up.below {
       @down.covers(line, @down.column) or @up.covers(line, @up.column)
     }
@@ -116,7 +75,7 @@ spec fn BarPair.is_missed_mesh(self, drawn: Sketch) -> Bool {
 
 spec fn is_used(drawn: Sketch, line: Int, column: Int) -> Bool {
   any span: Span {
-    span.covers(line, column) and (span.joins_gears(drawn) or span.is_rim(drawn))
+    span.covers(line, column) and (span.joins_gears(drawn) or is_rim(drawn, span))
   }
 }
 
@@ -145,7 +104,7 @@ pub fn read(text: Str) -> Gearbox {
       and are_drawn(drawn, result.links)
       and no_comment_parts_gears(drawn, result.links)
       and (every bars: BarPair { not bars.is_missed_mesh(drawn) })
-      and every span: Span { not span.is_hidden_mesh(drawn) }
+      and every span: Span { not is_hidden_mesh(drawn, span) }
   }
 
   claim if succeeds { plane.are_runs_compared(result) }
@@ -189,7 +148,7 @@ fn link_of(drawn: Sketch, strand: Strand, edit strand_ends: StrandEnds) -> Link?
     if result is some(link) {
       span_of(strand).shows(drawn, link)
     } else {
-      span_of(strand).is_rim(drawn)
+      is_rim(drawn, span_of(strand))
     }
   }
 
@@ -216,54 +175,11 @@ fn link_of(drawn: Sketch, strand: Strand, edit strand_ends: StrandEnds) -> Link?
   none
 }
 
-// Returns the strands in reading order.
-fn find_strands(drawn: Sketch) -> List<Strand> {
-  claim if succeeds {
-    (every strand in result { is_whole_strand(drawn, strand) })
-      and every line in 1..=drawn.rows.size {
-        covers_line(drawn, result, line, drawn.rows[line - 1].size)
-      }
-  }
-
-  var strands = List<Strand>()
-  for row, cells in drawn.rows {
-    invariant every line in 1..=row { covers_line(drawn, strands, line, drawn.rows[line - 1].size) }
-
-    for index, cell in cells {
-      invariant every strand in strands { is_whole_strand(drawn, strand) }
-      invariant covers_line(drawn, strands, row + 1, index)
-
-      position = Position { line: row + 1, column: index + 1 }
-      above = drawn.cell(moved(position, -1))
-      if cell is :gear(_) and above is :gear(_) {
-        fail Mistake { problem: :stacked_counts, position }
-      }
-
-      if is_upright(cell) and not is_upright(above) { strands.push(strand_from(drawn, position)) }
-    }
-  }
-
-  strands
-}
-
-fn strand_from(drawn: Sketch, top: Position) -> Strand {
-  proved require is_upright(drawn.at(top.line, top.column)),
-    not is_upright(drawn.at(top.line - 1, top.column))
-  claim result.top == top, is_whole_strand(drawn, result)
-
-  var marks = List<Cell>()
-  loop {
-    cell = drawn.cell(moved(top, marks.size))
-    if not is_upright(cell) { return Strand { top, marks } }
-    marks.push(cell)
-  }
-}
-
 // Returns the gear that's just past one end of a strand, if there is one. A gear stands in one
 // column, so `strand_ends` keeps a wide tooth count from having two strands on the same side.
 fn gear_at_end(drawn: Sketch, strand: Strand, side: Side, edit strand_ends: StrandEnds) -> Size? {
   position = strand.end(side)
-  match drawn.cell(moved(position, side.lines)) {
+  match drawn.cell(position.moved(side.lines)) {
     :gear(gear) => {
       away = side.opposite()
       if strand_ends.has((gear, away)) { fail Mistake { problem: :two_columns, position } }
@@ -279,14 +195,14 @@ fn gear_at_end(drawn: Sketch, strand: Strand, side: Side, edit strand_ends: Stra
 // name is in between, that's likely to be a slip, and reading it as a gap could hide a lock.
 fn check_rim(drawn: Sketch, strand: Strand, side: Side) {
   position = strand.end(side)
-  next = moved(position, side.lines)
+  next = position.moved(side.lines)
   for columns in [-1, 1] {
-    if drawn.cell(moved(next, 0, columns)) is :bar | :gear(_) {
+    if drawn.cell(next.moved(0, columns)) is :bar | :gear(_) {
       fail Mistake { problem: :near_miss, position }
     }
   }
 
-  beyond = drawn.cell(moved(next, side.lines))
+  beyond = drawn.cell(next.moved(side.lines))
   if drawn.cell(next) is :name and beyond is not :blank | :comment | :shaft {
     fail Mistake { problem: :name_in_the_way, position }
   }
@@ -296,7 +212,7 @@ fn check_rim(drawn: Sketch, strand: Strand, side: Side) {
 // gears were likely meant to mesh, however many columns apart the bars are.
 fn check_missed_meshes(drawn: Sketch, strand_ends: StrandEnds) {
   proved require every span: Span {
-    if span.is_rim(drawn) { are_ends_kept(drawn, strand_ends, span) }
+    if is_rim(drawn, span) { are_ends_kept(drawn, strand_ends, span) }
   }
 
   claim if succeeds {
@@ -330,7 +246,7 @@ fn check_missed_meshes(drawn: Sketch, strand_ends: StrandEnds) {
 // Returns where a gear's own bar ends, or none if that side is bare or joins another gear.
 fn rim_of(drawn: Sketch, strand_ends: StrandEnds, gear: Size, side: Side) -> Position? {
   end = try strand_ends.get((gear, side))
-  if drawn.cell(moved(end, side.lines)) is :gear(_) { none } else { end }
+  if drawn.cell(end.moved(side.lines)) is :gear(_) { none } else { end }
 }
 
 // A comment may have been written across a mesh, so it can't be all that parts two gears. This
@@ -338,7 +254,7 @@ fn rim_of(drawn: Sketch, strand_ends: StrandEnds, gear: Size, side: Side) -> Pos
 fn check_comments(drawn: Sketch, strands: [Strand]) {
   claim if succeeds {
     every span: Span {
-      if span.is_commented_out(drawn) { has_strand_beside(drawn, strands, span) }
+      if is_commented_out(drawn, span) { has_strand_beside(drawn, strands, span) }
     }
   }
 
@@ -391,50 +307,4 @@ fn check_no_comment(drawn: Sketch, upper: Position, below: Int) {
       fail Mistake { problem: :comment_in_way, position }
     }
   }
-}
-
-fn Strand.cells_past_ends(self, drawn: Sketch) -> (Cell, Cell) {
-  (drawn.cell(moved(@top, -1)), drawn.cell(moved(@top, @marks.size)))
-}
-
-fn Strand.is_chain(self) -> Bool { @marks.any(mark => mark != :bar) }
-
-// A chain may have bars above and below it, which are its sprockets.
-fn Strand.coupling(self) -> Coupling {
-  claim if succeeds {
-    (result == :crossed_chain) == @marks.has(:cross)
-      and (result == :mesh) == @marks.all(mark => mark == :bar)
-  }
-
-  first = @marks.find_where(mark => mark != :bar) else return :mesh
-  last = @marks.find_last_where(mark => mark != :bar) else panic("there's a first")
-
-  var coupling = Coupling.chain
-  for at in first..=last {
-    position = moved(@top, at)
-    if @marks[at] == :bar { fail Mistake { problem: :bar_in_chain, position } }
-    if @marks[at] == :cross {
-      if coupling == :crossed_chain { fail Mistake { problem: :crossed_twice, position } }
-      coupling = :crossed_chain
-    }
-  }
-
-  coupling
-}
-
-fn Strand.end(self, side: Side) -> Position {
-  match side {
-    :above => @top
-    :below => moved(@top, @marks.size - 1)
-  }
-}
-
-fn Side.opposite(self) -> Side {
-  if self == :above { :below } else { :above }
-}
-
-fn is_upright(cell: Cell) -> Bool { cell is :bar | :dots | :cross }
-
-fn moved(position: Position, lines: Int, columns: Int = 0) -> Position {
-  Position { line: position.line + lines, column: position.column + columns }
 }

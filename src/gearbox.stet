@@ -4,6 +4,10 @@ import ./fraction { Fraction, Positive }
 // A place in the drawing, counted from 1 as an editor does.
 pub data Position { line: Int, column: Int }
 
+pub fn Position.moved(self, lines: Int, columns: Int = 0) -> Position {
+  Position { line: @line + lines, column: @column + columns }
+}
+
 // Something that turns as one piece: a shaft with the gears that are fixed to it, or a group of
 // joined gears that spins freely on that shaft. Nothing links a free group to its shaft.
 pub type Part = shaft(Text) | free(FreeGroup)

@@ -1,34 +1,8 @@
 // The terms and lemmas that the proofs in drawing.stet use.
 part of drawing
 
-spec fn span_of(strand: Strand) -> Span {
-  Span {
-    column: strand.top.column,
-    above: strand.top.line - 1,
-    below: strand.top.line + strand.marks.size,
-  }
-}
-
-// The strand has the drawing's marks, and can't be made longer at either end.
-spec fn is_whole_strand(drawn: Sketch, strand: Strand) -> Bool {
-  span = span_of(strand)
-  span.is_unbroken(drawn)
-    and not is_upright(drawn.at(span.above, span.column))
-    and not is_upright(drawn.at(span.below, span.column))
-    and every at, mark in strand.marks { mark == drawn.at(strand.top.line + at, span.column) }
-}
-
-// Every upright mark in the first `width` columns of a line is in one of the strands.
-spec fn covers_line(drawn: Sketch, strands: [Strand], line: Int, width: Int) -> Bool {
-  every column in 1..=width {
-    if is_upright(drawn.at(line, column)) {
-      any strand in strands { span_of(strand).covers(line, column) }
-    }
-  }
-}
-
 spec fn is_accounted_for(drawn: Sketch, span: Span, links: [Link]) -> Bool {
-  span.is_rim(drawn) or any link in links { span.shows(drawn, link) }
+  is_rim(drawn, span) or any link in links { span.shows(drawn, link) }
 }
 
 proof fn strands_give_all_links(drawn: Sketch, strands: [Strand], links: [Link]) {
@@ -73,7 +47,7 @@ spec fn is_swept(
   (if is_open {
     1 <= span.column <= count_lines.size and count_lines[span.column - 1] == some(span.above)
   })
-    and if span.below <= lines and span.is_commented_out(drawn) {
+    and if span.below <= lines and is_commented_out(drawn, span) {
       has_strand_beside(drawn, strands, span)
     }
 }
@@ -81,7 +55,7 @@ spec fn is_swept(
 proof fn strands_beside_comments_are_links(drawn: Sketch, strands: [Strand], links: [Link]) {
   require every strand in strands { is_accounted_for(drawn, span_of(strand), links) }
   require every span: Span {
-    if span.is_commented_out(drawn) { has_strand_beside(drawn, strands, span) }
+    if is_commented_out(drawn, span) { has_strand_beside(drawn, strands, span) }
   }
 
   claim no_comment_parts_gears(drawn, links)
