@@ -1,6 +1,7 @@
 // Turns a drawing into a gearbox, by following its upright marks from one gear to the next.
 part proofs/drawing
 
+import ./comments { has_strand_beside, is_commented_out, no_comment_parts_gears }
 import ./gearbox { Gearbox, Link, Position }
 import ./mistakes { Mistake, NoMotor }
 import ./plane
@@ -33,25 +34,6 @@ spec fn is_hidden_mesh(drawn: Sketch, span: Span) -> Bool {
     and span.has(drawn, :bar)
     and span.has(drawn, :name)
     and every line in span.above + 1..span.below { drawn.at(line, span.column) is :bar | :name }
-}
-
-// Two gears that might be joined, if comments weren't written across the column between them.
-spec fn is_commented_out(drawn: Sketch, span: Span) -> Bool {
-  drawn.at(span.above, span.column) is :gear(_)
-    and drawn.at(span.below, span.column) is :gear(_)
-    and span.has(drawn, :comment)
-    and every line in span.above + 1..span.below {
-      drawn.at(line, span.column) is :bar | :name | :comment
-    }
-}
-
-// Wherever a comment is all that may part two gears, they're connected in another column.
-spec fn no_comment_parts_gears(drawn: Sketch, links: [Link]) -> Bool {
-  every span: Span {
-    if is_commented_out(drawn, span) {
-      any link in links { span.ends_at(drawn, link) }
-    }
-  }
 }
 
 // A bar down from one gear and a bar up from another, and a column that their counts may share.
@@ -125,7 +107,7 @@ fn find_links(drawn: Sketch) -> List<Link> {
   }
 
   strands = find_strands(drawn)
-  check_comments(drawn, strands)  // This comes first, since a comment can make a bar look stray.
+  comments.check(drawn, strands)  // This comes first, since a comment can make a bar look stray.
 
   var links = List<Link>(), strand_ends = StrandEnds()
   for at, strand in strands {
@@ -247,64 +229,4 @@ fn check_missed_meshes(drawn: Sketch, strand_ends: StrandEnds) {
 fn rim_of(drawn: Sketch, strand_ends: StrandEnds, gear: Size, side: Side) -> Position? {
   end = try strand_ends.get((gear, side))
   if drawn.cell(end.moved(side.lines)) is :gear(_) { none } else { end }
-}
-
-// A comment may have been written across a mesh, so it can't be all that parts two gears. This
-// sweeps down all the columns at once, since a short comment covers any number of them.
-fn check_comments(drawn: Sketch, strands: [Strand]) {
-  claim if succeeds {
-    every span: Span {
-      if is_commented_out(drawn, span) { has_strand_beside(drawn, strands, span) }
-    }
-  }
-
-  joined = Set.of(strands.map(strand => strand.cells_past_ends(drawn)))
-
-  // For each column, the line of the count that only bars, names and comments have come after.
-  var count_lines = List<Int?>()
-  for row, cells in drawn.rows {
-    invariant every span: Span { is_swept(drawn, strands, count_lines, span, row) }
-
-    if cells.last() is not some(:comment) { count_lines.truncate(cells.size) }
-    count_lines.grow_to(cells.size, none)
-
-    for index, cell in cells {
-      invariant every span: Span {
-        if span.column <= index {
-          is_swept(drawn, strands, count_lines, span, row + 1)
-        } else if span.column <= cells.size or cells.last() is some(:comment) {
-          is_swept(drawn, strands, count_lines, span, row)
-        } else {
-          is_swept(drawn, strands, count_lines, span, row + 1)
-        }
-      }
-
-      match cell {
-        :gear(_) => {
-          if count_lines[index] is some(line) {
-            upper = Position { line, column: index + 1 }
-            if not joined.has((drawn.cell(upper), cell)) { check_no_comment(drawn, upper, row + 1) }
-          }
-
-          count_lines[index] = row + 1
-        }
-        :bar | :name | :comment => {}
-        :blank | :shaft | :dots | :cross => count_lines[index] = none
-      }
-    }
-  }
-}
-
-// Points to the first comment that's below `upper` and above the line `below`.
-fn check_no_comment(drawn: Sketch, upper: Position, below: Int) {
-  claim if succeeds {
-    every line in upper.line + 1..below { drawn.at(line, upper.column) != :comment }
-  }
-
-  for line in upper.line + 1..below {
-    if drawn.cell(Position { line, column: upper.column }) is :comment {
-      position = Position { line, column: drawn.rows[line - 1].size }
-      fail Mistake { problem: :comment_in_way, position }
-    }
-  }
 }

@@ -21,37 +21,6 @@ proof fn strands_give_all_links(drawn: Sketch, strands: [Strand], links: [Link])
   claim are_drawn(drawn, links)
 }
 
-// Some strand goes between the same two gears as the span.
-spec fn has_strand_beside(drawn: Sketch, strands: [Strand], span: Span) -> Bool {
-  any strand in strands {
-    other = span_of(strand)
-    drawn.at(other.above, other.column) == drawn.at(span.above, span.column)
-      and drawn.at(other.below, other.column) == drawn.at(span.below, span.column)
-  }
-}
-
-// What check_comments knows of a span, once it has swept the first `lines` lines of its column.
-spec fn is_swept(
-  drawn: Sketch,
-  strands: [Strand],
-  count_lines: [Int?],
-  span: Span,
-  lines: Int,
-) -> Bool {
-  is_open = drawn.at(span.above, span.column) is :gear(_)
-    and span.above <= lines
-    and every line in span.above + 1..lines + 1 {
-      drawn.at(line, span.column) is :bar | :name | :comment
-    }
-
-  (if is_open {
-    1 <= span.column <= count_lines.size and count_lines[span.column - 1] == some(span.above)
-  })
-    and if span.below <= lines and is_commented_out(drawn, span) {
-      has_strand_beside(drawn, strands, span)
-    }
-}
-
 proof fn strands_beside_comments_are_links(drawn: Sketch, strands: [Strand], links: [Link]) {
   require every strand in strands { is_accounted_for(drawn, span_of(strand), links) }
   require every span: Span {
