@@ -1,58 +1,15 @@
-// Turns a drawing into a gearbox, by following its upright marks from one gear to the next.
+// Turns a drawing into a gearbox, by following its strands from one gear to the next. The modules
+// comments, rims and plane each refuse one kind of drawing that could be read, but would mislead.
 part proofs/drawing
 
 import ./comments { has_strand_beside, is_commented_out, no_comment_parts_gears }
-import ./gearbox { Gearbox, Link, Position }
+import ./gearbox { Gearbox, Link }
 import ./mistakes { Mistake, NoMotor }
 import ./plane
-import ./sketch { Cell, Sketch }
-import ./strands { Side, Span, Strand, covers_line, find_strands, is_whole_strand, span_of }
-
-// For each side of a gear that has a strand, the far end of that strand.
-type StrandEnds = Map<(Size, Side), Position>
-
-// A bar that heads for this place leads to nothing, even if it's taken to go on behind a name.
-spec fn is_dead_end(drawn: Sketch, line: Int, column: Int, onward: Int) -> Bool {
-  (drawn.at(line, column), drawn.at(line + onward, column)) is (:blank | :comment, _)
-    | (:name, :blank | :comment | :shaft)
-}
-
-// Bars that go from a tooth count to its gear's rim, where they touch nothing.
-spec fn is_rim(drawn: Sketch, span: Span) -> Bool {
-  span.is_unbroken(drawn)
-    and span.coupling(drawn) == :mesh
-    and ((drawn.at(span.above, span.column) is :gear(_)
-        and is_dead_end(drawn, span.below, span.column, 1))
-      or (drawn.at(span.below, span.column) is :gear(_)
-        and is_dead_end(drawn, span.above, span.column, -1)))
-}
-
-// Bars that would join two gears, if names weren't written across them.
-spec fn is_hidden_mesh(drawn: Sketch, span: Span) -> Bool {
-  drawn.at(span.above, span.column) is :gear(_)
-    and drawn.at(span.below, span.column) is :gear(_)
-    and span.has(drawn, :bar)
-    and span.has(drawn, :name)
-    and every line in span.above + 1..span.below { drawn.at(line, span.column) is :bar | :name }
-}
-
-// A bar down from one gear and a bar up from another, and a column that their counts may share.
-spec data BarPair { down: Span, up: Span, column: Int }
-
-// One gear is above the other, and their bars leave no line clear between them, but join nothing.
-spec fn BarPair.is_missed_mesh(self, drawn: Sketch) -> Bool {
-  upper = drawn.at(@down.above, @column)
-  lower = drawn.at(@up.below, @column)
-  upper is :gear(_)
-    and lower is :gear(_)
-    and @down.above < @up.below
-    and drawn.at(@down.above, @down.column) == upper
-    and drawn.at(@up.below, @up.column) == lower
-    and is_rim(drawn, @down)
-    and is_rim(drawn, @up)
-    and every line in @down.above + 1..@up.below {
-      @down.covers(line, @down.column) or @up.covers(line, @up.column)
-    }
+import ./rims { BarPair, are_ends_kept, is_hidden_mesh, is_rim }
+import ./sketch { Sketch }
+import ./strands {
+  Side, Span, Strand, StrandEnds, covers_line, find_strands, is_whole_strand, span_of,
 }
 
 spec fn is_used(drawn: Sketch, line: Int, column: Int) -> Bool {
@@ -116,7 +73,7 @@ fn find_links(drawn: Sketch) -> List<Link> {
     if link_of(drawn, strand, edit strand_ends) is some(link) { links.push(link) }
   }
 
-  check_missed_meshes(drawn, strand_ends)
+  rims.check_pairs(drawn, strand_ends)
 
   proof strands_give_all_links(drawn, strands, links)
   proof strands_beside_comments_are_links(drawn, strands, links)
@@ -149,8 +106,8 @@ fn link_of(drawn: Sketch, strand: Strand, edit strand_ends: StrandEnds) -> Link?
       problem: :loose_chain,
       position: strand.end(:below),
     }
-    (some(_), none) => check_rim(drawn, strand, :below)
-    (none, some(_)) => check_rim(drawn, strand, :above)
+    (some(_), none) => rims.check_end(drawn, strand, :below)
+    (none, some(_)) => rims.check_end(drawn, strand, :above)
     (none, none) => fail Mistake { problem: :stray_bar, position: strand.top }
   }
 
@@ -171,62 +128,4 @@ fn gear_at_end(drawn: Sketch, strand: Strand, side: Side, edit strand_ends: Stra
     :shaft if not strand.is_chain() => fail Mistake { problem: :bar_hits_shaft, position }
     else => none
   }
-}
-
-// A bar that touches nothing ends at its gear's rim. If it's one column from touching, or only a
-// name is in between, that's likely to be a slip, and reading it as a gap could hide a lock.
-fn check_rim(drawn: Sketch, strand: Strand, side: Side) {
-  position = strand.end(side)
-  next = position.moved(side.lines)
-  for columns in [-1, 1] {
-    if drawn.cell(next.moved(0, columns)) is :bar | :gear(_) {
-      fail Mistake { problem: :near_miss, position }
-    }
-  }
-
-  beyond = drawn.cell(next.moved(side.lines))
-  if drawn.cell(next) is :name and beyond is not :blank | :comment | :shaft {
-    fail Mistake { problem: :name_in_the_way, position }
-  }
-}
-
-// If two counts share a column, and their gears' own bars leave no line clear between them, the
-// gears were likely meant to mesh, however many columns apart the bars are.
-fn check_missed_meshes(drawn: Sketch, strand_ends: StrandEnds) {
-  proved require every span: Span {
-    if is_rim(drawn, span) { are_ends_kept(drawn, strand_ends, span) }
-  }
-
-  claim if succeeds {
-    every bars: BarPair { not bars.is_missed_mesh(drawn) }
-  }
-
-  proof missed_bars_reach(drawn)
-
-  // For each column, the lowest rim of the gears whose counts have been passed in it.
-  var lowest_rims = Map<Size, Position>()
-  for row, cells in drawn.rows {
-    for index, cell in cells {
-      invariant every bars: BarPair {
-        is_passed(drawn, lowest_rims, bars, if bars.column <= index { row + 1 } else { row })
-      }
-
-      :gear(gear) = cell else continue
-      lowest = lowest_rims.get(index)
-      if lowest is some(position)
-          and rim_of(drawn, strand_ends, gear, :above) is some(top)
-          and top.line <= position.line + 1 {
-        fail Mistake { problem: :near_miss, position }
-      }
-
-      bottom = rim_of(drawn, strand_ends, gear, :below) else continue
-      if bottom.line > (lowest?.line else 0) { lowest_rims[index] = bottom }
-    }
-  }
-}
-
-// Returns where a gear's own bar ends, or none if that side is bare or joins another gear.
-fn rim_of(drawn: Sketch, strand_ends: StrandEnds, gear: Size, side: Side) -> Position? {
-  end = try strand_ends.get((gear, side))
-  if drawn.cell(end.moved(side.lines)) is :gear(_) { none } else { end }
 }

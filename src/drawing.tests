@@ -360,6 +360,6 @@ test "whatever its lines end in, a drawing is read whole or refused" {
 }
 
 test "a line that's shown back can't change the terminal's colors" {
-  mistake = Mistake { problem: :unknown_mark, position: Position { line: 1, column: 1 } }
+  mistake = Mistake { problem: :unknown_mark, position: gearbox.Position { line: 1, column: 1 } }
   expect not mistake.explain("\u{1B}[31m").contains("\u{1B}")
 }

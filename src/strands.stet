@@ -12,6 +12,9 @@ pub table Side | lines: Int {
   below        | 1
 }
 
+// For each side of a gear that has a strand, the far end of that strand.
+pub type StrandEnds = Map<(Size, Side), Position>
+
 // The lines between `above` and `below`, in one column.
 pub spec data Span { column: Int, above: Int, below: Int }
 
