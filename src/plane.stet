@@ -50,6 +50,9 @@ pub fn check_runs(gearbox: Gearbox) {
     invariant are_narrowed(gearbox, narrowed, meshes[..at])
 
     above = narrowed.get(mesh.from) else count_columns(gearbox, mesh.from)
+
+    // No gear of a drawing has two meshes above it, so this finds nothing in `narrowed`. But that's
+    // only tested, and the lookup makes the claim true of any gearbox.
     own = narrowed.get(mesh.to) else count_columns(gearbox, mesh.to)
     both = Columns { first: max(above.first, own.first), last: min(above.last, own.last) }
     if both.first > both.last {
