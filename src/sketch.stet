@@ -19,6 +19,9 @@ pub type Sketch {
 // Characters between spaces.
 data Word { chars: List<Char>, position: Position }
 
+// Where a parenthesis is in its shaft, and the first gear that can be inside it.
+data OpenParen { at: Size, first_gear: Size }
+
 pub fn read(text: Str) -> Sketch {
   var sketch = Sketch {}
   for line in text.lines() { sketch.add_line(line) }
@@ -97,50 +100,78 @@ fn check_pairs(names: [Word], shafts: [Word]) {
 }
 
 fn Sketch.add_shaft(edit self, name: Word, shaft: Word, edit stretches: List<Stretch>) {
-  if @find_shaft(name.text()) is not none { fail name.mistake(:repeated_name) }
-  shaft_part = @parts.size
-  @parts.push(:shaft(name.text()))
-  @shafts_by_name[unicode.name_key(name.text())] = shaft_part
+  shaft_part = @add_name(name)
+  first_gear = @gears.size
+  @add_gears(shaft, shaft_part, name)
+  @set_shaft_cells(shaft, first_gear)
+  cut_stretches(shaft, shaft_part, @gears[first_gear..], edit stretches)
+}
+
+// Returns the new shaft's part.
+fn Sketch.add_name(edit self, name: Word) -> Size {
+  text = name.text()
+  if @find_shaft(text) is not none { fail name.mistake(:repeated_name) }
   for at in 0..name.chars.size { @set_cell(name.position_of(at), :name) }
 
-  // Where the open parenthesis is, and the gears since. They become the next part when it closes.
-  var opened_at: Size? = none, free_gears = List<Gear>()
+  part = @parts.size
+  @shafts_by_name[unicode.name_key(text)] = part
+  @parts.push(:shaft(text))
+  part
+}
+
+// Adds a gear for each count, and a part for each pair of parentheses. They're read together so
+// that the leftmost mistake is the one that's shown.
+fn Sketch.add_gears(edit self, shaft: Word, shaft_part: Size, name: Word) {
+  var open: OpenParen? = none
   for at, char in shaft.chars {
-    position = shaft.position_of(at)
     if char == '(' {
-      if opened_at is not none { fail shaft.mistake(:unpaired_paren, at) }
-      opened_at = at
+      if open is not none { fail shaft.mistake(:unpaired_paren, at) }
+      open = OpenParen { at, first_gear: @gears.size }
     } else if char == ')' {
-      if opened_at.take() is none { fail shaft.mistake(:unpaired_paren, at) }
-      if free_gears.is_empty() { fail shaft.mistake(:empty_parens, at) }
-      @parts.push(:free(FreeGroup { shaft: name.text(), gears: replace(edit free_gears, []) }))
+      paren = open.take() else fail shaft.mistake(:unpaired_paren, at)
+      if paren.first_gear == @gears.size { fail shaft.mistake(:empty_parens, at) }
+      @parts.push(:free(FreeGroup { shaft: name.text(), gears: copy @gears[paren.first_gear..] }))
     } else if starts_count(shaft, at) {
-      part = if opened_at is none { shaft_part } else { @parts.size }
-      gear = Gear { part, teeth: read_teeth(shaft, at), position }
-      @gears.push(gear)
-      if opened_at is not none { free_gears.push(gear) }
-    }
-
-    @set_cell(position, match char {
-      '0'..='9' => :gear(@gears.size - 1)
-      ':' => :dots
-      else => :shaft
-    })
-
-    if at > 0 and char.is_digit() == shaft.chars[at - 1].is_digit() {
-      stretches[stretches.size - 1].last = position.column
-    } else {
-      gear = if char.is_digit() { @gears.last() } else { none }
-      stretches.push(Stretch {
-        first: position.column,
-        last: position.column,
-        shaft: shaft_part,
-        gear,
-      })
+      // A free gear is in the part that its closing parenthesis will add.
+      part = if open is none { shaft_part } else { @parts.size }
+      @gears.push(Gear { part, teeth: read_teeth(shaft, at), position: shaft.position_of(at) })
     }
   }
 
-  if opened_at is some(at) { fail shaft.mistake(:unpaired_paren, at) }
+  if open is some(paren) { fail shaft.mistake(:unpaired_paren, paren.at) }
+}
+
+// The shaft's counts are the gears from `first_gear` on.
+fn Sketch.set_shaft_cells(edit self, shaft: Word, first_gear: Size) {
+  edit cells = @rows[shaft.position.line - 1][shaft.position.column - 1..]
+  var next_gear = first_gear
+  for at, char in shaft.chars {
+    if starts_count(shaft, at) { next_gear += 1 }
+    cells[at] = match char {
+      '0'..='9' => :gear(next_gear - 1)
+      ':' => :dots
+      else => :shaft
+    }
+  }
+}
+
+// Adds a stretch for each of a shaft's gears, and one for the bare shaft on either side of it.
+fn cut_stretches(shaft: Word, part: Size, gears: [Gear], edit stretches: List<Stretch>) {
+  var first = shaft.position.column
+  for gear in gears {
+    start = gear.position.column
+    if first < start {
+      stretches.push(Stretch { first, last: start - 1, shaft: part, gear: none })
+    }
+
+    first = start + digits_at(shaft, start - shaft.position.column).size
+    stretches.push(Stretch { first: start, last: first - 1, shaft: part, gear })
+  }
+
+  last = shaft.position.column + shaft.chars.size - 1
+  if first <= last {
+    stretches.push(Stretch { first, last, shaft: part, gear: none })
+  }
 }
 
 fn Sketch.set_cell(edit self, position: Position, cell: Cell) {
@@ -208,9 +239,13 @@ fn starts_count(shaft: Word, at: Size) -> Bool {
   shaft.chars[at].is_digit() and (at == 0 or not shaft.chars[at - 1].is_digit())
 }
 
-fn read_teeth(shaft: Word, start: Size) -> Positive {
+fn digits_at(shaft: Word, start: Size) -> [Char] {
   rest = shaft.chars[start..]
-  digits = rest[..rest.find_where(char => not char.is_digit()) else rest.size]
+  rest[..rest.find_where(char => not char.is_digit()) else rest.size]
+}
+
+fn read_teeth(shaft: Word, start: Size) -> Positive {
+  digits = digits_at(shaft, start)
   count = text_of(digits).to_int() else fail shaft.mistake(:too_many_teeth, start)
   Positive.of(count) else fail shaft.mistake(:no_teeth, start)
 }
