@@ -1,24 +1,60 @@
 // These tests run the real main on a simulated machine.
 import server/scenarios { CommandResult, run_command, start_command, write_file }
 
-const reducer: [u8] = embed "../examples/reducer.txt"
-const jammed: [u8] = embed "../examples/jammed.txt"
-const two_speed: [u8] = embed "../examples/two-speed.txt"
+with scenarios
 
-fn with_tool(scene: fn()) {
+const examples = embed "../examples/"
+
+// The simplest gearbox.
+pub const one_mesh = """
+  motor --12--
+          |
+  wheel --36--
+
+  """
+
+// The speeds of that gearbox, and of any other whose one mesh is a reduction of 3:1.
+pub const three_to_one = """
+  Shaft  Direction         Ratio  Speed
+  motor  clockwise         1:1    1
+  wheel  counterclockwise  3:1    1/3
+  """
+
+// Runs one command. Its arguments can name any file in examples/.
+pub fn run_tool(arguments: Str, input: Str = "") -> CommandResult {
+  var outcome = CommandResult {}
+  with_tool(() => { outcome = run_command(arguments, input: input) })
+  outcome
+}
+
+// For a test that needs more of the machine than `run_tool` gives.
+pub fn with_tool(scene: fn()) {
   scenarios.run(main, autostart: false, () => {
-    write_file("reducer", reducer)
-    write_file("jammed", jammed)
-    write_file("two-speed", two_speed)
+    for (name, bytes) in examples { write_file(name, bytes) }
     scene()
   })
 }
 
-fn refusal(message: Str) -> CommandResult {
+pub fn sound(stdout: Str) -> CommandResult { CommandResult { stdout } }
+
+pub fn unsound(stdout: Str) -> CommandResult { CommandResult { exit_code: 1, stdout } }
+
+pub fn refusal(message: Str) -> CommandResult {
   CommandResult { exit_code: 2, stderr: "gearbox: {message}\n" }
 }
 
-test "a reducer" with scenarios {
+pub fn too_slack(limit: Str) -> CommandResult {
+  refusal("--slack must be at most {limit}, or teeth of this size won't stay in mesh")
+}
+
+// `message` is the refusal's first line, which a copy of the drawing's line may follow.
+pub fn expect_refusal(input: Str, message: Str, options: Str = "") {
+  outcome = run_tool(options, input)
+  expect outcome.exit_code == 2 and outcome.stdout == ""
+  expect outcome.stderr.starts_with("gearbox: {message}\n")
+}
+
+test "a reducer" {
   stdout = """
     Shaft   Direction         Ratio                  Speed
     motor   clockwise         1:1                    1
@@ -30,10 +66,10 @@ test "a reducer" with scenarios {
     14T on middle [7,19]  meshes with  40T on wheel [11,19]  27 mm
 
     """
-  with_tool(() => { expect run_command("reducer") == CommandResult { stdout } })
+  expect run_tool("reducer.txt") == sound(stdout)
 }
 
-test "the motor's speed and direction can be given" with scenarios {
+test "the motor's speed and direction can be given" {
   speeds = """
     Shaft   Direction         Ratio                  Speed
     motor   counterclockwise  1:1                    100 rpm
@@ -41,13 +77,11 @@ test "the motor's speed and direction can be given" with scenarios {
     wheel   counterclockwise  60:7 (about 8.5714:1)  35/3 rpm (about 11.6667)
 
     """
-  with_tool(() => {
-    expect run_command("reducer --rpm 100 --ccw").stdout.starts_with(speeds)
-    expect run_command("reducer --rpm 0").exit_code == 2
-  })
+  expect run_tool("reducer.txt --rpm 100 --ccw").stdout.starts_with(speeds)
+  expect run_tool("reducer.txt --rpm 0").exit_code == 2
 }
 
-test "a lock is reported with its gears, and exits with 1" with scenarios {
+test "a lock is reported with its gears, and exits with 1" {
   stdout = """
     Shaft  Direction  Ratio  Speed
     motor  locked
@@ -65,12 +99,10 @@ test "a lock is reported with its gears, and exits with 1" with scenarios {
         24T on motor [3,19] meshes with 24T on wheel [6,19]
 
     """
-  with_tool(() => {
-    expect run_command("jammed") == CommandResult { exit_code: 1, stdout }
-  })
+  expect run_tool("jammed.txt") == unsound(stdout)
 }
 
-test "a crossed chain reverses, and a plain one doesn't" with scenarios {
+test "a crossed chain reverses, and a plain one doesn't" {
   input = """
     motor --12------
             :
@@ -91,12 +123,10 @@ test "a crossed chain reverses, and a plain one doesn't" with scenarios {
     10T on idler [5,13]  is chained to        25T on wheel [7,13]  depends on the chain
 
     """
-  with_tool(() => {
-    expect run_command("--ccw --rpm 100", input: input) == CommandResult { stdout }
-  })
+  expect run_tool("--ccw --rpm 100", input) == sound(stdout)
 }
 
-test "a lock that the motor doesn't reach is reported, whatever the options" with scenarios {
+test "a lock that the motor doesn't reach is reported, whatever the options" {
   input = """
     motor --12--
             |
@@ -129,14 +159,12 @@ test "a lock that the motor doesn't reach is reported, whatever the options" wit
         free 15T on b [7,13] is chained to 45T on c [9,13]
 
     """
-  with_tool(() => {
-    expect run_command("", input: input).stdout.starts_with(speeds)
-    outcome = run_command(each("", "--ccw --rpm 100"), input: input)
-    expect outcome.exit_code == 1 and outcome.stdout.ends_with(lock)
-  })
+  expect run_tool("", input).stdout.starts_with(speeds)
+  outcome = run_tool(each("", "--ccw --rpm 100"), input)
+  expect outcome.exit_code == 1 and outcome.stdout.ends_with(lock)
 }
 
-test "every lock and misfit is in one report" with scenarios {
+test "every lock and misfit is in one report" {
   input = """
     motor --10--
             |
@@ -179,13 +207,11 @@ test "every lock and misfit is in one report" with scenarios {
       25/24 in (about 1.0417), where 20T on c [7,17] meshes with 30T on d [9,17]
 
     """
-  with_tool(() => {
-    outcome = run_command("--dp 24", input: input)
-    expect outcome.exit_code == 1 and outcome.stdout.ends_with(" (about 1.0417)\n\n{faults}")
-  })
+  outcome = run_tool("--dp 24", input)
+  expect outcome.exit_code == 1 and outcome.stdout.ends_with(" (about 1.0417)\n\n{faults}")
 }
 
-test "a free gear turns at its own speed, and doesn't lock its shaft" with scenarios {
+test "a free gear turns at its own speed, and doesn't lock its shaft" {
   stdout = """
     Shaft                      Direction         Ratio         Speed
     motor                      clockwise         1:1           1
@@ -199,21 +225,19 @@ test "a free gear turns at its own speed, and doesn't lock its shaft" with scena
     15T on output [6,29]  is chained to  22T on wheel [9,29]        depends on the chain
 
     """
-  with_tool(() => { expect run_command("two-speed") == CommandResult { stdout } })
+  expect run_tool("two-speed.txt") == sound(stdout)
 }
 
-test "the tooth size is a module or a diametral pitch" with scenarios {
-  with_tool(() => {
-    metric = run_command("reducer --module 0.8").stdout
-    expect metric.contains("(module 0.8)\n") and metric.ends_with("  21.6 mm\n")
-    diametral = run_command("reducer --dp 24").stdout
-    expect diametral.contains("(24 DP)\n") and diametral.ends_with("  1.125 in\n")
-    expect run_command("reducer --dp 24 --module 1")
-      == refusal("give --module or --dp, and not both (see --help)")
-  })
+test "the tooth size is a module or a diametral pitch" {
+  metric = run_tool("reducer.txt --module 0.8").stdout
+  expect metric.contains("(module 0.8)\n") and metric.ends_with("  21.6 mm\n")
+  diametral = run_tool("reducer.txt --dp 24").stdout
+  expect diametral.contains("(24 DP)\n") and diametral.ends_with("  1.125 in\n")
+  expect run_tool("reducer.txt --dp 24 --module 1")
+    == refusal("give --module or --dp, and not both (see --help)")
 }
 
-test "shafts in line need the same spacing, and exit with 1 if they can't have it" with scenarios {
+test "shafts in line need the same spacing, and exit with 1 if they can't have it" {
   input = """
     motor --12--   --41-- wheel
             |        |
@@ -235,57 +259,45 @@ test "shafts in line need the same spacing, and exit with 1 if they can't have i
       24.5 mm, where 41T on wheel [1,18] meshes with free 8T on lay [3,18]
 
     """
-  with_tool(() => {
-    expect run_command("", input: input) == CommandResult { exit_code: 1, stdout }
-    expect run_command("", input: input.replace("41", "40")).exit_code == 0
-  })
+  expect run_tool("", input) == unsound(stdout)
+  expect run_tool("", input.replace("41", "40")).exit_code == 0
 }
 
-test "one line is one axis, even for gearboxes that aren't connected" with scenarios {
+test "one line is one axis, even for gearboxes that aren't connected" {
   input = """
     motor --12--   a --10--
             |          |
     wheel --36--   b --20--
     """
-  with_tool(() => {
-    outcome = run_command("", input: input)
-    expect outcome.exit_code == 1 and outcome.stdout.contains("DOESN'T FIT")
-  })
+  outcome = run_tool("", input)
+  expect outcome.exit_code == 1 and outcome.stdout.contains("DOESN'T FIT")
 }
 
-test "standard input, with a byte-order mark and a shaft that isn't driven" with scenarios {
+test "standard input, with a byte-order mark and a shaft that isn't driven" {
   stdout = """
     Shaft  Direction   Ratio  Speed
     motor  clockwise   1:1    1
     spare  not driven
 
     """
-  with_tool(() => {
-    expect run_command(each("", "-"), input: "\u{FEFF}motor ---\nspare ---")
-      == CommandResult { stdout }
-  })
+  expect run_tool(each("", "-"), "\u{FEFF}motor ---\nspare ---") == sound(stdout)
 }
 
-test "input that can't be used exits with 2" with scenarios {
-  with_tool(() => {
-    expect run_command("x") == refusal("\"x\": no such file or folder")
-    expect run_command("", input: "a ---")
-      == refusal("no shaft is named motor, so nothing drives the gearbox")
-    expect run_command("", input: "\nmotor --0--")
-      == refusal("line 2, column 9: a gear needs at least one tooth\n  motor --0--\n          ^")
+test "input that can't be used exits with 2" {
+  expect run_tool("x") == refusal("\"x\": no such file or folder")
+  expect run_tool("", "a ---") == refusal("no shaft is named motor, so nothing drives the gearbox")
+  expect run_tool("", "\nmotor --0--")
+    == refusal("line 2, column 9: a gear needs at least one tooth\n  motor --0--\n          ^")
+}
 
+test "a file that isn't UTF-8 exits with 2" {
+  with_tool(() => {
     write_file("binary", [u8(0xFF)])
     expect run_command("binary") == refusal("the drawing isn't UTF-8 text")
   })
 }
 
-fn expect_refusal(input: Str, message: Str, options: Str = "") {
-  outcome = run_command(options, input: input)
-  expect outcome.exit_code == 2 and outcome.stdout == ""
-  expect outcome.stderr.starts_with("gearbox: {message}\n")
-}
-
-test "a comment that may hide a mesh is pointed out" with scenarios {
+test "a comment that may hide a mesh is pointed out" {
   beside_a_bar = """
     motor --12--------24--
             | # low   | # high
@@ -300,13 +312,11 @@ test "a comment that may hide a mesh is pointed out" with scenarios {
     wheel --36--------24--
     """
   message = "this comment may hide a mesh, so move the comment or leave a blank line"
-  with_tool(() => {
-    expect_refusal(beside_a_bar, "line 2, column 11: {message}")
-    expect_refusal(on_lines_of_its_own, "line 3, column 1: {message}")
-  })
+  expect_refusal(beside_a_bar, "line 2, column 11: {message}")
+  expect_refusal(on_lines_of_its_own, "line 3, column 1: {message}")
 }
 
-test "a comment over gears that mesh anyway is ignored" with scenarios {
+test "a comment over gears that mesh anyway is ignored" {
   input = """
     # A reducer.
             |
@@ -326,12 +336,10 @@ test "a comment over gears that mesh anyway is ignored" with scenarios {
     120T on motor [3,9]  meshes with  240T on wheel [5,9]  180 mm
 
     """
-  with_tool(() => {
-    expect run_command("", input: input) == CommandResult { stdout }
-  })
+  expect run_tool("", input) == sound(stdout)
 }
 
-test "a comment beside a blank line is ignored" with scenarios {
+test "a comment beside a blank line is ignored" {
   input = """
     motor --12--
             |
@@ -353,12 +361,10 @@ test "a comment beside a blank line is ignored" with scenarios {
     12T on motor [1,9]  meshes with  36T on wheel [3,9]  24 mm
 
     """
-  with_tool(() => {
-    expect run_command("", input: input) == CommandResult { stdout }
-  })
+  expect run_tool("", input) == sound(stdout)
 }
 
-test "bars that miss each other by two columns are pointed out" with scenarios {
+test "bars that miss each other by two columns are pointed out" {
   input = """
     motor --12---120--
             |    |
@@ -366,10 +372,10 @@ test "bars that miss each other by two columns are pointed out" with scenarios {
     wheel --36---120--
     """
   message = "this bar just misses another gear, so line them up or move them apart"
-  with_tool(() => expect_refusal(input, "line 2, column 14: {message}"))
+  expect_refusal(input, "line 2, column 14: {message}")
 }
 
-test "gears don't mesh if a line between them is clear of both bars" with scenarios {
+test "gears don't mesh if a line between them is clear of both bars" {
   input = """
     motor --12---120--
             |    |
@@ -379,9 +385,7 @@ test "gears don't mesh if a line between them is clear of both bars" with scenar
 
     """
   stdout = """
-    Shaft  Direction         Ratio  Speed
-    motor  clockwise         1:1    1
-    wheel  counterclockwise  3:1    1/3
+    {three_to_one}
 
     Gear                Connection   Gear                Shaft spacing (module 1)
     12T on motor [1,9]  meshes with  36T on wheel [5,9]  24 mm
@@ -390,34 +394,28 @@ test "gears don't mesh if a line between them is clear of both bars" with scenar
       They need 122 mm, but the meshes allow at most 24 mm.
 
     """
-  with_tool(() => {
-    expect run_command("", input: input) == CommandResult { exit_code: 1, stdout }
-  })
+  expect run_tool("", input) == unsound(stdout)
 }
 
-test "a comment that would swallow lines that end in carriage returns is refused" with scenarios {
+test "a comment that would swallow lines that end in carriage returns is refused" {
   input = "motor --12-- # input\r        |\rwheel --36--\r"
   message = "a carriage return alone doesn't end a comment, so save with LF or CR LF line ends"
-  with_tool(() => expect_refusal(input, "line 1, column 21: {message}"))
+  expect_refusal(input, "line 1, column 21: {message}")
 }
 
-test "comments can have Windows line ends" with scenarios {
+test "comments can have Windows line ends" {
   input = "motor --12-- # input\r\n        |\r\nwheel --36-- # output\r\n"
   stdout = """
-    Shaft  Direction         Ratio  Speed
-    motor  clockwise         1:1    1
-    wheel  counterclockwise  3:1    1/3
+    {three_to_one}
 
     Gear                Connection   Gear                Shaft spacing (module 1)
     12T on motor [1,9]  meshes with  36T on wheel [3,9]  24 mm
 
     """
-  with_tool(() => {
-    expect run_command("", input: input) == CommandResult { stdout }
-  })
+  expect run_tool("", input) == sound(stdout)
 }
 
-test "--clearances lists the lines that have a need and no mesh" with scenarios {
+test "--clearances lists the lines that have a need and no mesh" {
   input = """
     motor  --12-------
              |
@@ -440,12 +438,10 @@ test "--clearances lists the lines that have a need and no mesh" with scenarios 
     36T on wheel [5,15]  motor       more than 19 mm
 
     """
-  with_tool(() => {
-    expect run_command("--clearances", input: input) == CommandResult { stdout }
-  })
+  expect run_tool("--clearances", input) == sound(stdout)
 }
 
-test "a sprocket counts only as shaft, which --shaft gives a thickness" with scenarios {
+test "a sprocket counts only as shaft, which --shaft gives a thickness" {
   input = """
     motor  --12-------
              |
@@ -469,13 +465,10 @@ test "a sprocket counts only as shaft, which --shaft gives a thickness" with sce
     36T on middle [3,10]  wheel       11/12 in (about 0.9167)
 
     """
-  with_tool(() => {
-    expect run_command("--dp 24 --shaft 0.25 --clearances", input: input)
-      == CommandResult { stdout }
-  })
+  expect run_tool("--dp 24 --shaft 0.25 --clearances", input) == sound(stdout)
 }
 
-test "with no least spacings, there's no table of them" with scenarios {
+test "with no least spacings, there's no table of them" {
   input = """
     motor --12---(24)--
             |     |
@@ -497,12 +490,10 @@ test "with no least spacings, there's no table of them" with scenarios {
       42 mm, where free 24T on motor [1,15] meshes with 60T on wheel [3,15]
 
     """
-  with_tool(() => {
-    expect run_command("--clearances", input: input) == CommandResult { exit_code: 1, stdout }
-  })
+  expect run_tool("--clearances", input) == unsound(stdout)
 }
 
-test "with no connections, the least spacings come after the speeds" with scenarios {
+test "with no connections, the least spacings come after the speeds" {
   stdout = """
     Shaft  Direction   Ratio  Speed
     motor  clockwise   1:1    1
@@ -512,23 +503,15 @@ test "with no connections, the least spacings come after the speeds" with scenar
     12T on motor [1,9]  30T on spare [3,9]  18.4 mm
 
     """
-  with_tool(() => {
-    expect run_command("--clearances --module 0.8", input: "motor --12--\n\nspare --30--")
-      == CommandResult { stdout }
-  })
+  expect run_tool("--clearances --module 0.8", "motor --12--\n\nspare --30--") == sound(stdout)
 }
 
-test "a shaft's diameter is a number above 0" with scenarios {
-  with_tool(() => {
-    outcome = run_command(
-      "--shaft {each("0", "-1", "x")}",
-      input: "motor --12--\n        |\nwheel --36--\n",
-    )
-    expect outcome.exit_code == 2 and outcome.stdout == "" and outcome.stderr.contains("above 0")
-  })
+test "a shaft's diameter and a slack are numbers above 0" {
+  outcome = run_tool("{each("--shaft", "--slack")} {each("0", "-1", "x")}", one_mesh)
+  expect outcome.exit_code == 2 and outcome.stdout == "" and outcome.stderr.contains("above 0")
 }
 
-test "a gear that runs through a shaft is reported, and exits with 1" with scenarios {
+test "a gear that runs through a shaft is reported, and exits with 1" {
   input = """
     motor  --12-------
              |
@@ -551,12 +534,10 @@ test "a gear that runs through a shaft is reported, and exits with 1" with scena
       They need more than 43 mm, but the meshes allow at most 24 mm.
 
     """
-  with_tool(() => {
-    expect run_command("", input: input) == CommandResult { exit_code: 1, stdout }
-  })
+  expect run_tool("", input) == unsound(stdout)
 }
 
-test "a gear that reaches the very center of a shaft is a hit" with scenarios {
+test "a gear that reaches the very center of a shaft is a hit" {
   input = """
     motor  --12-------
              |
@@ -582,12 +563,10 @@ test "a gear that reaches the very center of a shaft is a hit" with scenarios {
       They need more than 31 mm, but the meshes allow at most 31 mm.
 
     """
-  with_tool(() => {
-    expect run_command("--clearances", input: input) == CommandResult { exit_code: 1, stdout }
-  })
+  expect run_tool("--clearances", input) == unsound(stdout)
 }
 
-test "a gear can't reach the center of a shaft that its own line meshes with" with scenarios {
+test "a gear can't reach the center of a shaft that its own line meshes with" {
   input = """
     motor --12---46--
             |
@@ -595,9 +574,7 @@ test "a gear can't reach the center of a shaft that its own line meshes with" wi
 
     """
   stdout = """
-    Shaft  Direction         Ratio  Speed
-    motor  clockwise         1:1    1
-    wheel  counterclockwise  3:1    1/3
+    {three_to_one}
 
     Gear                Connection   Gear                Shaft spacing (module 1)
     12T on motor [1,9]  meshes with  36T on wheel [3,9]  24 mm
@@ -606,12 +583,10 @@ test "a gear can't reach the center of a shaft that its own line meshes with" wi
       They need more than 24 mm, but the meshes allow at most 24 mm.
 
     """
-  with_tool(() => {
-    expect run_command("", input: input) == CommandResult { exit_code: 1, stdout }
-  })
+  expect run_tool("", input) == unsound(stdout)
 }
 
-test "a hit comes after the least spacings, and exactly enough room is enough" with scenarios {
+test "a hit comes after the least spacings, and exactly enough room is enough" {
   input = """
     motor  --14--------------
              |
@@ -643,13 +618,10 @@ test "a hit comes after the least spacings, and exactly enough room is enough" w
       They need 1.55 in, but the meshes allow at most 1.5 in.
 
     """
-  with_tool(() => {
-    expect run_command("--dp 20 --shaft 0.6 --clearances", input: input)
-      == CommandResult { exit_code: 1, stdout }
-  })
+  expect run_tool("--dp 20 --shaft 0.6 --clearances", input) == unsound(stdout)
 }
 
-test "a free gear takes up room" with scenarios {
+test "a free gear takes up room" {
   input = """
     motor  --12--------
              |
@@ -673,12 +645,10 @@ test "a free gear takes up room" with scenarios {
       They need 38 mm, but the meshes allow at most 36 mm.
 
     """
-  with_tool(() => {
-    expect run_command("", input: input) == CommandResult { exit_code: 1, stdout }
-  })
+  expect run_tool("", input) == unsound(stdout)
 }
 
-test "spacings that can't make a triangle are a hit" with scenarios {
+test "spacings that can't make a triangle are a hit" {
   input = """
     motor --10---------170--
             |          |
@@ -703,12 +673,10 @@ test "spacings that can't make a triangle are a hit" with scenarios {
       They need 90 mm, but the meshes allow at most 20 mm.
 
     """
-  with_tool(() => {
-    expect run_command("", input: input) == CommandResult { exit_code: 1, stdout }
-  })
+  expect run_tool("", input) == unsound(stdout)
 }
 
-test "hits come after locks and misfits, but not between the lines of a misfit" with scenarios {
+test "hits come after locks and misfits, but not between the lines of a misfit" {
   input = """
     motor -12-13-(99)-
            |  |
@@ -726,35 +694,23 @@ test "hits come after locks and misfits, but not between the lines of a misfit" 
       They need 50 mm, but the meshes allow at most 8 mm.
 
     """
-  with_tool(() => {
-    outcome = run_command(each("", "--clearances"), input: input)
-    expect outcome.exit_code == 1 and outcome.stdout.ends_with(hits)
-    expect outcome.stdout.contains("LOCKED") and outcome.stdout.count(" hits ") == 2
-  })
+  outcome = run_tool(each("", "--clearances"), input)
+  expect outcome.exit_code == 1 and outcome.stdout.ends_with(hits)
+  expect outcome.stdout.contains("LOCKED") and outcome.stdout.count(" hits ") == 2
 }
 
-test "--slack is added to a mesh's spacing, and is given in the heading" with scenarios {
-  input = """
-    motor --12--
-            |
-    wheel --36--
-
-    """
+test "--slack is added to a mesh's spacing, and is given in the heading" {
   stdout = """
-    Shaft  Direction         Ratio  Speed
-    motor  clockwise         1:1    1
-    wheel  counterclockwise  3:1    1/3
+    {three_to_one}
 
     Gear                Connection   Gear                Shaft spacing (module 1, slack 0.2 mm)
     12T on motor [1,9]  meshes with  36T on wheel [3,9]  24.2 mm
 
     """
-  with_tool(() => {
-    expect run_command("--slack 0.2", input: input) == CommandResult { stdout }
-  })
+  expect run_tool("--slack 0.2", one_mesh) == sound(stdout)
 }
 
-test "a spacing with slack is an exact sum, in inches with --dp" with scenarios {
+test "a spacing with slack is an exact sum, in inches with --dp" {
   input = """
     motor --14--
             |
@@ -770,12 +726,10 @@ test "a spacing with slack is an exact sum, in inches with --dp" with scenarios 
     14T on motor [1,9]  meshes with  60T on wheel [3,9]  2317/1500 in (about 1.5447)
 
     """
-  with_tool(() => {
-    expect run_command("--dp 24 --slack 0.003 --rpm 6000", input: input) == CommandResult { stdout }
-  })
+  expect run_tool("--dp 24 --slack 0.003 --rpm 6000", input) == sound(stdout)
 }
 
-test "free gears get the slack too, and a chain doesn't" with scenarios {
+test "free gears get the slack too, and a chain doesn't" {
   input = """
     motor   --12--
               |
@@ -802,12 +756,10 @@ test "free gears get the slack too, and a chain doesn't" with scenarios {
     16T on output [5,36]   is chained to  22T on wheel [7,36]        depends on the chain
 
     """
-  with_tool(() => {
-    expect run_command("--dp 20 --slack 0.003", input: input) == CommandResult { stdout }
-  })
+  expect run_tool("--dp 20 --slack 0.003", input) == sound(stdout)
 }
 
-test "slack doesn't scale with the tooth size, and least spacings get none" with scenarios {
+test "slack doesn't scale with the tooth size, and least spacings get none" {
   input = """
     motor --20--
             |
@@ -830,13 +782,10 @@ test "slack doesn't scale with the tooth size, and least spacings get none" with
     20T on motor [1,9]  40T on wheel [5,9]  64 mm
 
     """
-  with_tool(() => {
-    expect run_command("--module 2 --slack 0.25 --clearances", input: input)
-      == CommandResult { stdout }
-  })
+  expect run_tool("--module 2 --slack 0.25 --clearances", input) == sound(stdout)
 }
 
-test "meshes that need different spacings are shown with their slack" with scenarios {
+test "meshes that need different spacings are shown with their slack" {
   input = """
     motor --12----24---
             |     |
@@ -858,12 +807,10 @@ test "meshes that need different spacings are shown with their slack" with scena
       27.1 mm, where 24T on motor [1,15] meshes with free 30T on wheel [3,15]
 
     """
-  with_tool(() => {
-    expect run_command("--slack 0.1", input: input) == CommandResult { exit_code: 1, stdout }
-  })
+  expect run_tool("--slack 0.1", input) == unsound(stdout)
 }
 
-test "a slack with more than four places is a fraction in the heading" with scenarios {
+test "a slack with more than four places is a fraction in the heading" {
   input = """
     motor --16--
             |
@@ -871,20 +818,16 @@ test "a slack with more than four places is a fraction in the heading" with scen
 
     """
   stdout = """
-    Shaft  Direction         Ratio  Speed
-    motor  clockwise         1:1    1
-    wheel  counterclockwise  3:1    1/3
+    {three_to_one}
 
     Gear                Connection   Gear                Shaft spacing (32 DP, slack 1/800 in)
     16T on motor [1,9]  meshes with  48T on wheel [3,9]  801/800 in (about 1.0012)
 
     """
-  with_tool(() => {
-    expect run_command("--dp 32 --slack 0.00125", input: input) == CommandResult { stdout }
-  })
+  expect run_tool("--dp 32 --slack 0.00125", input) == sound(stdout)
 }
 
-test "the heading gives the slack even if there are only chains" with scenarios {
+test "the heading gives the slack even if there are only chains" {
   input = """
     motor --16--
             :
@@ -900,52 +843,29 @@ test "the heading gives the slack even if there are only chains" with scenarios 
     16T on motor [1,9]  is chained to  48T on wheel [3,9]  depends on the chain
 
     """
-  with_tool(() => {
-    expect run_command("--slack 0.20", input: input) == CommandResult { stdout }
-  })
+  expect run_tool("--slack 0.20", input) == sound(stdout)
 }
 
-test "a slack is a number above 0" with scenarios {
-  with_tool(() => {
-    outcome = run_command(
-      "--slack {each("0", "-1", "x")}",
-      input: "motor --12--\n        |\nwheel --36--\n",
-    )
-    expect outcome.exit_code == 2 and outcome.stdout == "" and outcome.stderr.contains("above 0")
-  })
+test "a slack of more than half a module is refused, and exactly half passes" {
+  expect run_tool("reducer.txt --slack 0.5").stdout.ends_with("  27.5 mm\n")
+  expect run_tool("reducer.txt --slack 0.5000000000000000000001") == too_slack("0.5 mm")
+  expect run_tool("reducer.txt --slack 2") == too_slack("0.5 mm")
+  expect run_tool("reducer.txt --module 3 --slack 1.5").stdout.ends_with("  82.5 mm\n")
+  expect run_tool("two-speed.txt --module 0.5 --slack 1") == too_slack("0.25 mm")
+  expect run_tool("reducer.txt --dp 20 --slack 0.025").stdout.ends_with("  1.375 in\n")
+  expect run_tool("reducer.txt --dp 24 --slack 0.2") == too_slack("1/48 in (about 0.0208)")
 }
 
-fn too_slack(limit: Str) -> CommandResult {
-  refusal("--slack must be at most {limit}, or teeth of this size won't stay in mesh")
+test "a slack that's ten times what was meant is refused" {
+  expect run_tool("--dp 48 --slack 0.03", one_mesh) == too_slack("1/96 in (about 0.0104)")
 }
 
-test "a slack of more than half a module is refused, and exactly half passes" with scenarios {
-  with_tool(() => {
-    expect run_command("reducer --slack 0.5").stdout.ends_with("  27.5 mm\n")
-    expect run_command("reducer --slack 0.5000000000000000000001") == too_slack("0.5 mm")
-    expect run_command("reducer --slack 2") == too_slack("0.5 mm")
-    expect run_command("reducer --module 3 --slack 1.5").stdout.ends_with("  82.5 mm\n")
-    expect run_command("two-speed --module 0.5 --slack 1") == too_slack("0.25 mm")
-    expect run_command("reducer --dp 20 --slack 0.025").stdout.ends_with("  1.375 in\n")
-    expect run_command("reducer --dp 24 --slack 0.2") == too_slack("1/48 in (about 0.0208)")
-  })
+test "no slack is too much for a drawing with no mesh" {
+  outcome = run_tool("--slack 100", "motor --16--\n        :\nwheel --48--\n")
+  expect outcome.exit_code == 0 and outcome.stdout.contains("(module 1, slack 100 mm)\n")
 }
 
-test "a slack that's ten times what was meant is refused" with scenarios {
-  with_tool(() => {
-    outcome = run_command("--dp 48 --slack 0.03", input: "motor --12--\n        |\nwheel --36--\n")
-    expect outcome == too_slack("1/96 in (about 0.0104)")
-  })
-}
-
-test "no slack is too much for a drawing with no mesh" with scenarios {
-  with_tool(() => {
-    outcome = run_command("--slack 100", input: "motor --16--\n        :\nwheel --48--\n")
-    expect outcome.exit_code == 0 and outcome.stdout.contains("(module 1, slack 100 mm)\n")
-  })
-}
-
-test "slack can give a gear the room that it lacked" with scenarios {
+test "slack can give a gear the room that it lacked" {
   input = """
     motor  --12-------
              |
@@ -953,20 +873,18 @@ test "slack can give a gear the room that it lacked" with scenarios {
                   |
     wheel  -------36--
     """
-  with_tool(() => {
-    for slack in ["0.4", "0.5"] {
-      hit = "They need more than 24.5 mm, but the meshes allow at most 24{slack[1..]} mm.\n"
-      expect run_command("--slack {slack}", input: input).stdout.ends_with(hit)
-    }
+  for slack in ["0.4", "0.5"] {
+    hit = "They need more than 24.5 mm, but the meshes allow at most 24{slack[1..]} mm.\n"
+    expect run_tool("--slack {slack}", input).stdout.ends_with(hit)
+  }
 
-    tips_at_center = input.replace("47", "46")
-    expect run_command("", input: tips_at_center).exit_code == 1
-    expect run_command("--slack 0.0001", input: tips_at_center).exit_code == 0
-    expect run_command("--slack 0.5 --shaft 1", input: tips_at_center).exit_code == 0
-  })
+  tips_at_center = input.replace("47", "46")
+  expect run_tool("", tips_at_center).exit_code == 1
+  expect run_tool("--slack 0.0001", tips_at_center).exit_code == 0
+  expect run_tool("--slack 0.5 --shaft 1", tips_at_center).exit_code == 0
 }
 
-test "in a triangle, one mesh needs its slack and the other two each allow theirs" with scenarios {
+test "in a triangle, one mesh needs its slack and the other two each allow theirs" {
   input = """
     motor --10---------31--
             |          |
@@ -975,13 +893,11 @@ test "in a triangle, one mesh needs its slack and the other two each allow their
     wheel  ------10---(10)--
     """
   hit = "They need 20.9 mm, but the meshes allow at most 20.8 mm.\n"
-  with_tool(() => {
-    expect run_command("--slack 0.4", input: input).stdout.ends_with(hit)
-    expect run_command("--slack 0.5", input: input).exit_code == 0
-  })
+  expect run_tool("--slack 0.4", input).stdout.ends_with(hit)
+  expect run_tool("--slack 0.5", input).exit_code == 0
 }
 
-test "a run of gears whose counts share no column is refused" with scenarios {
+test "a run of gears whose counts share no column is refused" {
   one_idler = """
     motor --60--
              |
@@ -1000,13 +916,11 @@ test "a run of gears whose counts share no column is refused" with scenarios {
     """
   message =
     "these gears lie in one plane, so line them up or draw a wide gear as two gears on one shaft"
-  with_tool(() => {
-    expect_refusal(one_idler, "line 5, column 11: {message}", each("", "--clearances", "--slack 9"))
-    expect_refusal(two_idlers, "line 7, column 11: {message}")
-  })
+  expect_refusal(one_idler, "line 5, column 11: {message}", each("", "--clearances", "--slack 9"))
+  expect_refusal(two_idlers, "line 7, column 11: {message}")
 }
 
-test "a wide gear can be drawn as two gears on one shaft" with scenarios {
+test "a wide gear can be drawn as two gears on one shaft" {
   input = """
     motor --60-------
             |
@@ -1030,19 +944,17 @@ test "a wide gear can be drawn as two gears on one shaft" with scenarios {
     60T on wheel [5,14]  meshes with  120T on arm [7,14]   90 mm
 
     """
-  with_tool(() => {
-    expect run_command("--shaft 2", input: input) == CommandResult { stdout }
-  })
+  expect run_tool("--shaft 2", input) == sound(stdout)
 }
 
-test "a name that's written right to left is refused" with scenarios {
+test "a name that's written right to left is refused" {
   name = "\u{5D2}\u{5DC}\u{5D2}\u{5DC}\u{5EA}"
   input = "motor --12--\n        |\n{name} --36--48------20--\n"
   message = "writing that runs right to left would move the columns, so use another name"
-  with_tool(() => expect_refusal(input, "line 3, column 1: {message}"))
+  expect_refusal(input, "line 3, column 1: {message}")
 }
 
-test "a comment may be in Hebrew, and a name in Greek" with scenarios {
+test "a comment may be in Hebrew, and a name in Greek" {
   input = """
     motor  --12------- # \u{5DE}\u{5E0}\u{5D5}\u{5E2}
              |
@@ -1062,24 +974,20 @@ test "a comment may be in Hebrew, and a name in Greek" with scenarios {
     14T on middle [3,15]  meshes with  48T on τροχός [5,15]  31.5 mm
 
     """
-  with_tool(() => {
-    expect run_command("--slack 0.5", input: input) == CommandResult { stdout }
-  })
+  expect run_tool("--slack 0.5", input) == sound(stdout)
 }
 
-test "the help goes to standard output" with scenarios {
-  with_tool(() => {
-    outcome = run_command(each("--help", "-h"))
-    expect outcome.exit_code == 0 and outcome.stderr == ""
-    expect outcome.stdout.starts_with("usage: gearbox [options] [FILE]\nWorks out speeds")
-    expect outcome.stdout.contains("--slack N")
-    expect outcome.stdout.ends_with("that don't mesh\n  -h, --help\n")
-  })
+test "the help goes to standard output" {
+  outcome = run_tool(each("--help", "-h"))
+  expect outcome.exit_code == 0 and outcome.stderr == ""
+  expect outcome.stdout.starts_with("usage: gearbox [options] [FILE]\nWorks out speeds")
+  expect outcome.stdout.contains("--slack N")
+  expect outcome.stdout.ends_with("that don't mesh\n  -h, --help\n")
 }
 
-test "a reader that goes away ends the tool with 141" with scenarios {
+test "a reader that goes away ends the tool with 141" {
   with_tool(() => {
-    process = start_command(each("reducer", "--help"))
+    process = start_command(each("reducer.txt", "--help"))
     process.close_output()
     expect process.wait_for_exit(1m) == 141
   })
