@@ -1,0 +1,73 @@
+// Each part's direction, ratio and speed.
+import server/scenarios
+import /src/main { run_tool, sound }
+
+with scenarios
+
+test "a reducer" {
+  stdout = """
+    Shaft   Direction         Ratio                  Speed
+    motor   clockwise         1:1                    1
+    middle  counterclockwise  3:1                    1/3
+    wheel   clockwise         60:7 (about 8.5714:1)  7/60
+
+    Gear                  Connection   Gear                  Shaft spacing (module 1)
+    12T on motor [3,12]   meshes with  36T on middle [7,12]  24 mm
+    14T on middle [7,19]  meshes with  40T on wheel [11,19]  27 mm
+
+    """
+  expect run_tool("reducer.txt") == sound(stdout)
+}
+
+test "the motor's speed and direction can be given" {
+  speeds = """
+    Shaft   Direction         Ratio                  Speed
+    motor   counterclockwise  1:1                    100 rpm
+    middle  clockwise         3:1                    100/3 rpm (about 33.3333)
+    wheel   counterclockwise  60:7 (about 8.5714:1)  35/3 rpm (about 11.6667)
+
+    """
+  expect run_tool("reducer.txt --rpm 100 --ccw").stdout.starts_with(speeds)
+  expect run_tool("reducer.txt --rpm 0").exit_code == 2
+}
+
+test "a crossed chain reverses, and a plain one doesn't" {
+  input = """
+    motor --12------
+            :
+            x
+            :
+    idler --30--10--
+                :
+    wheel ------25--
+    """
+  stdout = """
+    Shaft  Direction         Ratio          Speed
+    motor  counterclockwise  1:1            100 rpm
+    idler  clockwise         5:2 (2.5:1)    40 rpm
+    wheel  clockwise         25:4 (6.25:1)  16 rpm
+
+    Gear                 Connection           Gear                 Shaft spacing (module 1)
+    12T on motor [1,9]   is cross-chained to  30T on idler [5,9]   depends on the chain
+    10T on idler [5,13]  is chained to        25T on wheel [7,13]  depends on the chain
+
+    """
+  expect run_tool("--ccw --rpm 100", input) == sound(stdout)
+}
+
+test "a free gear turns at its own speed, and doesn't lock its shaft" {
+  stdout = """
+    Shaft                      Direction         Ratio         Speed
+    motor                      clockwise         1:1           1
+    output                     counterclockwise  3:1           1/3
+    free 24T on output [6,21]  counterclockwise  1:1           1
+    wheel                      counterclockwise  22:5 (4.4:1)  5/22
+
+    Gear                  Connection     Gear                       Shaft spacing (module 1)
+    12T on motor [3,13]   meshes with    36T on output [6,13]       24 mm
+    24T on motor [3,21]   meshes with    free 24T on output [6,21]  24 mm
+    15T on output [6,29]  is chained to  22T on wheel [9,29]        depends on the chain
+
+    """
+  expect run_tool("two-speed.txt") == sound(stdout)
+}
