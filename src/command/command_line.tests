@@ -26,6 +26,11 @@ test "a shaft's diameter and a slack are numbers above 0" {
   expect outcome.exit_code == 2 and outcome.stdout == "" and outcome.stderr.contains("above 0")
 }
 
+test "--module and --dp can't both be given" {
+  expect run_tool("--module 1 --dp 24", one_mesh)
+    == refusal("give --module or --dp, and not both (see --help)")
+}
+
 test "the help goes to standard output" {
   outcome = run_tool(each("--help", "-h"))
   expect outcome.exit_code == 0 and outcome.stderr == ""

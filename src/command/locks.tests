@@ -1,6 +1,6 @@
 // Loops that can't turn.
-import server/scenarios
-import /src/main { run_tool, unsound }
+import server/scenarios { run_command, write_file }
+import /src/main { run_tool, unsound, with_tool }
 
 with scenarios
 
@@ -108,4 +108,68 @@ test "every lock and misfit is in one report" {
     """
   outcome = run_tool("--dp 24", input)
   expect outcome.exit_code == 1 and outcome.stdout.ends_with(" (about 1.0417)\n\n{faults}")
+}
+
+test "a lock in a named file stops the motor, which isn't in its loop" {
+  drawing = """
+    motor   --12--
+              |
+    cluster --40---28---14--
+                   |    |
+    output  -------36---50--
+
+    """
+  stdout = """
+    Shaft    Direction  Ratio  Speed
+    motor    locked
+    cluster  locked
+    output   locked
+
+    Gear                   Connection   Gear                   Shaft spacing (module 1)
+    12T on motor [1,11]    meshes with  40T on cluster [3,11]  26 mm
+    28T on cluster [3,16]  meshes with  36T on output [5,16]   32 mm
+    14T on cluster [3,21]  meshes with  50T on output [5,21]   32 mm
+
+    LOCKED: a loop demands two different speeds from output.
+      For each clockwise turn of cluster, it has to turn
+      7/9 counterclockwise, because
+        28T on cluster [3,16] meshes with 36T on output [5,16]
+      but also 7/25 counterclockwise, because
+        14T on cluster [3,21] meshes with 50T on output [5,21]
+
+    """
+  with_tool(() => {
+    write_file("shifter.txt", drawing)
+    expect run_command("shifter.txt") == unsound(stdout)
+  })
+}
+
+test "a mesh and a chain lock two shafts, and the motor turns without them" {
+  input = """
+    motor --------------
+
+    left  --20---15--
+            |    :
+    right --20---15--
+
+    """
+  stdout = """
+    Shaft  Direction         Ratio  Speed
+    motor  counterclockwise  1:1    100 rpm
+    left   locked
+    right  locked
+
+    Gear                Connection     Gear                 Shaft spacing (module 1)
+    20T on left [3,9]   meshes with    20T on right [5,9]   20 mm
+    15T on left [3,14]  is chained to  15T on right [5,14]  depends on the chain
+
+    LOCKED: a loop demands two different speeds from right.
+      For each clockwise turn of left, it has to turn
+      1 counterclockwise, because
+        20T on left [3,9] meshes with 20T on right [5,9]
+      but also 1 clockwise, because
+        15T on left [3,14] is chained to 15T on right [5,14]
+
+    """
+  expect run_tool("--ccw --rpm 100", input) == unsound(stdout)
 }

@@ -76,3 +76,26 @@ test "a name that's written right to left is refused" {
   message = "writing that runs right to left would move the columns, so use another name"
   expect_refusal(input, "line 3, column 1: {message}")
 }
+
+test "a missing motor is shown before a run that strays" {
+  input = """
+    rotor --60--
+             |
+    idler ---20-
+              |
+    wheel ----60--
+
+    """
+  expect_refusal(input, "no shaft is named motor, so nothing drives the gearbox")
+}
+
+test "a mistake in the drawing is shown before too much slack" {
+  input = """
+    motor --12-----
+            |   |
+    wheel --36-----
+
+    """
+  message = "this bar runs into a shaft, where there's no tooth count"
+  expect_refusal(input, "line 2, column 13: {message}", "--slack 9")
+}

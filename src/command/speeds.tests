@@ -71,3 +71,71 @@ test "a free gear turns at its own speed, and doesn't lock its shaft" {
     """
   expect run_tool("two-speed.txt") == sound(stdout)
 }
+
+test "a crossed chain can agree with a mesh" {
+  input = """
+    motor --12---10--
+            |    :
+            |    x
+    wheel --36---30--
+
+    """
+  stdout = """
+    Shaft  Direction         Ratio  Speed
+    motor  counterclockwise  1:1    5330 rpm
+    wheel  clockwise         3:1    5330/3 rpm (about 1776.6667)
+
+    Gear                 Connection           Gear                 Shaft spacing (module 0.8)
+    12T on motor [1,9]   meshes with          36T on wheel [4,9]   19.2 mm
+    10T on motor [1,14]  is cross-chained to  30T on wheel [4,14]  depends on the chain
+
+    """
+  expect run_tool("--ccw --rpm 5330 --module 0.8", input) == sound(stdout)
+}
+
+test "joined free gears drive a shaft that's in line with the motor" {
+  input = """
+    \u{FEFF}Motor ==12==   ==40== wheel
+            |        |
+    lay   -(36-------8)--
+
+    """
+  stdout = """
+    Shaft                     Direction         Ratio  Speed
+    Motor                     clockwise         1:1    1
+    wheel                     clockwise         15:1   1/15
+    lay                       not driven
+    free 36T+8T on lay [3,9]  counterclockwise  3:1    1/3
+
+    Gear                 Connection   Gear                   Shaft spacing (module 1)
+    12T on Motor [1,9]   meshes with  free 36T on lay [3,9]  24 mm
+    40T on wheel [1,18]  meshes with  free 8T on lay [3,18]  24 mm
+
+    """
+  expect run_tool("-", input) == sound(stdout)
+}
+
+test "a chain can pass a shaft, or take in a sprocket on it" {
+  input = """
+    motor --12---10--
+            :    :
+    front --:----15--
+            :    :
+    back  --36--(20)--
+
+    """
+  stdout = """
+    Shaft                    Direction  Ratio        Speed
+    motor                    clockwise  1:1          1
+    front                    clockwise  3:2 (1.5:1)  2/3
+    back                     clockwise  3:1          1/3
+    free 20T on back [5,14]  clockwise  2:1          1/2
+
+    Gear                 Connection     Gear                     Shaft spacing (module 1)
+    12T on motor [1,9]   is chained to  36T on back [5,9]        depends on the chain
+    10T on motor [1,14]  is chained to  15T on front [3,14]      depends on the chain
+    15T on front [3,14]  is chained to  free 20T on back [5,14]  depends on the chain
+
+    """
+  expect run_tool("", input) == sound(stdout)
+}
