@@ -87,20 +87,22 @@ def test_long_run_that_strays_at_its_end():
     assert run_program(lines, error=error) == (2, "")
 
 
-def test_one_huge_gear():
+def huge_gear_over_idlers():
+    """Returns a long run, and a huge gear on the motor that faces only the last shaft."""
     lines = idlers(100_000)
     lines[0] += "9999999-"
     lines[-1] += "--"
-    code, output = run_program(lines)
+    return lines
+
+
+def test_one_huge_gear():
+    code, output = run_program(huge_gear_over_idlers())
     assert code == 1 and output.count("DOESN'T FIT") == 1
     assert output.endswith("They need more than 5000000.5 mm, but the meshes allow at most 1999980 mm.\n")
 
 
 def test_slack_adds_up_along_a_long_route():
-    lines = idlers(100_000)
-    lines[0] += "9999999-"
-    lines[-1] += "--"
-    code, output = run_program(lines, "--slack", "0.2")
+    code, output = run_program(huge_gear_over_idlers(), "--slack", "0.2")
     assert code == 1 and output.count("  20.2 mm\n") == 99_999
     assert output.endswith("They need more than 5000000.5 mm, but the meshes allow at most 2019979.8 mm.\n")
 
@@ -139,13 +141,8 @@ def test_many_comments():
     assert code == 0 and output.endswith("wheel  not driven\n")
 
 
-test_long_train()
-test_long_train_that_fits()
-test_long_run_that_strays_at_its_end()
-test_one_huge_gear()
-test_slack_adds_up_along_a_long_route()
-test_longest_slack()
-test_many_least_spacings()
-test_long_loop()
-test_many_locks()
-test_many_comments()
+# Every function above whose name begins with test_ is a test.
+for name, test in list(globals().items()):
+    if name.startswith("test_"):
+        print(name, flush=True)
+        test()
