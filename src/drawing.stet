@@ -48,12 +48,16 @@ pub fn read(text: Str) -> Gearbox {
 
   claim if succeeds { plane.are_runs_compared(result) }
 
-  drawn = sketch.read(text)
-  links = find_links(drawn)
-  motor = drawn.find_shaft("motor") else fail NoMotor {}
-  gearbox = Gearbox { parts: drawn.parts, links, motor, axes: drawn.axes }
+  gearbox = assemble(sketch.read(text))
   plane.check_runs(gearbox)  // This comes last, since any other mistake is shown first.
   gearbox
+}
+
+// The gearbox as it's drawn, whether or not each of its runs lies in one plane.
+fn assemble(take drawn: Sketch) -> Gearbox {
+  links = find_links(drawn)
+  motor = drawn.find_shaft("motor") else fail NoMotor {}
+  Gearbox { parts: drawn.parts, links, motor, axes: drawn.axes }
 }
 
 fn find_links(drawn: Sketch) -> List<Link> {

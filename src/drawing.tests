@@ -233,18 +233,15 @@ test "a chain that makes no sense is pointed out" {
   expect summary(["motor 1-", "      x", "      X", "a     2-"]) == "crossed_twice 3:7"
 }
 
-test "a gearbox that's drawn is read back" (layout: Layout) {
+test "all that's drawn is found, even if a run strays" (layout: Layout) {
   (text, expected) = draw(layout)
-  found = read(text) catch Mistake { problem: :out_of_plane, .. } {
-    // A layout's runs may stray. All that's drawn still has to be found.
-    drawn = sketch.read(text)
-    expect read_plainly(text) is none
-    expect drawn.parts == expected.parts and drawn.axes == expected.axes
-    expect find_links(drawn) == expected.links and drawn.find_shaft("motor") == expected.motor
-    return
-  }
+  expect assemble(sketch.read(text)) == expected
+}
 
-  expect found == expected
+test "a gearbox that's drawn is read back, unless a run strays" (layout: Layout) {
+  (text, expected) = draw(layout)
+  found: Gearbox? = read(text) catch Mistake { problem: :out_of_plane, .. } { none }
+  expect found == if read_plainly(text) is none { none } else { some(expected) }
 }
 
 // A drawing is read just as the model reads it, or else both refuse it and a mark is pointed to.
