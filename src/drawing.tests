@@ -2,7 +2,7 @@ import ./layouts { Layout, draw }
 import ./plain_reader { read_plainly }
 
 // Lists each link by its tooth counts, or else the mistake.
-fn summary(lines: [Str]) -> Text {
+fn links_or_mistake(lines: [Str]) -> Text {
   found = read(lines.join("\n")) catch failure {
     return match failure {
       Mistake(at) => "{at.problem.name} {at.position.line}:{at.position.column}"
@@ -14,7 +14,7 @@ fn summary(lines: [Str]) -> Text {
 }
 
 test "gears that touch in one column mesh" {
-  expect summary([
+  expect links_or_mistake([
     "         |",
     "motor --12-------",
     "         |",
@@ -27,7 +27,7 @@ test "gears that touch in one column mesh" {
 }
 
 test "gears with a gap between them don't mesh" {
-  expect summary([
+  expect links_or_mistake([
     "motor --12--",
     "        |",
     "",
@@ -37,7 +37,7 @@ test "gears with a gap between them don't mesh" {
 }
 
 test "a mesh can pass the end of a short shaft" {
-  expect summary([
+  expect links_or_mistake([
     "motor --12---20--",
     "        |     |",
     "a     --36--  |",
@@ -48,25 +48,25 @@ test "a mesh can pass the end of a short shaft" {
 
 test "the motor is the shaft of that name" {
   expect read("a ---\nMotor ---").motor == 1
-  expect summary(["motors ---"]) == "no motor"
-  expect summary([]) == "no motor"
+  expect links_or_mistake(["motors ---"]) == "no motor"
+  expect links_or_mistake([]) == "no motor"
 }
 
 test "a bar that makes no sense is pointed out" {
-  expect summary(["motor -12-", "", "       |"]) == "stray_bar 3:8"
-  expect summary(["motor -12-", "", "       |", "       |"]) == "stray_bar 3:8"
-  expect summary(["motor -12-", "         |"]) == "bar_hits_shaft 2:10"
-  expect summary(["motor -12-", "       |", "a -----"]) == ""
-  expect summary(["motor -12-", "       |", "a ------"]) == "bar_hits_shaft 2:8"
-  expect summary(["motor -12-", "       |", "        |", "a     -36-"]) == "near_miss 2:8"
-  expect summary(["motor -8", "        |", "a     -36-"]) == "near_miss 2:9"
-  expect summary(["motor -120-", "       | |", "a     -8-9-"]) == "two_columns 2:10"
-  expect summary(["motor -12-", "a     -36-"]) == "stacked_counts 2:8"
+  expect links_or_mistake(["motor -12-", "", "       |"]) == "stray_bar 3:8"
+  expect links_or_mistake(["motor -12-", "", "       |", "       |"]) == "stray_bar 3:8"
+  expect links_or_mistake(["motor -12-", "         |"]) == "bar_hits_shaft 2:10"
+  expect links_or_mistake(["motor -12-", "       |", "a -----"]) == ""
+  expect links_or_mistake(["motor -12-", "       |", "a ------"]) == "bar_hits_shaft 2:8"
+  expect links_or_mistake(["motor -12-", "       |", "        |", "a     -36-"]) == "near_miss 2:8"
+  expect links_or_mistake(["motor -8", "        |", "a     -36-"]) == "near_miss 2:9"
+  expect links_or_mistake(["motor -120-", "       | |", "a     -8-9-"]) == "two_columns 2:10"
+  expect links_or_mistake(["motor -12-", "a     -36-"]) == "stacked_counts 2:8"
 }
 
 test "a name that's in the way of a mesh is pointed out" {
   // With the mesh on the right, this gearbox locks.
-  expect summary([
+  expect links_or_mistake([
     "motor --12--------24--",
     "        |         |",
     "      --36--10- idler",
@@ -94,29 +94,31 @@ test "no name or comment hides a mesh, wherever it is in the column" {
 }
 
 test "a comment that may hide a mesh is pointed out, whatever else is in the column" {
-  expect summary(["motor --12--", "# no bars", "wheel --36--"]) == "comment_in_way 2:1"
-  expect summary(["motor --12--", "a -- # on a shaft", "wheel --36--"]) == "comment_in_way 2:6"
-  expect summary(["motor --12--", "        |", "--- a_name", "   #", "wheel --36--"])
+  expect links_or_mistake(["motor --12--", "# no bars", "wheel --36--"]) == "comment_in_way 2:1"
+  expect links_or_mistake(["motor --12--", "a -- # on a shaft", "wheel --36--"])
+    == "comment_in_way 2:6"
+  expect links_or_mistake(["motor --12--", "        |", "--- a_name", "   #", "wheel --36--"])
     == "comment_in_way 4:4"
-  expect summary(["motor --12--", "#", "        |", "#", "wheel --36--"]) == "comment_in_way 2:1"
+  expect links_or_mistake(["motor --12--", "#", "        |", "#", "wheel --36--"])
+    == "comment_in_way 2:1"
 }
 
 test "a comment is ignored if it isn't all that parts two gears" {
-  expect summary(["motor --12--", "        :# low", "wheel --36--"]) == "12 chain 36"
-  expect summary(["motor --12--", "        |", "          # aside", "wheel --36--"]) == ""
-  expect summary(["motor --12--", "#", "a -----------", "#", "wheel --36--"]) == ""
-  expect summary(["motor --12--", "        |", "--- a_name", "# The end."]) == ""
+  expect links_or_mistake(["motor --12--", "        :# low", "wheel --36--"]) == "12 chain 36"
+  expect links_or_mistake(["motor --12--", "        |", "          # aside", "wheel --36--"]) == ""
+  expect links_or_mistake(["motor --12--", "#", "a -----------", "#", "wheel --36--"]) == ""
+  expect links_or_mistake(["motor --12--", "        |", "--- a_name", "# The end."]) == ""
 }
 
 test "bars that miss each other are pointed out, even if they pass each other or a third gear" {
-  expect summary([
+  expect links_or_mistake([
     "motor --120--",
     "        |",
     "        | |",
     "        | 36-- a",
     "        |",
   ]) == "near_miss 5:9"
-  expect summary([
+  expect links_or_mistake([
     "motor --10000--",
     "        |",
     "        | 8-- a",
@@ -128,7 +130,7 @@ test "bars that miss each other are pointed out, even if they pass each other or
 }
 
 test "a bar that joins a gear doesn't miss another" {
-  expect summary([
+  expect links_or_mistake([
     "motor --120--",
     "        |",
     "        | |",
@@ -150,7 +152,7 @@ test "two gears in one column whose bars reach each other mesh, or are pointed o
 
   expect_plain_reading(text)
   if shift < 4 and down_length > 0 and up_length > 0 and down_length + up_length >= 3 {
-    expect summary([text]) != ""
+    expect links_or_mistake([text]) != ""
   }
 }
 
@@ -172,8 +174,8 @@ const strayed: Text =
   ["motor -1---", "       |", "a     -20--", "        |", "b     --3--"].join("\n")
 
 test "the highest gear at which a run stops sharing a column is pointed to, then the leftmost" {
-  expect summary([strayed, "        |", "c     --4--"]) == "out_of_plane 5:9"
-  expect summary([
+  expect links_or_mistake([strayed, "        |", "c     --4--"]) == "out_of_plane 5:9"
+  expect links_or_mistake([
     "motor -1----1----1--",
     "       |    |    |",
     "a     -20---20---20-",
@@ -185,19 +187,21 @@ test "the highest gear at which a run stops sharing a column is pointed to, then
 }
 
 test "a run goes on through a free gear, but not through a chain or joined gears" {
-  expect summary([strayed.replace("-20-", "(20)")]) == "out_of_plane 5:9"
-  expect summary([strayed.replace("\n        |", "\n        :")]) == "1 mesh 20, 20 chain 3"
-  expect summary(["motor -1----", "       |", "a     (2-2)-", "         |", "b     ---3--"])
-    == "1 mesh 2, 2 mesh 3"
+  expect links_or_mistake([strayed.replace("-20-", "(20)")]) == "out_of_plane 5:9"
+  expect links_or_mistake([strayed.replace("\n        |", "\n        :")])
+    == "1 mesh 20, 20 chain 3"
+  expect links_or_mistake([
+    "motor -1----", "       |", "a     (2-2)-", "         |", "b     ---3--",
+  ]) == "1 mesh 2, 2 mesh 3"
 }
 
 test "any other mistake is shown before a run that strays" {
-  expect summary([strayed, "", "   |"]) == "stray_bar 7:4"
-  expect summary([strayed.replace("motor", "rotor")]) == "no motor"
+  expect links_or_mistake([strayed, "", "   |"]) == "stray_bar 7:4"
+  expect links_or_mistake([strayed.replace("motor", "rotor")]) == "no motor"
 }
 
 test "a gear's own bar can end at a name" {
-  expect summary([
+  expect links_or_mistake([
     "motor --12---10--",
     "        |    |",
     "       out --40--",
@@ -205,7 +209,7 @@ test "a gear's own bar can end at a name" {
 }
 
 test "dots are a chain, with or without bars, and an x crosses it" {
-  expect summary([
+  expect links_or_mistake([
     "motor --12---10---8--",
     "        :    |    :",
     "        :    :    x",
@@ -215,7 +219,7 @@ test "dots are a chain, with or without bars, and an x crosses it" {
 }
 
 test "a chain can pass a shaft, or take in a sprocket on it" {
-  expect summary([
+  expect links_or_mistake([
     "motor --12---10--",
     "        :    :",
     "a     --:----15--",
@@ -225,12 +229,13 @@ test "a chain can pass a shaft, or take in a sprocket on it" {
 }
 
 test "a chain that makes no sense is pointed out" {
-  expect summary(["motor -12-", "       :", "       :"]) == "loose_chain 3:8"
-  expect summary(["motor -12-", "", "       :", "a     -36-"]) == "loose_chain 3:8"
-  expect summary(["motor -12-", "       :", "a ------"]) == "loose_chain 2:8"
-  expect summary(["motor -12:36-"]) == "loose_chain 1:10"
-  expect summary(["motor 1-", "      :", "      |", "      :", "a     2-"]) == "bar_in_chain 3:7"
-  expect summary(["motor 1-", "      x", "      X", "a     2-"]) == "crossed_twice 3:7"
+  expect links_or_mistake(["motor -12-", "       :", "       :"]) == "loose_chain 3:8"
+  expect links_or_mistake(["motor -12-", "", "       :", "a     -36-"]) == "loose_chain 3:8"
+  expect links_or_mistake(["motor -12-", "       :", "a ------"]) == "loose_chain 2:8"
+  expect links_or_mistake(["motor -12:36-"]) == "loose_chain 1:10"
+  expect links_or_mistake(["motor 1-", "      :", "      |", "      :", "a     2-"])
+    == "bar_in_chain 3:7"
+  expect links_or_mistake(["motor 1-", "      x", "      X", "a     2-"]) == "crossed_twice 3:7"
 }
 
 test "all that's drawn is found, even if a run strays" (layout: Layout) {
@@ -286,7 +291,7 @@ fn with_slip(text: Str, at: Size, stroke: Stroke, mark: Size) -> Text {
 }
 
 test "the crowded drawing can be read" {
-  expect summary([crowded])
+  expect links_or_mistake([crowded])
     == "120 mesh 36, 8 mesh 7, 15 crossed_chain 22, 9 chain 5, 36 chain 40, 4 mesh 11, 22 mesh 6"
 }
 
