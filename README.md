@@ -1,10 +1,14 @@
 # gearbox
 
-Reads a side view of a gearbox that's drawn in text. It prints every shaft's direction and exact
-ratio, the spacing that each pair of gears needs, any loop that would lock solid, and any gear that
-would hit something.
+`gearbox` lets a robotics club check a gearbox before building it. You sketch the shafts, gears and
+chains in a text file. The program tells you how fast and which way each shaft turns, and how far
+apart to set the shafts. It also warns you if the gearbox would lock solid, or if a gear would hit
+something.
 
-Build it with `stet release -o out/gearbox`. This is examples/reducer.txt:
+## Your first gearbox
+
+A drawing is a side view. Each shaft is a line of dashes with a name, and each gear is its tooth
+count on that line. Two gears mesh if a column of bars joins them. This is examples/reducer.txt:
 
 ```
 # Two stages of reduction.
@@ -22,6 +26,9 @@ wheel  -----------40-----
                   |
 ```
 
+From the project's folder, build the program once with `stet release -o out/gearbox`. Then give it
+the drawing and the motor's speed:
+
 ```
 $ out/gearbox examples/reducer.txt --rpm 6000
 Shaft   Direction         Ratio                  Speed
@@ -34,57 +41,13 @@ Gear                  Connection   Gear                  Shaft spacing (module 1
 14T on middle [7,19]  meshes with  40T on wheel [11,19]  27 mm
 ```
 
-A ratio is the motor's turns to the shaft's, so 3:1 is three times slower. `[3,12]` is a gear's line
-and column. Directions are all seen from the same end of the gearbox.
+The wheel turns at 700 rpm, the same way as the motor, and the middle shaft goes 24 mm from the
+motor's. A ratio is the motor's turns to the shaft's, so 3:1 is three times slower. Directions are
+all seen from the same end of the gearbox. `[3,12]` is a gear's line and column in the drawing.
 
-| Option | Meaning |
-|-|-|
-| `FILE` | The drawing. Without it, or with `-`, standard input is read. |
-| `--rpm N` | The motor's speed. Without it, speeds are in turns for each turn of the motor. |
-| `--ccw` | The motor turns counterclockwise. |
-| `--module N` | The gears' metric module, for spacings in millimeters. It's 1 unless you give it. |
-| `--dp N` | The gears' diametral pitch, for spacings in inches. |
-| `--shaft N` | Every shaft's diameter, in the spacings' unit. Without it, a gear need only stop short of a shaft's center. |
-| `--slack N` | A length to add to every mesh's spacing, in the spacings' unit. See [Slack](#slack). |
-| `--clearances` | Also lists the least spacings between lines that don't mesh. It never changes the exit code. |
+## When a gearbox won't work
 
-The exit code is 0 if nothing is wrong, 1 if something locks or doesn't fit, 2 if the drawing or
-an option is refused, and 3 if the report or the help couldn't be written. If the reader of the
-output goes away, as with `| head`, it's 141.
-
-## Drawing
-
-| Draw | For |
-|-|-|
-| `wheel ------` | A shaft, of `-` or `=`. Its name is one word, at either end, with a space between. |
-| `motor ------` | The shaft that's driven. Every drawing has one. |
-| `--12--` | A gear or sprocket with 12 teeth, fixed to its shaft. |
-| `\|` | A gear's bar, above or below a digit of its count. Gears mesh if their bars join in one column. |
-| `:` | A chain, in one column from one count or bar to the next. It passes another shaft as `--:--`. |
-| `x` | In place of one `:`, on a line with no shaft, a crossed chain, which reverses. |
-| `--(12)--` | A gear that spins freely on its shaft. |
-| `--(36--12)--` | Gears that are joined together, and spin freely as one. |
-| `# words` | A comment, to the end of the line. |
-
-Use spaces and not tabs. Shafts that are drawn end to end on one line turn separately, but share an
-axis. examples/two-speed.txt has a free gear and a chain.
-
-Lines end in LF, or in CR LF as on Windows. A carriage return alone doesn't end a line, and one in a
-comment is refused if there's more text after it.
-
-A comment covers its line from the `#` rightward without end, however short its words are, so it
-could hide a mesh. A drawing is refused if two gears aren't connected to each other, and a column
-goes from one's count to the other's through nothing but bars, names and at least one comment. Move
-the comment, or leave a blank line if the gears aren't meant to touch.
-
-A drawing is also refused if two gears' bars just miss: their counts share a column, each has a bar
-toward the other that joins nothing, and no line between the gears is clear of both bars.
-
-Gears that meshes join directly, gear to gear, are a run, and lie in one plane. Shafts and chains
-don't continue a run. All the counts in a run must share at least one column, or the drawing is
-refused. Line them up, or draw a wide gear as two gears on one shaft.
-
-## Gearboxes that won't work
+**It locks** if its gears ask one shaft to turn at two speeds. This is examples/jammed.txt:
 
 ```
 # A two-speed gearbox with both speeds engaged at once.
@@ -96,7 +59,8 @@ wheel  ----36-----24-----
            |      |
 ```
 
-The report of `out/gearbox examples/jammed.txt` shows both shafts as locked, and ends:
+`out/gearbox examples/jammed.txt` shows both shafts as locked, and ends by naming the gears at
+fault:
 
 ```
 LOCKED: a loop demands two different speeds from wheel.
@@ -107,12 +71,9 @@ LOCKED: a loop demands two different speeds from wheel.
     24T on motor [3,19] meshes with 24T on wheel [6,19]
 ```
 
-If two meshes between the same two lines need different spacings, it says `DOESN'T FIT` and names
-them.
-
-## Clearances
-
-Every report checks that the gears have room. Here the 84T would run through the wheel's shaft:
+**It doesn't fit** if two meshes need different spacings between the same two lines, or if a gear
+would hit a gear or shaft that's drawn above or below it. You still get the speeds. Here the 84T
+would go through the wheel's shaft:
 
 ```
 motor  --12-------
@@ -127,34 +88,49 @@ DOESN'T FIT: 84T on middle [3,10] hits wheel.
   They need more than 43 mm, but the meshes allow at most 24 mm.
 ```
 
-- **Sizes.** A gear's tip radius is (teeth + 2) / 2 modules, and with `--dp N` a module is 1/N inch.
-  Free and unconnected gears take up room too. A count that carries a chain and meshes with nothing
-  is a sprocket, and counts only as shaft.
-- **Needs.** A gear faces whatever is drawn in any column of its count, on every other line. Facing
-  any character of a shaft, it needs its tip radius and half the shaft's diameter. Without
-  `--shaft`, it needs `more than` its tip radius, which is larger than a need of just that length.
-  Two gears also need both tip radii, or just their spacing if they mesh with each other. Only the
-  largest need between two lines counts. A tie goes to the leftmost column, then to two gears, then
-  to the upper gear.
-- **Room.** Two lines can be no farther apart than the smallest sum of spacings along a route of
-  meshes between them. Chains set no distance, and with no route there's no limit.
-- **Hits.** A need that's more than the room is a hit. Exactly enough room is enough, unless the need
-  says `more than`. Two lines whose meshes need different spacings get only that report.
-
-If a shaft stops before a gear's columns, draw it that way, and the gear needn't clear it. With the
-wheel's shaft drawn as `-36--`, the gearbox above fits. `--clearances` then says how tightly it can be
-folded, with a row for each two lines that have a need and no mesh directly between them:
+If a shaft stops short of a gear, draw it that way, and the gear needn't clear it. With the wheel's
+shaft drawn as `-36--`, this gearbox fits. `--clearances` then tells you how near you can put the
+shafts that no mesh holds apart:
 
 ```
 Gear                 Must clear  Least spacing
 36T on wheel [5,15]  motor       more than 19 mm
 ```
 
-## Slack
+## What you can draw
 
-Printed and laser-cut gears bind at their exact spacing. `--slack N` adds N millimeters, or inches
-with `--dp`, once to each mesh's spacing, whatever the tooth size. The heading gives it, so that
-nobody adds it a second time. `out/gearbox examples/reducer.txt --slack 0.2` ends:
+| Draw | For |
+|-|-|
+| `wheel ------` | A shaft, of `-` or `=`. Its name is one word, at either end, with a space between. |
+| `motor ------` | The shaft that's driven. Every drawing has one. |
+| `--12--` | A gear or sprocket with 12 teeth, fixed to its shaft. |
+| `\|` | A gear's bar, above or below a digit of its count. Gears mesh if their bars join in one column. |
+| `:` | A chain, in one column from one count or bar to the next. It passes another shaft as `--:--`. |
+| `x` | In place of one `:`, on a line with no shaft, a crossed chain, which reverses. |
+| `--(12)--` | A gear that spins freely on its shaft. |
+| `--(36--12)--` | Gears that are joined together, and spin freely as one. |
+| `# words` | A comment, to the end of the line. |
+
+Use spaces and not tabs. Shafts that are drawn end to end on one line turn separately, but share an
+axis. examples/two-speed.txt has a free gear and a chain. If a drawing makes no sense, the program
+refuses it and points to the mistake.
+
+## Options
+
+| Option | Meaning |
+|-|-|
+| `FILE` | The drawing. Without it, or with `-`, standard input is read. |
+| `--rpm N` | The motor's speed. Without it, speeds are in turns for each turn of the motor. |
+| `--ccw` | The motor turns counterclockwise. |
+| `--module N` | The gears' metric module, for spacings in millimeters. It's 1 unless you give it. |
+| `--dp N` | The gears' diametral pitch, for spacings in inches. Give this or `--module`, and not both. |
+| `--shaft N` | Every shaft's diameter, in the spacings' unit. Without it, a gear need only stop short of a shaft's center. |
+| `--slack N` | A length to add to every mesh's spacing, in the spacings' unit. |
+| `--clearances` | Also lists the least spacings between lines that don't mesh. It never changes the exit code. |
+
+Printed and laser-cut gears bind at their exact spacing, so give them some slack. It's added once to
+each mesh, whatever the tooth size, and the heading says so, so that nobody adds it again.
+`out/gearbox examples/reducer.txt --slack 0.2` ends:
 
 ```
 Gear                  Connection   Gear                  Shaft spacing (module 1, slack 0.2 mm)
@@ -162,13 +138,10 @@ Gear                  Connection   Gear                  Shaft spacing (module 1
 14T on middle [7,19]  meshes with  40T on wheel [11,19]  27.2 mm
 ```
 
-Clearances are checked at these spacings, so slack can give a gear the room that it lacked. Chains
-and the least spacings of `--clearances` get no slack.
+More than half a module would pull the teeth out of mesh, so it's refused if the drawing has a mesh.
+That limit is 0.5 mm at module 1, and 1/48 in at 24 DP.
 
-The most slack that you can have is half a module, such as 0.5 mm at module 1 or 1/48 in at 24 DP.
-With more, the teeth wouldn't stay in mesh. That's refused, if the drawing has a mesh.
-
-## Limits
+## What to check yourself
 
 - **A gap means that gears don't touch.** If there's a blank line, or blank paper, between two bars,
   their gears don't mesh, and you get no warning.
@@ -176,95 +149,119 @@ With more, the teeth wouldn't stay in mesh. That's refused, if the drawing has a
   happen if the counts share no column, or if one of the gears has no bar.
 - **Each conflict gets one loop,** so some gears that jam may not be named. Taking out the last
   connection of every loop frees the gearbox. Freeing a different gear may bring up another loop.
-- **One line is one axis,** even for shafts that aren't connected. Draw separate gearboxes on separate
-  lines, or their spacings will be compared.
-- **Each pair of lines is checked alone,** and shafts needn't lie in one plane. So a layout that suits
-  all the pairs at once isn't promised.
-- **Sprockets and chains aren't measured.** Check yourself that they clear what's around them.
+- **One line is one axis,** even for shafts that aren't connected. Draw separate gearboxes on
+  separate lines, or their spacings will be compared.
+- **Each pair of lines is checked alone,** and shafts needn't lie in one plane. So a layout that
+  suits all the pairs at once isn't promised.
+- **Sprockets and chains aren't measured.** Check that they clear what's around them. A chain gets
+  no spacing, since that depends on its length.
 - **A gear isn't checked against its own shaft's diameter.** It may be too small for `--shaft`.
 - **A slack that's accepted may still be too much.** Small gears may want less than half a module.
 - **All gears have one tooth size,** which `--module` or `--dp` sets.
-- **A chain gets no spacing,** since that depends on its length.
-- **An indented comment leaves blank paper to its left,** which parts any bars there.
-- **Other line separators are part of a comment.** A form feed, U+0085 or U+2028 doesn't end one.
-- **A name can't have a combining accent.** Write `ñ` as one character, and not as `n` and a tilde.
-- **A name can't have a letter of a right-to-left script,** such as Hebrew or Arabic, since an editor
-  would move the columns. A comment can.
 
-## What's proved and what's tested
+## What's proved and what's only tested
 
-The proofs start from the shafts, gears, marks and comments that were found on each line, and end at
-the cells of the report's tables. They're about commands that finish, so they don't rule out a crash.
+Stet's prover checks the promises below for every drawing, where a test only tries some. The proofs
+start once the shafts, gears and marks on each line have been found. They don't rule out a crash.
 
-It's proved that:
-
-- **Connections.** If a drawing is accepted, two gears are connected just when an unbroken column of
-  marks joins their counts, as the mesh or chain that those marks show. Every other `|` is part of
-  one gear's own bar, no `:` or `x` mark is left over, and no name is written across a mesh.
-- **Comments.** A drawing is refused if a comment may hide a mesh, by the rule under
-  [Drawing](#drawing).
-- **Near misses.** A drawing is refused if two gears' bars just miss, by the rule there too. That
-  covers only gears whose counts share a column. Other bars that miss may be read as a gap.
-- **Runs.** In an accepted drawing, a gear faces every gear that meshes lead down to from it, however
-  many. So the proofs on clearances cover them. That a gear has at most one mesh on each side, so
-  that a run can't branch, is only tested.
-- **Speeds.** The speeds and directions satisfy every mesh and chain exactly, and the gears allow no
-  others. A part that's connected to the motor is never called not driven.
-- **Locks.** A part that's called locked can't turn at all, and all the other parts can, driven or
-  not. Each locked train of connected parts has a loop reported, and no other train does.
-- **Loops.** Each reported loop is made of the drawing's connections, passes no part twice, and has
-  two paths whose tooth counts give two different speeds. Without the last connection of every
-  reported loop, everything can turn.
-- **Spacings.** A mesh's spacing is the sum of its gears' pitch radii, plus exactly the slack. If two
-  meshes between the same two lines need different spacings, that's a misfit, and at least one of them
-  is reported. No misfit is made up.
-- **Too much slack.** A slack is refused just when it's more than half a module and the drawing has
-  a mesh, so no printed spacing has more. That gears run well with less is neither proved nor tested.
-- **Clearances.** Two lines get a hit just when they need more than their room and have no misfit.
-  The hit has their largest need and their exact room. `--clearances` lists just the pairs of lines
-  that have a need and no mesh directly between them, each with its largest need.
-- **No false alarms.** If the lines can be set so that every mesh has its spacing and no gear runs
-  into a gear or shaft that it faces, the report doesn't say `DOESN'T FIT`.
-- **No collisions.** If the report doesn't say `DOESN'T FIT`, no gear runs into a gear or shaft that it
-  faces, provided that you keep to every spacing, and to the least spacings of `--clearances`. There
-  may be no layout that keeps to them all.
-- **Shafts' centers.** If nothing is reported, every route of meshes from a gear to a shaft that it
-  faces is longer than the gear's tip radius, with or without `--shaft`.
-- **The numbers shown.** Each part's row has its direction, with or without `--ccw`, its ratio with
-  the motor's turns first, and its speed or rpm. Each mesh's row has its spacing, and each row of
-  `--clearances` its distance, in the right unit, with `more than` where that applies. A decimal is
-  exact, or else it's marked "about" and is the nearest one of four places. The numbers in options
-  are read exactly.
-- **The outcome.** Unless the slack is refused, an accepted drawing gets a report with a row for every
-  part and connection, and a section for every lock, misfit and hit that was found. If that can't be
-  written, the exit code is 3. Otherwise it's 1 if anything is locked or doesn't fit, and 0 if not.
-  A refused drawing, or too much slack, exits with 2 and prints no report.
-
-The proofs about what fits use the sizes under [Clearances](#clearances), and count the slack in each
-spacing. They leave out sprockets and chains, and without `--shaft` they allow a shaft to be as thin
-as it has to be.
+- **The connections are the ones that you drew.** Two gears are connected just when an unbroken
+  column of bars or dots joins them, and no mark is skipped. A drawing is refused if a name or a
+  comment may hide a mesh, or if two gears' bars just miss, as [the fine print](#the-fine-print)
+  defines those.
+- **The speeds and directions are exact.** They satisfy every mesh and chain, and the gears allow no
+  others. Nothing that's connected to the motor is called not driven.
+- **Every lock is found, and none is made up.** What's called locked can't turn, and all the rest
+  can. Each locked set of connected shafts gets a loop, whose tooth counts really give two different
+  speeds. Without the last connection of each such loop, everything can turn.
+- **The spacings are right.** Each is the sum of two gears' pitch radii, plus exactly your slack. A
+  slack is refused just when it's more than half a module and the drawing has a mesh.
+- **A gearbox that can be built is never said not to fit.**
+- **If the report doesn't say `DOESN'T FIT`, nothing collides,** so long as you keep to every
+  spacing, and to the least spacings of `--clearances`. There may be no layout that keeps to them
+  all. This covers gears and shafts that share a column in the drawing, and gears that meshes lead
+  down to from one another. It leaves out sprockets and chains. Without `--shaft`, it allows a shaft
+  to be very thin, but the meshes never force a gear to its center.
+- **The report leaves nothing out.** It has a row for every shaft, free gear and connection, and a
+  section for every fault that was found. The directions, ratios, speeds and distances in its tables
+  are the ones that were worked out, from exactly the numbers in your options. A decimal is exact,
+  or else it's marked "about" and is the nearest one of four places.
+- **The exit code tells the outcome.** It's 0 or 1 as the gearbox is sound or not, 2 with no report
+  for a refused drawing or slack, and 3 if the report can't be written.
 
 These are only tested:
 
-- Finding the shafts, names, counts, marks and comments on each line, which columns they cover, which
-  gears are free, and which shaft is the motor. Generated drawings have to be read back exactly.
-- Which need wins a tie, and that hits and least spacings come in order, one for each pair of lines.
-  A plain model that tries every column and route has to agree on generated gearboxes, with and
-  without slack.
-- That slack never causes a hit, on generated gearboxes.
-- Which drawings are refused. A separate, plain reader has to agree on every one-character slip in a
-  drawing that has each kind of mark, and on several slips in generated ones. Every letter of Unicode
-  is tried in a name. Which mistake is named is tested by examples.
-- That a carriage return in a comment hides nothing. One drawing is tried with every mix of line ends
-  and comments.
-- The report's words, by examples: which parts and gears a row names, whether it says that they mesh
-  or are chained, and the tooth size and slack in the heading.
-- The text of a lock, a misfit, a hit or a refused slack, including the numbers in it, by examples.
-- The layout of the tables and the order of the sections, by examples.
-- That fractions are in lowest terms. A train of 2,000 stages is compared with Python's fractions.
-- Reading the file and the command line, and the exit code when that fails.
-- That `--help` prints the help, and exits with 3 if the disk is full.
-- That a closed pipe ends the command with 141, and not with 3.
+- Tests check that the shafts, names, counts, marks and comments on each line are found, with the
+  free gears and the motor. Generated drawings have to be read back exactly.
+- Tests check which drawings are refused. A separate, plain reader has to agree on thousands of
+  slips of the pen, and every letter of Unicode is tried in a name. That covers carriage returns in
+  comments, and that a gear has at most one mesh on each side. Examples check which mistake is
+  named.
+- A slow model checks which gear is named when two need the same distance, and the order of hits and
+  least spacings. Generated gearboxes check that slack never causes a hit.
+- Examples check the report's wording, layout and order, which gears a row names, and all the text
+  of a lock, a `DOESN'T FIT` or a refusal, including its numbers.
+- Tests check that fractions are in lowest terms, and compare 2,000 stages with Python's fractions.
+- Examples check reading the file and the command line, `--help`, and a closed pipe.
 
-That a common factor divides exactly is checked each time a fraction is reduced. That each link goes
-downward, and that a meshing gear's position is in its count, are checked on each drawing.
+A few facts are checked as the program works: that a common factor divides exactly, that each
+connection goes downward, and that a meshing gear's position is in its count. That gears run well
+with the slack that you choose is neither proved nor tested.
+
+## The fine print
+
+NOTES.md has the remaining rules, such as which of several mistakes is shown.
+
+### Drawings that are refused
+
+- **Gears that mesh have to line up.** Gears that meshes join directly, gear to gear, are a *run*,
+  and lie in one plane. Shafts and chains don't continue a run. All the counts in a run must share
+  at least one column. Line them up, or draw a wide gear as two gears on one shaft.
+- **Bars can't just miss.** Two gears' bars just miss if their counts share a column, each has a bar
+  toward the other that joins nothing, and no line between the gears is clear of both bars.
+- **A name can't hide a mesh.** It may if only bars and names lie between two counts in a column,
+  with at least one of each.
+- **A comment can't hide a mesh.** It covers its line from the `#` rightward without end, however
+  short its words are. A drawing is refused if two gears aren't connected to each other, and a
+  column goes from one's count to the other's through nothing but bars, names and at least one
+  comment. Move the comment, or leave a blank line if the gears aren't meant to touch. An indented
+  comment leaves blank paper to its left, which parts any bars there.
+- **Lines end in LF, or in CR LF as on Windows.** A carriage return alone doesn't end a line. One in
+  a comment is refused, unless only white space follows it. A form feed, U+0085 or U+2028 in a
+  comment is just part of the comment.
+- **A name can't have a combining accent.** Write `ñ` as one character, and not as `n` and a tilde.
+- **A name can't have a letter of a right-to-left script,** such as Hebrew or Arabic, since an
+  editor would move the columns. A comment can.
+
+### How clearances are worked out
+
+- **Sizes.** A gear's tip radius is (teeth + 2) / 2 modules, and with `--dp N` a module is 1/N inch.
+  Free and unconnected gears take up room too. A count that carries a chain, crossed or not, and
+  meshes with nothing is a sprocket, and counts only as shaft.
+- **Needs.** A gear faces whatever is drawn in any column of its count, on every other line. Facing
+  any character of a shaft, it needs its tip radius and half the shaft's diameter. Without
+  `--shaft`, it needs `more than` its tip radius, which is larger than a need of just that length.
+  Two gears also need both tip radii, or just their spacing if they mesh with each other. Only the
+  largest need between two lines counts. A tie goes to the leftmost column, then to two gears, then
+  to the upper gear.
+- **Room.** Two lines can be no farther apart than the smallest sum of spacings along a route of
+  meshes between them. Chains set no distance, and with no route there's no limit. The spacings
+  include the slack, so slack can give a gear the room that it lacked.
+- **Hits.** A need that's more than the room is a hit. Exactly enough room is enough, unless the
+  need says `more than`. Two lines whose meshes need different spacings get only that report.
+- **Least spacings.** `--clearances` gives the need of each two lines that have one, and have no
+  mesh directly between them. These get no slack, and nor do chains.
+
+It's proved that hits and least spacings follow these rules, apart from ties.
+
+### Exit codes
+
+The exit code is 0 if nothing is wrong, 1 if something locks or doesn't fit, 2 if the drawing or an
+option is refused, and 3 if the report or the help couldn't be written. If the reader of the output
+goes away, as with `| head`, it's 141.
+
+## Changing the program
+
+src/main.stet takes three steps. `drawing` reads the text into a gearbox, `verdict` decides whether
+that's sound, and `report` puts it into words. Each module's first lines say what it does. The tests
+of the whole command are in src/command, with a file for each subject. Before you commit, run
+`stet prove --thorough` and `stet test --thorough --scripts`.
