@@ -48,6 +48,7 @@ pub fn check(drawn: Sketch, strands: [Strand]) {
   // For each column, the line of the count that only bars, names and comments have come after.
   var count_lines = List<Int?>()
   for row, cells in drawn.rows {
+    // Every column has been swept down to this row.
     invariant every span: Span { is_swept(drawn, strands, count_lines, span, row) }
 
     if cells.last() is not some(:comment) { count_lines.truncate(cells.size) }

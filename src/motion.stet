@@ -363,6 +363,7 @@ fn trace_lock(gearbox: Gearbox, conflict: Link, places: [Place]) -> Lock {
   var first = List<Link>(), second = List<Link>()
   var first_start = closing.to.part, second_start = closing.from.part
   while first_start != second_start {
+    // Each list leads back from one end of the closing link.
     invariant has_walked(places, first, closing.to.part, first_start)
     invariant has_walked(places, second, closing.from.part, second_start)
     invariant keeps_clear(places, first, second_start), keeps_clear(places, second, first_start)

@@ -149,6 +149,6 @@ pub proof fn room_is_mutual(links: [Link], ruler: Ruler, start: Int, end: Int, r
   prove every route: Route {
     if is_route(links, route, end, start) { ruler.steps(room) <= route.length(ruler) }
   } by {
-    route_goes_back(links, ruler, route, end, start)
+    route_goes_back(links, ruler, route, end, start)  // That shorter one is its reverse.
   }
 }

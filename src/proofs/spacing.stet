@@ -21,13 +21,4 @@ proof fn steps_add_up(
   }
 
   claim is_with_slack(length, teeth * over, 2 * under, slack)
-
-  (top, bottom) = if slack is some(extra) { (extra.top(), extra.bottom()) } else { (0, 1) }
-  fraction.in_other_terms(
-    length,
-    steps,
-    per_unit,
-    teeth * over * bottom + top * 2 * under,
-    2 * under * bottom,
-  )
 }
