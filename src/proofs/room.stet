@@ -114,6 +114,10 @@ proof fn routes_are_followed(
     prove is_leg(links, leg)
       and route.length(ruler) == shorter.length(ruler) + ruler.mesh_steps(leg.spacing)
     routes_are_followed(links, spacings, rooms, shorter, start, leg.from, reach, ruler)
+
+    // The last leg is no shorter than the tightest mesh between its lines, which was followed.
+    prove spacing_at(spacings, leg.from, leg.to) is some(least)
+      and ruler.mesh_steps(least) <= ruler.mesh_steps(leg.spacing)
   }
 }
 
