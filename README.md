@@ -174,7 +174,8 @@ start once the shafts, gears and marks on each line have been found. They don't 
   can. Each locked set of connected shafts gets a loop, whose tooth counts really give two different
   speeds. Without the last connection of each such loop, everything can turn.
 - **The spacings are right.** Each is the sum of two gears' pitch radii, plus exactly your slack. A
-  slack is refused just when it's more than half a module and the drawing has a mesh.
+  slack is refused just when it's more than half a module and the drawing has a mesh. If two meshes
+  need different spacings between the same two lines, at least one of them is reported.
 - **A gearbox that can be built is never said not to fit.**
 - **If the report doesn't say `DOESN'T FIT`, nothing collides,** so long as you keep to every
   spacing, and to the least spacings of `--clearances`. There may be no layout that keeps to them
