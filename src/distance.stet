@@ -180,6 +180,9 @@ fn Ruler.count_steps(self, distance: Distance) -> Integer {
   claim result.value() == @steps(distance)
 
   var steps = Integer.from_i128(distance.half_modules).mul(@half_module)
-  if not @slack.is_zero() { steps = steps.add(@slack.mul_int(distance.slacks)) }
+  if distance.slacks > 0 and not @slack.is_zero() {
+    steps = steps.add(@slack.mul_int(distance.slacks))
+  }
+
   if distance.has_shaft { steps.add(@shaft_radius) } else { steps }
 }
